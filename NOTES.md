@@ -1,0 +1,14 @@
+# Notes
+
+## Open questions
+- **Must a score outside the limits be reported even where pruning skips it?** A search can't both skip a position and read its score. So `search` reports a bad score in any position that it examines, and trusts the limits for the rest. If a skipped score breaks them, its answer may be wrong. `check` skips nothing, and is there to test a game's limits.
+- **Does a chance event use up depth?** Here it does, just as a move does. Otherwise a game with "roll again on a six" would never reach the bottom of a search.
+
+## Rules that must always hold
+1. Pruning never changes the value that a full search to the same depth would give.
+2. The move that I'm told to play is one that I can play, and is worth the score that I'm told.
+3. The probabilities in a spread add up to exactly one.
+4. The spread is what really happens when both sides play their best, so its mean is the expected score.
+5. A score outside the limits is reported as an error, and is never used in an answer.
+6. A game that keeps the rules is never refused.
+7. Nothing is rounded and nothing overflows, however large the weights, the scores or the depth.
