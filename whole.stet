@@ -1,0 +1,126 @@
+// Whole numbers of any size, which allocate only once they outgrow an Int.
+//
+// The denominators in a search multiply with each chance event, so they can pass any fixed width.
+// But they seldom do, and a big.Integer allocates for every result.
+
+import big
+import hint
+
+// Each number has just one form, so `==` compares values.
+pub type Whole = small(Int) | large(Box<Large>)
+
+pub type Large = big.Integer where it.to_int() is none
+
+// The number itself, for claims.
+pub spec fn Whole.value(self) -> Int {
+  match self {
+    :small(n) => n
+    :large(n) => n.value.value()
+  }
+}
+
+pub fn Whole.new(n: Int) -> Whole {
+  claim result.value() == n
+
+  :small(n)
+}
+
+fn from_big(take n: big.Integer) -> Whole {
+  claim result.value() == n.value()
+
+  if n.to_int() is some(small) { :small(small) } else { :large(Box.of(n)) }
+}
+
+pub fn Whole.to_big(self) -> big.Integer {
+  claim result.value() == @value()
+
+  match self {
+    :small(n) => big.Integer.from_int(n)
+    :large(n) => n.value
+  }
+}
+
+pub fn Whole.add(self, other: Whole) -> Whole {
+  claim result.value() == @value() + other.value()
+
+  if self is :small(a) and other is :small(b) and a.checked_add(b) is some(sum) {
+    return :small(sum)
+  }
+
+  hint.cold_path()
+  from_big(@to_big().add(other.to_big()))
+}
+
+pub fn Whole.sub(self, other: Whole) -> Whole {
+  claim result.value() == @value() - other.value()
+
+  if self is :small(a) and other is :small(b) and a.checked_sub(b) is some(difference) {
+    return :small(difference)
+  }
+
+  hint.cold_path()
+  from_big(@to_big().sub(other.to_big()))
+}
+
+pub fn Whole.mul(self, other: Whole) -> Whole {
+  claim result.value() == @value() * other.value()
+
+  if self is :small(a) and other is :small(b) and a.checked_mul(b) is some(product) {
+    return :small(product)
+  }
+
+  hint.cold_path()
+  from_big(@to_big().mul(other.to_big()))
+}
+
+// Returns -1, 0 or 1, as this number is less than, equal to or greater than the other.
+pub fn Whole.compare(self, other: Whole) -> Int {
+  claim result == (@value() - other.value()).sign()
+
+  if self is :small(a) and other is :small(b) { return Int(a > b) - Int(a < b) }
+
+  hint.cold_path()
+  @to_big().compare(other.to_big())
+}
+
+pub fn Whole.is_positive(self) -> Bool {
+  claim result == (@value() > 0)
+
+  @compare(Whole(0)) > 0
+}
+
+// Returns the greatest common divisor of this number and a positive one.
+pub fn Whole.gcd(self, positive: Whole) -> Whole {
+  proved require positive.value() > 0
+  claim result.value() > 0
+
+  if self is :small(a) and positive is :small(b) and a > Int.min_value() {
+    return :small(if a == 1 or b == 1 { 1 } else { a.gcd(b) })
+  }
+
+  hint.cold_path()
+  divisor = from_big(@to_big().magnitude.gcd(positive.to_big().magnitude).to_integer())
+  if not divisor.is_positive() { panic("a greatest common divisor is positive") }
+  divisor
+}
+
+// Divides by a positive number that goes exactly into this one. The divisors come from `gcd`, and
+// big's isn't proved, so this panics if there's a remainder.
+pub fn Whole.div_exact(self, divisor: Whole) -> Whole {
+  proved require divisor.value() > 0
+  claim result.value() * divisor.value() == @value()
+
+  if self is :small(a) and divisor is :small(b) {
+    if b == 1 { return :small(a) }
+    if a % b == 0 { return :small(a / b) }
+  }
+
+  hint.cold_path()
+  division = @to_big().div_rem_truncated(divisor.to_big()) else panic("the divisor is positive")
+  if not division.remainder.is_zero() { panic("the divisor goes exactly into the number") }
+  from_big(division.quotient)
+}
+
+Whole is Shown {
+  fn text(self) -> Text { @to_big().decimal() }
+}
