@@ -1,0 +1,93 @@
+// Exact fractions of any size.
+
+import big
+import ./ratio { Ratio, exactly }
+import ./whole { Whole }
+
+// A fraction is always in lowest terms, so `==` compares values.
+pub type Fraction { top: Whole, bottom: Whole }
+  claim @bottom.value() > 0
+
+Fraction is Equal
+
+// The number itself, for claims.
+pub spec fn Fraction.value(self) -> Ratio { Ratio { top: @top.value(), bottom: @bottom.value() } }
+
+// Makes a fraction, as in `Fraction(7, 2)`, or a whole number, as in `Fraction(3)`.
+pub fn Fraction.new(numerator: Int, denominator: Int = 1) -> Fraction {
+  require denominator > 0
+  claim result.value().equals(exactly(numerator).over(denominator))
+
+  from_whole(Whole(numerator)).over(Whole(denominator))
+}
+
+internal fn from_whole(take n: Whole) -> Fraction {
+  claim result.value() == exactly(n.value())
+
+  Fraction { top: n, bottom: Whole(1) }
+}
+
+pub fn Fraction.numerator(self) -> big.Integer {
+  claim result.value() == @value().top
+
+  @top.to_big()
+}
+
+// This is always positive.
+pub fn Fraction.denominator(self) -> big.Integer {
+  claim result.value() == @value().bottom
+
+  @bottom.to_big()
+}
+
+// Returns the nearest float, or none if the fraction is too large for one.
+pub fn Fraction.to_float(self) -> F64? { @numerator().divide_to_float(@denominator()) }
+
+// Returns -1, 0 or 1, as this fraction is less than, equal to or greater than the other.
+pub fn Fraction.compare(self, other: Fraction) -> Int {
+  claim -1 <= result <= 1
+  claim (result <= 0) == @value().at_most(other.value())
+  claim (result >= 0) == other.value().at_most(@value())
+
+  @top.mul(other.bottom).compare(other.top.mul(@bottom))
+}
+
+pub fn Fraction.add(self, other: Fraction) -> Fraction {
+  claim result.value().equals(@value().plus(other.value()))
+
+  // Only a factor that the denominators share can cancel (Knuth, section 4.5.1).
+  shared = @bottom.gcd(other.bottom)
+  mine = @bottom.div_exact(shared)
+  theirs = other.bottom.div_exact(shared)
+  sum = @top.mul(theirs).add(other.top.mul(mine))
+  common = sum.gcd(shared)
+  Fraction { top: sum.div_exact(common), bottom: mine.mul(other.bottom.div_exact(common)) }
+}
+
+pub fn Fraction.sub(self, other: Fraction) -> Fraction {
+  claim result.value().equals(@value().minus(other.value()))
+
+  @add(Fraction { top: Whole(0).sub(other.top), bottom: other.bottom })
+}
+
+internal fn Fraction.times(self, n: Whole) -> Fraction {
+  claim result.value().equals(@value().times(n.value()))
+
+  common = n.gcd(@bottom)
+  Fraction { top: @top.mul(n.div_exact(common)), bottom: @bottom.div_exact(common) }
+}
+
+internal fn Fraction.over(self, n: Whole) -> Fraction {
+  proved require n.value() > 0
+  claim result.value().equals(@value().over(n.value()))
+
+  common = @top.gcd(n)
+  Fraction { top: @top.div_exact(common), bottom: @bottom.mul(n.div_exact(common)) }
+}
+
+// A fraction prints as "-7/2", or as "3" if it's whole.
+Fraction is Shown {
+  fn text(self) -> Text {
+    if @bottom == Whole(1) { "{@top}" } else { "{@top}/{@bottom}" }
+  }
+}
