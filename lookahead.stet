@@ -5,6 +5,7 @@ pub module
 import ./fraction
 import ./game
 import ./ratio
+import ./explore { Search }
 
 pub type Ratio = ratio.Ratio
 
@@ -15,6 +16,29 @@ pub type Limits = game.Limits
 pub type Problem = game.Problem
 pub type GameError<P: Owned> = game.GameError<P>
 pub type Fraction = fraction.Fraction
+
+pub data Answer<Move: Owned> {
+  // The best move for the side whose turn it is, or the first listed if several tie. It's none at a
+  // chance event, when the game is over, and at a depth of 0.
+  best_move: Move?,
+
+  // The player's mean score, if both sides play their best.
+  expected_score: Fraction,
+
+  positions_examined: Int,
+}
+
+// Looks `depth` steps ahead, where each move and each draw is one step.
+pub fn search<P: Position>(position: P, depth: Size, limits: Limits) -> Answer<P.Move>
+    fails GameError<P> {
+  var state = Search { limits }
+  outlook = state.explore(position, depth)
+  Answer {
+    best_move: outlook.best_move,
+    expected_score: outlook.value,
+    positions_examined: state.examined,
+  }
+}
 
 // Examines every position that a search to this depth could, and fails at the first one that breaks
 // a rule. Returns how many there are. Call this in your game's tests, since `search` can't report a

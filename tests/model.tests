@@ -1,0 +1,101 @@
+// Compares the search with a plain full search, which shares none of its code or its arithmetic.
+
+import big
+import lookahead { Fraction, Limits, check, search }
+import random
+import ./trees { Branch, Kind, Tree, leaf }
+
+// A fraction that's never reduced.
+data Exact { top: big.Integer, bottom: big.Integer }
+
+fn exact(n: Int) -> Exact {
+  Exact { top: big.Integer.from_int(n), bottom: big.Integer.from_int(1) }
+}
+
+fn Exact.plus(self, other: Exact) -> Exact {
+  Exact {
+    top: @top.mul(other.bottom).add(other.top.mul(@bottom)),
+    bottom: @bottom.mul(other.bottom),
+  }
+}
+
+fn Exact.share(self, weight: Int, total: big.Integer) -> Exact {
+  Exact { top: @top.mul_int(weight), bottom: @bottom.mul(total) }
+}
+
+fn Exact.is_below(self, other: Exact) -> Bool {
+  @top.mul(other.bottom).compare(other.top.mul(@bottom)) < 0
+}
+
+fn Exact.matches(self, fraction: Fraction) -> Bool {
+  @top.mul(fraction.denominator()) == fraction.numerator().mul(@bottom)
+}
+
+data Plain { move: Int?, value: Exact }
+
+fn full_search(tree: Tree, depth: Int) -> Plain {
+  if depth == 0 or tree.kind is :over { return Plain { move: none, value: exact(tree.score) } }
+  below = tree.branches.map(branch => full_search(branch.tree, depth - 1))
+  if tree.kind is :chance {
+    var total = big.Integer.from_int(0), value = exact(0)
+    for branch in tree.branches { total = total.add_int(branch.weight) }
+    for i, branch in tree.branches {
+      value = value.plus(below[i].value.share(branch.weight, total))
+    }
+
+    return Plain { move: none, value }
+  }
+
+  var best = 0
+  for i, each in below {
+    if tree.kind is :player and below[best].value.is_below(each.value) { best = i }
+    if tree.kind is :opponent and each.value.is_below(below[best].value) { best = i }
+  }
+
+  Plain { ..below[best], move: best }
+}
+
+fn expect_same_as_full_search(tree: Tree, depth: Size, limits: Limits) {
+  answer = search(tree, depth, limits)
+  plain = full_search(tree, depth)
+  expect answer.best_move == plain.move
+  expect plain.value.matches(answer.expected_score)
+  expect answer.positions_examined <= check(tree, depth, limits)
+}
+
+// Makes a tree that keeps the rules. The first weight of an event is never 0.
+fn random_tree(edit rng: random.Rng, height: Int, scores: [Int], weights: [Int]) -> Tree {
+  score = scores[rng.below(scores.size)]
+  if height == 0 or rng.below(8) == 0 { return leaf(score) }
+  kinds: List<Kind> = [:player, :opponent, :chance, :chance]
+  var branches = List<Branch>()
+  for i in 0..1 + rng.below(3) {
+    weight = if i > 0 and rng.below(6) == 0 { 0 } else { weights[rng.below(weights.size)] }
+    branches.push(Branch { weight, tree: random_tree(edit rng, height - 1, scores, weights) })
+  }
+
+  Tree { kind: kinds[rng.below(kinds.size)], score, branches }
+}
+
+type Depth = Int where 0 <= it <= 6
+
+test "small scores, which often tie and reach the limits" (seed: u64, depth: Depth) {
+  var rng = random.new(seed)
+  tree = random_tree(edit rng, 6, [-2, -1, 0, 1, 2], [1, 1, 2, 3])
+  expect_same_as_full_search(tree, depth, Limits { lowest: -2, highest: 2 })
+  expect_same_as_full_search(tree, 6, Limits { lowest: -2, highest: 2 })
+  expect_same_as_full_search(tree, 6, Limits { lowest: -3, highest: 50 })
+}
+
+test "scores and weights at the ends of an Int" (seed: u64, score: Int) {
+  (least, most) = (Int.min_value(), Int.max_value())
+  var rng = random.new(seed)
+  tree = random_tree(edit rng, 4, [least, least + 1, score, most], [1, 1 << 31, most - 1, most])
+  expect_same_as_full_search(tree, 4, Limits { lowest: least, highest: most })
+}
+
+test "limits that allow only one score" (seed: u64, score: Int) {
+  var rng = random.new(seed)
+  tree = random_tree(edit rng, 4, [score], [1, 2])
+  expect_same_as_full_search(tree, 4, Limits { lowest: score, highest: score })
+}

@@ -1,0 +1,46 @@
+import lookahead { Fraction, GameError, Limits, search }
+import ./trees { Tree, chance, die, leaf, opponent, player }
+
+const limits = Limits { lowest: 0, highest: 10 }
+
+test "a gamble is taken only if it beats the sure thing on average" {
+  gamble = die([1, 2, 3, 4, 5, 6])
+  bold = search(player([leaf(3), gamble]), 2, limits)
+  expect bold.best_move == 1 and bold.expected_score == Fraction(7, 2)
+  careful = search(player([leaf(4), gamble]), 2, limits)
+  expect careful.best_move == 0 and careful.expected_score == Fraction(4)
+}
+
+test "on the opponent's turn, the best move is the opponent's" {
+  answer = search(opponent([leaf(4), chance([(2, leaf(0)), (1, leaf(10))]), leaf(5)]), 2, limits)
+  expect answer.best_move == 1 and answer.expected_score == Fraction(10, 3)
+}
+
+test "the first of equal moves is chosen" {
+  expect search(player([leaf(1), die([4, 6]), leaf(5)]), 2, limits).best_move == 1
+  expect search(opponent([leaf(9), leaf(5), die([4, 6])]), 2, limits).best_move == 1
+}
+
+test "a side that can only lose still gets a move" {
+  expect search(player([leaf(0), leaf(0)]), 1, limits).best_move == 0
+  expect search(opponent([leaf(10), leaf(10)]), 1, limits).best_move == 0
+}
+
+test "there's no move unless a side is to choose" {
+  expect search(leaf(3), 5, limits).best_move is none
+  expect search(chance([(1, player([leaf(3)]))]), 5, limits).best_move is none
+  expect search(player([leaf(3)]), 0, limits).best_move is none
+}
+
+test "each move and each draw takes one step of the depth" {
+  tree = Tree { ..player([Tree { ..die([7, 9]), score: 2 }]), score: 1 }
+  expect search(tree, 0, limits).expected_score == Fraction(1)
+  expect search(tree, 1, limits).expected_score == Fraction(2)
+  expect search(tree, 2, limits).expected_score == Fraction(8)
+}
+
+test "a score outside the limits is an error" {
+  bad = each(-1, 11, Int.min_value(), Int.max_value())
+  tree = each(leaf(bad), player([leaf(5), leaf(bad)]), opponent([die([bad, 5])]))
+  expect search(tree, 2, limits) fails GameError { problem: :score_outside_limits(bad, limits), .. }
+}
