@@ -4,6 +4,7 @@ pub module
 
 import ./fraction
 import ./game
+import ./tally
 import ./ratio
 import ./explore { Search }
 
@@ -15,6 +16,7 @@ pub type Weighted<Draw: Owned> = game.Weighted<Draw>
 pub type Limits = game.Limits
 pub type Problem = game.Problem
 pub type GameError<P: Owned> = game.GameError<P>
+pub type Outcome = tally.Outcome
 pub type Fraction = fraction.Fraction
 
 pub data Answer<Move: Owned> {
@@ -24,6 +26,9 @@ pub data Answer<Move: Owned> {
 
   // The player's mean score, if both sides play their best.
   expected_score: Fraction,
+
+  // Each score that such play can end in, lowest first, with its probability.
+  spread: List<Outcome>,
 
   positions_examined: Int,
 }
@@ -36,6 +41,7 @@ pub fn search<P: Position>(position: P, depth: Size, limits: Limits) -> Answer<P
   Answer {
     best_move: outlook.best_move,
     expected_score: outlook.value,
+    spread: outlook.tally.spread(),
     positions_examined: state.examined,
   }
 }

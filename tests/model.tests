@@ -31,19 +31,27 @@ fn Exact.matches(self, fraction: Fraction) -> Bool {
   @top.mul(fraction.denominator()) == fraction.numerator().mul(@bottom)
 }
 
-data Plain { move: Int?, value: Exact }
+// `endings` has a score and a probability for each path that best play can take.
+data Plain { move: Int?, value: Exact, endings: List<(Int, Exact)> }
 
 fn full_search(tree: Tree, depth: Int) -> Plain {
-  if depth == 0 or tree.kind is :over { return Plain { move: none, value: exact(tree.score) } }
+  if depth == 0 or tree.kind is :over {
+    return Plain { move: none, value: exact(tree.score), endings: [(tree.score, exact(1))] }
+  }
+
   below = tree.branches.map(branch => full_search(branch.tree, depth - 1))
   if tree.kind is :chance {
-    var total = big.Integer.from_int(0), value = exact(0)
+    var total = big.Integer.from_int(0), value = exact(0), endings = List<(Int, Exact)>()
     for branch in tree.branches { total = total.add_int(branch.weight) }
     for i, branch in tree.branches {
       value = value.plus(below[i].value.share(branch.weight, total))
+      if branch.weight == 0 { continue }
+      for (score, probability) in below[i].endings {
+        endings.push((score, probability.share(branch.weight, total)))
+      }
     }
 
-    return Plain { move: none, value }
+    return Plain { move: none, value, endings }
   }
 
   var best = 0
@@ -61,6 +69,14 @@ fn expect_same_as_full_search(tree: Tree, depth: Size, limits: Limits) {
   expect answer.best_move == plain.move
   expect plain.value.matches(answer.expected_score)
   expect answer.positions_examined <= check(tree, depth, limits)
+
+  var spread = Map<Int, Exact>()
+  for (score, probability) in plain.endings {
+    spread[score] = probability.plus(spread.get(score) else exact(0))
+  }
+
+  expect answer.spread.map(outcome => outcome.score) == spread.keys().sorted()
+  for outcome in answer.spread { expect spread[outcome.score].matches(outcome.probability) }
 }
 
 // Makes a tree that keeps the rules. The first weight of an event is never 0.

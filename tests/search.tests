@@ -1,4 +1,4 @@
-import lookahead { Fraction, GameError, Limits, search }
+import lookahead { Fraction, GameError, Limits, Outcome, search }
 import ./trees { Tree, chance, die, leaf, opponent, player }
 
 const limits = Limits { lowest: 0, highest: 10 }
@@ -43,4 +43,28 @@ test "a score outside the limits is an error" {
   bad = each(-1, 11, Int.min_value(), Int.max_value())
   tree = each(leaf(bad), player([leaf(5), leaf(bad)]), opponent([die([bad, 5])]))
   expect search(tree, 2, limits) fails GameError { problem: :score_outside_limits(bad, limits), .. }
+}
+
+test "the spread follows both sides' best moves, and has each score once, in order" {
+  reply = opponent([leaf(9), die([8, 2, 8])])
+  tree = player([leaf(1), chance([(1, reply), (0, leaf(7)), (3, die([5, 2]))])])
+  expect search(tree, 4, limits).spread == [
+    Outcome { score: 2, probability: Fraction(11, 24) },
+    Outcome { score: 5, probability: Fraction(3, 8) },
+    Outcome { score: 8, probability: Fraction(1, 6) },
+  ]
+}
+
+test "without chance, one outcome is certain" {
+  expect search(player([leaf(2), leaf(6)]), 1, limits).spread
+    == [Outcome { score: 6, probability: Fraction(1) }]
+}
+
+test "probabilities stay exact far beyond 64 bits" {
+  var tree = leaf(10)
+  for _ in 0..50 { tree = chance([(1, tree), (9, leaf(0))]) }
+  answer = search(tree, 50, limits)
+  expect "{answer.expected_score}" == "1/1{"0".repeat(49)}"
+  expect "{answer.spread[0].probability}" == "{"9".repeat(50)}/1{"0".repeat(50)}"
+  expect answer.spread[0].probability.add(answer.spread[1].probability) == Fraction(1)
 }
