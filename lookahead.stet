@@ -5,6 +5,7 @@ pub module
 import ./fraction
 import ./game
 import ./tally
+import ./window { Window }
 import ./ratio
 import ./explore { Search }
 
@@ -33,11 +34,14 @@ pub data Answer<Move: Owned> {
   positions_examined: Int,
 }
 
-// Looks `depth` steps ahead, where each move and each draw is one step.
+// Looks `depth` steps ahead, where each move and each draw is one step. It skips what can't
+// change the answer, trusting the limits there, and fails if a position that it does examine breaks
+// a rule.
 pub fn search<P: Position>(position: P, depth: Size, limits: Limits) -> Answer<P.Move>
     fails GameError<P> {
   var state = Search { limits }
-  outlook = state.explore(position, depth)
+  :inside(outlook) = state.explore(position, depth, Window {})
+    else panic("no value is outside a window that has no bounds")
   Answer {
     best_move: outlook.best_move,
     expected_score: outlook.value,
