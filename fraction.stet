@@ -55,6 +55,11 @@ pub fn Fraction.compare(self, other: Fraction) -> Int {
 pub fn Fraction.add(self, other: Fraction) -> Fraction {
   claim result.value().equals(@value().plus(other.value()))
 
+  // Scores are whole, so this is the usual case, and nothing can cancel.
+  if other.bottom is :small(1) {
+    return Fraction { top: @top.add(other.top.mul(@bottom)), bottom: @bottom }
+  }
+
   // Only a factor that the denominators share can cancel (Knuth, section 4.5.1).
   shared = @bottom.gcd(other.bottom)
   mine = @bottom.div_exact(shared)
@@ -73,6 +78,7 @@ pub fn Fraction.sub(self, other: Fraction) -> Fraction {
 internal fn Fraction.times(self, n: Whole) -> Fraction {
   claim result.value().equals(@value().times(n.value()))
 
+  if @bottom is :small(1) { return from_whole(@top.mul(n)) }
   common = n.gcd(@bottom)
   Fraction { top: @top.mul(n.div_exact(common)), bottom: @bottom.div_exact(common) }
 }
@@ -81,6 +87,7 @@ internal fn Fraction.over(self, n: Whole) -> Fraction {
   proved require n.value() > 0
   claim result.value().equals(@value().over(n.value()))
 
+  if n is :small(1) { return self }
   common = @top.gcd(n)
   Fraction { top: @top.div_exact(common), bottom: @bottom.mul(n.div_exact(common)) }
 }

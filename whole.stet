@@ -40,47 +40,49 @@ pub fn Whole.to_big(self) -> big.Integer {
   }
 }
 
-pub fn Whole.add(self, other: Whole) -> Whole {
+// Keeps the work on large numbers out of line, so that what's inlined for small ones is short.
+fn slowly<T: Owned>(work: fn() -> T) -> T {
+  hint.no_inline()
+  work()
+}
+
+pub inline fn Whole.add(self, other: Whole) -> Whole {
   claim result.value() == @value() + other.value()
 
   if self is :small(a) and other is :small(b) and a.checked_add(b) is some(sum) {
     return :small(sum)
   }
 
-  hint.cold_path()
-  from_big(@to_big().add(other.to_big()))
+  slowly(() => from_big(@to_big().add(other.to_big())))
 }
 
-pub fn Whole.sub(self, other: Whole) -> Whole {
+pub inline fn Whole.sub(self, other: Whole) -> Whole {
   claim result.value() == @value() - other.value()
 
   if self is :small(a) and other is :small(b) and a.checked_sub(b) is some(difference) {
     return :small(difference)
   }
 
-  hint.cold_path()
-  from_big(@to_big().sub(other.to_big()))
+  slowly(() => from_big(@to_big().sub(other.to_big())))
 }
 
-pub fn Whole.mul(self, other: Whole) -> Whole {
+pub inline fn Whole.mul(self, other: Whole) -> Whole {
   claim result.value() == @value() * other.value()
 
   if self is :small(a) and other is :small(b) and a.checked_mul(b) is some(product) {
     return :small(product)
   }
 
-  hint.cold_path()
-  from_big(@to_big().mul(other.to_big()))
+  slowly(() => from_big(@to_big().mul(other.to_big())))
 }
 
 // Returns -1, 0 or 1, as this number is less than, equal to or greater than the other.
-pub fn Whole.compare(self, other: Whole) -> Int {
+pub inline fn Whole.compare(self, other: Whole) -> Int {
   claim result == (@value() - other.value()).sign()
 
   if self is :small(a) and other is :small(b) { return Int(a > b) - Int(a < b) }
 
-  hint.cold_path()
-  @to_big().compare(other.to_big())
+  slowly(() => @to_big().compare(other.to_big()))
 }
 
 pub fn Whole.is_positive(self) -> Bool {
@@ -90,7 +92,7 @@ pub fn Whole.is_positive(self) -> Bool {
 }
 
 // Returns the greatest common divisor of this number and a positive one.
-pub fn Whole.gcd(self, positive: Whole) -> Whole {
+pub inline fn Whole.gcd(self, positive: Whole) -> Whole {
   proved require positive.value() > 0
   claim result.value() > 0
 
@@ -98,15 +100,16 @@ pub fn Whole.gcd(self, positive: Whole) -> Whole {
     return :small(if a == 1 or b == 1 { 1 } else { a.gcd(b) })
   }
 
-  hint.cold_path()
-  divisor = from_big(@to_big().magnitude.gcd(positive.to_big().magnitude).to_integer())
-  if not divisor.is_positive() { panic("a greatest common divisor is positive") }
-  divisor
+  slowly(() => {
+    divisor = from_big(@to_big().magnitude.gcd(positive.to_big().magnitude).to_integer())
+    if not divisor.is_positive() { panic("a greatest common divisor is positive") }
+    divisor
+  })
 }
 
 // Divides by a positive number that goes exactly into this one. The divisors come from `gcd`, and
 // big's isn't proved, so this panics if there's a remainder.
-pub fn Whole.div_exact(self, divisor: Whole) -> Whole {
+pub inline fn Whole.div_exact(self, divisor: Whole) -> Whole {
   proved require divisor.value() > 0
   claim result.value() * divisor.value() == @value()
 
@@ -115,10 +118,11 @@ pub fn Whole.div_exact(self, divisor: Whole) -> Whole {
     if a % b == 0 { return :small(a / b) }
   }
 
-  hint.cold_path()
-  division = @to_big().div_rem_truncated(divisor.to_big()) else panic("the divisor is positive")
-  if not division.remainder.is_zero() { panic("the divisor goes exactly into the number") }
-  from_big(division.quotient)
+  slowly(() => {
+    division = @to_big().div_rem_truncated(divisor.to_big()) else panic("the divisor is positive")
+    if not division.remainder.is_zero() { panic("the divisor goes exactly into the number") }
+    from_big(division.quotient)
+  })
 }
 
 Whole is Shown {

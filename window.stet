@@ -19,7 +19,12 @@ pub fn Window.miss(self, value: Fraction) -> Miss? {
 
 // A chance event that's partly searched. `sum` adds up weight times value over the draws that are
 // done. `weight` is the current draw's, and `weight_after` is that of all the draws after it.
-pub data Progress { total_weight: Whole, sum: Fraction, weight: Whole, weight_after: Whole }
+pub data Progress {
+  total_weight: read Whole,
+  sum: read Fraction,
+  weight: read Whole,
+  weight_after: read Whole,
+}
 
 // Returns the window for a chance event's current draw. If the draw misses it, the event misses
 // this window on the same side, whatever the later draws turn out to be worth.
