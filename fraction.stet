@@ -57,7 +57,7 @@ pub fn Fraction.add(self, other: Fraction) -> Fraction {
 
   // Scores are whole, so this is the usual case, and nothing can cancel.
   if other.bottom is :small(1) {
-    return Fraction { top: @top.add(other.top.mul(@bottom)), bottom: @bottom }
+    return Fraction { top: @top.add(other.top.mul(@bottom)), bottom: copy @bottom }
   }
 
   // Only a factor that the denominators share can cancel (Knuth, section 4.5.1).

@@ -39,6 +39,8 @@ pub data Answer<Move: Owned> {
 // a rule.
 pub fn search<P: Position>(position: P, depth: Size, limits: Limits) -> Answer<P.Move>
     fails GameError<P> {
+  claim if succeeds { tally.is_distribution(result.spread) }
+
   var state = Search { limits }
   :inside(outlook) = state.explore(position, depth, Window {})
     else panic("no value is outside a window that has no bounds")

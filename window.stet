@@ -29,6 +29,8 @@ pub data Progress {
 // Returns the window for a chance event's current draw. If the draw misses it, the event misses
 // this window on the same side, whatever the later draws turn out to be worth.
 pub fn Window.for_draw(self, progress: Progress, limits: Limits) -> Window {
+  proved require progress.weight.value() > 0
+
   // A bound that no value can reach is left out, which saves all the arithmetic on it further down.
   var window = Window {}
   if @floor is some(floor) {
@@ -47,6 +49,8 @@ pub fn Window.for_draw(self, progress: Progress, limits: Limits) -> Window {
 // Returns what the current draw has to be worth for the event to average `mean`, if each later draw
 // is worth `later_score`.
 fn Progress.value_needed(self, mean: Fraction, later_score: Int) -> Fraction {
+  proved require @weight.value() > 0
+
   others = @sum.add(fraction.from_whole(@weight_after.mul(Whole(later_score))))
   mean.times(@total_weight).sub(others).over(@weight)
 }
