@@ -1,5 +1,6 @@
 // How a user describes a game, and the rules that the description has to keep.
 
+import ./full_search { total_weight }
 import ./whole { Whole }
 
 // A position in a game. Each member has to give the same answer every time that it's asked.
@@ -82,8 +83,16 @@ pub fn check_moves<P: Position>(position: P, moves: [P.Move]) fails GameError<P>
 
 pub fn checked_total_weight<P: Position>(position: P, draws: [Weighted<P.Draw>]) -> Whole
     fails GameError<P> {
+  claim succeeds == full_search.are_weights_allowed(draws)
+  claim if succeeds { result.value() == total_weight(draws) }
+  claim if fails error {
+    identical(error.position, position) and full_search.is_fault_of(error.problem, draws)
+  }
+
   var total = Whole(0)
-  for each in draws {
+  for at, each in draws {
+    invariant total.value() == total_weight(draws[..at]) >= 0
+
     if each.weight < 0 {
       fail GameError { position, problem: :negative_weight(each.weight) }
     }

@@ -3,6 +3,7 @@
 pub module
 
 import ./fraction
+import ./full_search { keeps_rules }
 import ./game
 import ./tally
 import ./window { Window }
@@ -55,7 +56,12 @@ pub fn search<P: Position>(position: P, depth: Size, limits: Limits) -> Answer<P
 // Examines every position that a search to this depth could, and fails at the first one that breaks
 // a rule. Returns how many there are. Call this in your game's tests, since `search` can't report a
 // score that it skips.
+// allow(deep-input): The caller's `depth` limits the recursion.
 pub fn check<P: Position>(position: P, depth: Size, limits: Limits) -> Int fails GameError<P> {
+  claim succeeds == keeps_rules(position, depth, limits)
+  claim if fails error { full_search.is_real(error, limits) }
+  claim terminates
+
   var examined = 1
   match game.turn_within(position, depth) {
     :over => _ = game.checked_score(position, limits)
@@ -67,7 +73,13 @@ pub fn check<P: Position>(position: P, depth: Size, limits: Limits) -> Int fails
     }
     :chance(draws) => {
       _ = game.checked_total_weight(position, draws)
-      for each in draws {
+      for at, each in draws {
+        invariant every i in 0..at {
+          if draws[i].weight > 0 {
+            keeps_rules(position.after_draw(draws[i].draw), depth - 1, limits)
+          }
+        }
+
         if each.weight > 0 {
           examined += check(position.after_draw(each.draw), depth - 1, limits)
         }
