@@ -1,7 +1,7 @@
 // The search itself.
 
 import ./fraction { Fraction }
-import ./game { GameError, Limits, Position, Weighted }
+import ./game { GameError, Limits, Position, Side, Weighted }
 import ./tally { Part, Tally }
 import ./whole { Whole }
 import ./window { Miss, Progress, Window }
@@ -13,8 +13,6 @@ pub data Outlook<Move: Owned> { best_move: Move?, value: Fraction, tally: Tally 
 pub type Verdict<Move: Owned> = inside(Outlook<Move>) | outside(Miss)
 
 pub data Search { limits: Limits, examined: Int = 0 }
-
-type Side = player | opponent
 
 pub fn Search.explore<P: Position>(
   edit self,

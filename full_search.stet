@@ -1,7 +1,77 @@
 // What a search that skips nothing would find. The claims are stated against this, and it isn't
 // compiled. It calls none of the search's code, so that one slip can't change both.
 
-import ./game { GameError, Limits, Position, Problem, Weighted }
+import ./game { GameError, Limits, Position, Problem, Side, Weighted }
+import ./ratio { Ratio, Share, exactly, weighted_mean }
+
+// The player's expected score. It only means something if the game keeps the rules.
+pub spec fn full_value<P: Position>(position: P, depth: Int) -> Ratio {
+  decreases (max(depth, 0), 0)
+
+  if depth <= 0 { return exactly(position.score()) }
+  match position.turn() {
+    :over => exactly(position.score())
+    :player(moves) => best_of(:player, move_values(position, moves, depth - 1))
+    :opponent(moves) => best_of(:opponent, move_values(position, moves, depth - 1))
+    :chance(draws) => weighted_mean(draw_values(position, draws, depth - 1))
+  }
+}
+
+// The first of the best moves for the side whose turn it is.
+pub spec fn full_move<P: Position>(position: P, depth: Int) -> P.Move? {
+  if depth <= 0 { return none }
+  match position.turn() {
+    :player(moves) => moves.get(first_best(:player, move_values(position, moves, depth - 1)))
+    :opponent(moves) => moves.get(first_best(:opponent, move_values(position, moves, depth - 1)))
+    :over | :chance(_) => none
+  }
+}
+
+pub spec fn move_values<P: Position>(position: P, moves: [P.Move], depth: Int) -> [Ratio] {
+  decreases (max(depth, 0), 1)
+
+  moves.map(move => full_value(position.after_move(move), depth))
+}
+
+pub spec fn draw_values<P: Position>(
+  position: P,
+  draws: [Weighted<P.Draw>],
+  depth: Int,
+) -> [Share] {
+  decreases (max(depth, 0), 1)
+
+  draws.map(each => Share {
+    weight: each.weight,
+    value: if each.weight > 0 {
+      full_value(position.after_draw(each.draw), depth)
+    } else {
+      exactly(0)
+    },
+  })
+}
+
+pub spec fn best_of(side: Side, values: [Ratio]) -> Ratio {
+  values.get(first_best(side, values)) else exactly(0)
+}
+
+pub spec fn first_best(side: Side, values: [Ratio]) -> Int {
+  claim if values.size > 0 { 0 <= result < values.size }
+  claim every value in values { not prefers(side, value, values[result]) }
+  claim every i in 0..result { prefers(side, values[result], values[i]) }
+
+  if values.size <= 1 { return 0 }
+  last = values.size - 1
+  earlier = first_best(side, values[..last])
+  if prefers(side, values[last], values[earlier]) { last } else { earlier }
+}
+
+pub spec fn prefers(side: Side, a: Ratio, b: Ratio) -> Bool {
+  if side is :player { b.below(a) } else { a.below(b) }
+}
+
+pub spec fn is_within(value: Ratio, limits: Limits) -> Bool {
+  exactly(limits.lowest).at_most(value) and value.at_most(exactly(limits.highest))
+}
 
 // Whether every position that can be reached within the depth keeps the rules.
 pub spec fn keeps_rules<P: Position>(position: P, depth: Int, limits: Limits) -> Bool {

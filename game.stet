@@ -30,6 +30,8 @@ pub type Turn<Move: Owned, Draw: Owned> =
   | chance(List<Weighted<Draw>>)
   | over
 
+pub type Side = player | opponent
+
 // A draw's probability is its weight divided by the total of its event's weights. One that weighs 0
 // can't happen, and is never followed.
 pub data Weighted<Draw: Owned> { draw: Draw, weight: Int }

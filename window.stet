@@ -1,8 +1,12 @@
 // The range of values that could still change a choice. This is alpha-beta pruning, carried through
 // chance events by the limits on scores, as in Ballard's Star1.
 
+part proofs/draws
+
 import ./fraction { Fraction }
+import ./full_search { is_within }
 import ./game { Limits }
+import ./ratio { Ratio, exactly }
 import ./whole { Whole }
 
 // Higher up the tree, the player can already get `floor`, and the opponent can already get
@@ -12,6 +16,12 @@ pub data Window { floor: Fraction? = none, ceiling: Fraction? = none }
 pub type Miss = too_low | too_high
 
 pub fn Window.miss(self, value: Fraction) -> Miss? {
+  claim if result is some(miss) {
+    @is_missed(value.value(), miss)
+  } else {
+    @contains(value.value())
+  }
+
   if @floor is some(floor) and value.compare(floor) <= 0 { return :too_low }
   if @ceiling is some(ceiling) and value.compare(ceiling) >= 0 { return :too_high }
   none
@@ -29,17 +39,20 @@ pub data Progress {
 // Returns the window for a chance event's current draw. If the draw misses it, the event misses
 // this window on the same side, whatever the later draws turn out to be worth.
 pub fn Window.for_draw(self, progress: Progress, limits: Limits) -> Window {
-  proved require progress.weight.value() > 0
+  proved require progress.is_valid()
+  claim result.is_for_draw(self, progress, limits)
 
   // A bound that no value can reach is left out, which saves all the arithmetic on it further down.
   var window = Window {}
   if @floor is some(floor) {
     needed = progress.value_needed(floor, limits.highest)
+    proof mean_follows_value(progress, exactly(limits.lowest), needed.value(), limits.highest)
     if needed.compare(Fraction(limits.lowest)) >= 0 { window.floor = needed }
   }
 
   if @ceiling is some(ceiling) {
     needed = progress.value_needed(ceiling, limits.lowest)
+    proof mean_follows_value(progress, needed.value(), exactly(limits.highest), limits.lowest)
     if needed.compare(Fraction(limits.highest)) <= 0 { window.ceiling = needed }
   }
 
@@ -49,8 +62,76 @@ pub fn Window.for_draw(self, progress: Progress, limits: Limits) -> Window {
 // Returns what the current draw has to be worth for the event to average `mean`, if each later draw
 // is worth `later_score`.
 fn Progress.value_needed(self, mean: Fraction, later_score: Int) -> Fraction {
-  proved require @weight.value() > 0
+  proved require @is_valid()
+  claim @mean_if(result.value(), later_score).equals(mean.value())
 
   others = @sum.add(fraction.from_whole(@weight_after.mul(Whole(later_score))))
-  mean.times(@total_weight).sub(others).over(@weight)
+  target = mean.times(@total_weight)
+  shortfall = target.sub(others)
+  needed = shortfall.over(@weight)
+  proof {
+    share = needed.value().times(@weight.value())
+    ratio.over_undoes_times(needed.value(), shortfall.value(), @weight.value())
+    ratio.plus_undoes_minus(target.value(), others.value(), shortfall.value())
+    ratio.sums_of_equals(share, shortfall.value(), @others_if(later_score), others.value())
+    ratio.over_undoes_times(
+      mean.value(),
+      share.plus(@others_if(later_score)),
+      @total_weight.value(),
+    )
+  }
+
+  needed
+}
+
+// The claims above are written in terms of these definitions, which are never compiled.
+
+pub spec fn Window.is_missed(self, value: Ratio, miss: Miss) -> Bool {
+  match miss {
+    :too_low => @floor is some(floor) and value.at_most(floor.value())
+    :too_high => @ceiling is some(ceiling) and ceiling.value().at_most(value)
+  }
+}
+
+pub spec fn Window.contains(self, value: Ratio) -> Bool {
+  not @is_missed(value, :too_low) and not @is_missed(value, :too_high)
+}
+
+pub spec fn Window.is_for_draw(self, event: Window, progress: Progress, limits: Limits) -> Bool {
+  require progress.is_valid()
+
+  is_floor_right = if event.floor is some(floor) {
+    if @floor is some(needed) {
+      progress.mean_if(needed.value(), limits.highest).equals(floor.value())
+    } else {
+      floor.value().below(progress.mean_if(exactly(limits.lowest), limits.highest))
+    }
+  } else {
+    @floor is none
+  }
+
+  is_ceiling_right = if event.ceiling is some(ceiling) {
+    if @ceiling is some(needed) {
+      progress.mean_if(needed.value(), limits.lowest).equals(ceiling.value())
+    } else {
+      progress.mean_if(exactly(limits.highest), limits.lowest).below(ceiling.value())
+    }
+  } else {
+    @ceiling is none
+  }
+
+  is_floor_right and is_ceiling_right
+}
+
+pub spec fn Progress.is_valid(self) -> Bool { @weight.value() > 0 and @total_weight.value() > 0 }
+
+// The event's value if the current draw is worth `value`, and each later one `later_score`.
+pub spec fn Progress.mean_if(self, value: Ratio, later_score: Int) -> Ratio {
+  require @is_valid()
+
+  value.times(@weight.value()).plus(@others_if(later_score)).over(@total_weight.value())
+}
+
+spec fn Progress.others_if(self, later_score: Int) -> Ratio {
+  @sum.value().plus(exactly(@weight_after.value() * later_score))
 }

@@ -1,0 +1,83 @@
+// Why the limits on scores also limit the values that a search hasn't worked out yet.
+
+import ../full_search { draw_values, full_value, is_within, keeps_rules, move_values }
+import ../game { Limits, Position }
+import ../ratio { Ratio, Share, exactly, sums_keep_order, weight_of, weighted_sum, wholes_add }
+
+pub spec fn are_within(shares: [Share], limits: Limits) -> Bool {
+  every share in shares {
+    share.weight >= 0 and if share.weight > 0 { is_within(share.value, limits) }
+  }
+}
+
+// Whether shares of this much weight could take a weighted sum from `start` to `end`.
+pub spec fn is_reachable(start: Ratio, end: Ratio, weight: Int, limits: Limits) -> Bool {
+  start.plus(exactly(weight * limits.lowest)).at_most(end)
+    and end.at_most(start.plus(exactly(weight * limits.highest)))
+}
+
+proof fn one_more_share(start: Ratio, end: Ratio, weight: Int, share: Share, limits: Limits) {
+  require is_reachable(start, end, weight, limits),
+    share.weight >= 0,
+    if share.weight > 0 { is_within(share.value, limits) }
+  claim is_reachable(
+    start,
+    end.plus(share.value.times(share.weight)),
+    weight + share.weight,
+    limits,
+  )
+
+  added = share.value.times(share.weight)
+  (low, high) = (limits.lowest, limits.highest)
+  sums_keep_order(start.plus(exactly(weight * low)), end, exactly(share.weight * low), added)
+  sums_keep_order(end, start.plus(exactly(weight * high)), added, exactly(share.weight * high))
+  wholes_add(start, weight * low, share.weight * low)
+  wholes_add(start, weight * high, share.weight * high)
+}
+
+pub proof fn later_shares_are_bounded(shares: [Share], done: Int, limits: Limits) {
+  require 0 <= done <= shares.size, are_within(shares, limits)
+
+  spec so_far = weighted_sum(shares[..done])
+  spec later = weight_of(shares[done..])
+  claim is_reachable(so_far, weighted_sum(shares), later, limits)
+
+  if done < shares.size {
+    earlier = shares[..shares.size - 1]
+    last = shares[shares.size - 1]
+    later_shares_are_bounded(earlier, done, limits)
+    between = weight_of(earlier[done..])
+    prove later == between + last.weight and earlier[..done] == shares[..done]
+    one_more_share(so_far, weighted_sum(earlier), between, last, limits)
+  }
+}
+
+pub proof fn value_is_within_limits<P: Position>(position: P, depth: Int, limits: Limits) {
+  require keeps_rules(position, depth, limits)
+  decreases max(depth, 0)
+  claim is_within(full_value(position, depth), limits)
+
+  if depth > 0 {
+    if position.turn() is :player(moves) | :opponent(moves) {
+      prove every move in moves {
+        is_within(full_value(position.after_move(move), depth - 1), limits)
+      } by {
+        value_is_within_limits(position.after_move(move), depth - 1, limits)
+      }
+    }
+
+    if position.turn() is :chance(draws) {
+      prove every each in draws {
+        if each.weight > 0 {
+          is_within(full_value(position.after_draw(each.draw), depth - 1), limits)
+        }
+      } by {
+        if each.weight > 0 {
+          value_is_within_limits(position.after_draw(each.draw), depth - 1, limits)
+        }
+      }
+
+      later_shares_are_bounded(draw_values(position, draws, depth - 1), 0, limits)
+    }
+  }
+}

@@ -1,0 +1,46 @@
+// Why one draw's window can decide a whole chance event.
+
+part of window
+
+proof fn mean_follows_value(progress: Progress, a: Ratio, b: Ratio, later_score: Int) {
+  require progress.is_valid()
+  claim progress.mean_if(a, later_score).at_most(progress.mean_if(b, later_score)) == a.at_most(b)
+
+  weight = progress.weight.value()
+  others = progress.others_if(later_score)
+  ratio.scaling_keeps_order(a, b, weight)
+  ratio.adding_keeps_order(a.times(weight), b.times(weight), others)
+  ratio.scaling_keeps_order(
+    a.times(weight).plus(others),
+    b.times(weight).plus(others),
+    progress.total_weight.value(),
+  )
+}
+
+// `value` is what the current draw is really worth, and `mean` is what the event is.
+pub proof fn window_follows_mean(
+  event: Window,
+  draw: Window,
+  progress: Progress,
+  limits: Limits,
+  value: Ratio,
+  mean: Ratio,
+) {
+  require progress.is_valid(), draw.is_for_draw(event, progress, limits), is_within(value, limits)
+  require progress.mean_if(value, limits.lowest).at_most(mean),
+    mean.at_most(progress.mean_if(value, limits.highest))
+  claim if draw.is_missed(value, :too_low) { event.is_missed(mean, :too_low) }
+  claim if draw.is_missed(value, :too_high) { event.is_missed(mean, :too_high) }
+  claim if draw.contains(value) and progress.weight_after.value() == 0 { event.contains(mean) }
+
+  if draw.floor is some(floor) {
+    mean_follows_value(progress, value, floor.value(), limits.highest)
+  }
+
+  if draw.ceiling is some(ceiling) {
+    mean_follows_value(progress, ceiling.value(), value, limits.lowest)
+  }
+
+  mean_follows_value(progress, exactly(limits.lowest), value, limits.highest)
+  mean_follows_value(progress, value, exactly(limits.highest), limits.lowest)
+}

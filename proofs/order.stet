@@ -1,0 +1,63 @@
+// The usual laws of order, for ratios.
+
+part of ratio
+
+pub proof fn order_is_total(a: Ratio, b: Ratio) {
+  about a.at_most(b)
+  claim a.at_most(b) or b.at_most(a)
+}
+
+pub proof fn order_is_transitive(a: Ratio, b: Ratio, c: Ratio) {
+  about a.at_most(b), b.at_most(c)
+  claim if a.at_most(b) and b.at_most(c) { a.at_most(c) }
+}
+
+pub proof fn adding_keeps_order(a: Ratio, b: Ratio, addend: Ratio) {
+  claim a.plus(addend).at_most(b.plus(addend)) == a.at_most(b)
+  claim addend.plus(a).at_most(addend.plus(b)) == a.at_most(b)
+}
+
+pub proof fn scaling_keeps_order(a: Ratio, b: Ratio, n: Int) {
+  require n > 0
+  claim a.times(n).at_most(b.times(n)) == a.at_most(b)
+  claim a.over(n).at_most(b.over(n)) == a.at_most(b)
+}
+
+pub proof fn sums_keep_order(a: Ratio, b: Ratio, c: Ratio, d: Ratio) {
+  require a.at_most(b), c.at_most(d)
+  claim a.plus(c).at_most(b.plus(d))
+
+  adding_keeps_order(a, b, c)
+  adding_keeps_order(c, d, b)
+  order_is_transitive(a.plus(c), b.plus(c), b.plus(d))
+}
+
+pub proof fn wholes_add(a: Ratio, m: Int, n: Int) {
+  claim a.plus(exactly(m)).plus(exactly(n)) == a.plus(exactly(m + n))
+}
+
+pub proof fn over_undoes_times(a: Ratio, b: Ratio, n: Int) {
+  require n > 0
+  claim a.equals(b.over(n)) == a.times(n).equals(b)
+}
+
+pub proof fn plus_undoes_minus(a: Ratio, b: Ratio, difference: Ratio) {
+  require difference.equals(a.minus(b))
+  claim difference.plus(b).equals(a)
+
+  adding_keeps_order(difference, a.minus(b), b)
+  adding_keeps_order(a.minus(b), difference, b)
+  prove a.minus(b).plus(b).equals(a)
+}
+
+pub proof fn sums_of_equals(a: Ratio, b: Ratio, c: Ratio, d: Ratio) {
+  require a.equals(b), c.equals(d)
+  claim a.plus(c).equals(b.plus(d))
+
+  sums_keep_order(a, b, c, d)
+  sums_keep_order(b, a, d, c)
+}
+
+pub proof fn sums_regroup(a: Ratio, b: Ratio, c: Ratio) {
+  claim a.plus(b).plus(c) == b.plus(a.plus(c))
+}
