@@ -1,16 +1,33 @@
 // The search itself.
 
+part proofs/search
+
 import ./fraction { Fraction }
+import ./full_search {
+  best_of, draw_values, first_best, full_move, full_value, move_values, prefers,
+}
+import ./proofs/bounds
+import ./ratio { Ratio, Share, exactly, weight_of, weighted_mean, weighted_sum }
 import ./game { GameError, Limits, Position, Side, Weighted }
 import ./tally { Part, Tally }
 import ./whole { Whole }
-import ./window { Miss, Progress, Window }
+import ./window { Miss, Progress, Window, window_follows_mean }
 
 // What a position is worth, and how to get that.
 pub data Outlook<Move: Owned> { best_move: Move?, value: Fraction, tally: Tally }
 
 // A position is only worked out in full if its value is inside the window.
 pub type Verdict<Move: Owned> = inside(Outlook<Move>) | outside(Miss)
+
+// Whether a verdict agrees with the value and the move that a full search finds.
+pub spec fn Verdict.is_right(self, window: Window, value: Ratio, move: Move?) -> Bool {
+  match self {
+    :inside(outlook) => window.contains(value)
+      and outlook.value.value().equals(value)
+      and identical(outlook.best_move, move)
+    :outside(miss) => window.is_missed(value, miss)
+  }
+}
 
 pub data Search { limits: Limits, examined: Int = 0 }
 
@@ -20,6 +37,14 @@ pub fn Search.explore<P: Position>(
   depth: Size,
   window: Window,
 ) -> Verdict<P.Move> fails GameError<P> {
+  decreases (depth, 0)
+  claim terminates
+  claim @limits == old @limits
+  claim if fails error { full_search.is_real(error, @limits) }
+  claim if full_search.keeps_rules(position, depth, @limits) {
+    succeeds and result.is_right(window, full_value(position, depth), full_move(position, depth))
+  }
+
   @examined += 1
   match game.turn_within(position, depth) {
     :over => {
@@ -42,12 +67,34 @@ fn Search.choose<P: Position>(
   depth_left: Size,
   window: Window,
 ) -> Verdict<P.Move> fails GameError<P> {
+  spec values = move_values(position, moves, depth_left)
+  spec is_valid = full_search.moves_keep_rules(position, moves, depth_left, old @limits)
+  proved require position.turn() is :player(listed) | :opponent(listed)
+    and listed.size == moves.size
+  decreases (depth_left, 1)
+  claim @limits == old @limits
+  claim if fails error { full_search.is_real(error, @limits) }
+  claim if is_valid {
+    succeeds and result.is_right(window, best_of(side, values), moves.get(first_best(side, values)))
+  }
+
+  proof if is_valid {
+    bounds.moves_are_within_limits(position, moves, depth_left, @limits)
+  }
+
   game.check_moves(position, moves)
   no_better: Miss = if side is :player { :too_low } else { :too_high }
   ideal = Fraction(if side is :player { @limits.highest } else { @limits.lowest })
   var verdict: Verdict<P.Move> = :outside(no_better), narrowed = copy window
-  for move in moves {
-    match take @explore(position.after_move(move), depth_left, narrowed) {
+  for done, move in moves {
+    invariant @limits == old @limits
+    invariant if is_valid {
+      is_best_so_far(verdict, narrowed, window, side, moves, values, done)
+    }
+
+    moved = position.after_move(move)
+    prove values[done] == full_value(moved, depth_left)
+    match take @explore(moved, depth_left, narrowed) {
       // If the move is too good, the other side won't let the game come here.
       :outside(miss) => if miss != no_better { return :outside(miss) }
       :inside(next) => {
@@ -69,20 +116,61 @@ fn Search.average<P: Position>(
   depth_left: Size,
   window: Window,
 ) -> Verdict<P.Move> fails GameError<P> {
+  spec shares = draw_values(position, draws, depth_left)
+  spec is_valid = full_search.draws_keep_rules(position, draws, depth_left, old @limits)
+  proved require position.turn() is :chance(listed) and identical(listed, draws)
+  decreases (depth_left, 1)
+  claim @limits == old @limits
+  claim if fails error { full_search.is_real(error, @limits) }
+  claim if is_valid {
+    succeeds and result.is_right(window, weighted_mean(shares), none)
+  }
+
+  proof if is_valid {
+    bounds.draws_are_within_limits(position, draws, depth_left, @limits)
+  }
+
   total_weight = game.checked_total_weight(position, draws)
   var sum = Fraction(0), weight_after = copy total_weight, parts = List<Part>()
-  for each in draws {
+  prove total_weight.value() == weight_of(shares)
+  for at, each in draws {
+    invariant @limits == old @limits
+    invariant weight_after.value() == weight_of(shares[at..])
+    invariant if is_valid { sum.value().equals(weighted_sum(shares[..at])) }
+    invariant if is_valid and weight_after.value() == 0 { window.contains(weighted_mean(shares)) }
+
+    prove shares[at].weight == each.weight
+      and weight_of(shares[at..]) == each.weight + weight_of(shares[at + 1..])
+    proof if each.weight == 0 { ratio.sum_skips_share(shares, at) }
     if each.weight == 0 { continue }
     weight = Whole(each.weight)
     weight_after = weight_after.sub(weight)
-    needed = window.for_draw(Progress { total_weight, sum, weight, weight_after }, @limits)
-    match take @explore(position.after_draw(each.draw), depth_left, needed) {
+    progress = Progress { total_weight, sum, weight, weight_after }
+    needed = window.for_draw(progress, @limits)
+    proof if is_valid {
+      draw_decides_event(window, needed, progress, @limits, shares, at)
+    }
+
+    drawn = position.after_draw(each.draw)
+    prove shares[at].value == full_value(drawn, depth_left)
+    match take @explore(drawn, depth_left, needed) {
       :outside(miss) => return :outside(miss)
       :inside(next) => {
-        sum = sum.add(next.value.times(weight))
+        prove if is_valid {
+          next.value.value().equals(shares[at].value) and needed.contains(shares[at].value)
+        }
+
+        added = next.value.times(weight)
+        proof ratio.sum_takes_share(shares, at, sum.value(), next.value.value(), added.value())
+        sum = sum.add(added)
+        prove if is_valid { sum.value().equals(weighted_sum(shares[..at + 1])) }
         parts.push(Part { weight: each.weight, tally: next.tally })
       }
     }
+  }
+
+  proof if is_valid {
+    ratio.scaling_equals(sum.value(), weighted_sum(shares), total_weight.value())
   }
 
   :inside(Outlook { best_move: none, value: sum.over(total_weight), tally: Tally.mix(parts) })

@@ -75,19 +75,38 @@ pub spec fn is_within(value: Ratio, limits: Limits) -> Bool {
 
 // Whether every position that can be reached within the depth keeps the rules.
 pub spec fn keeps_rules<P: Position>(position: P, depth: Int, limits: Limits) -> Bool {
-  decreases depth
+  decreases (max(depth, 0), 0)
 
   is_score_allowed = limits.lowest <= position.score() <= limits.highest
   if depth <= 0 { return is_score_allowed }
   match position.turn() {
     :over => is_score_allowed
-    :player(moves) | :opponent(moves) => moves.size > 0
-      and every move in moves { keeps_rules(position.after_move(move), depth - 1, limits) }
-    :chance(draws) => are_weights_allowed(draws) and every each in draws {
-      if each.weight > 0 {
-        keeps_rules(position.after_draw(each.draw), depth - 1, limits)
-      }
-    }
+    :player(moves) | :opponent(moves) => moves_keep_rules(position, moves, depth - 1, limits)
+    :chance(draws) => draws_keep_rules(position, draws, depth - 1, limits)
+  }
+}
+
+pub spec fn moves_keep_rules<P: Position>(
+  position: P,
+  moves: [P.Move],
+  depth: Int,
+  limits: Limits,
+) -> Bool {
+  decreases (max(depth, 0), 1)
+
+  moves.size > 0 and every move in moves { keeps_rules(position.after_move(move), depth, limits) }
+}
+
+pub spec fn draws_keep_rules<P: Position>(
+  position: P,
+  draws: [Weighted<P.Draw>],
+  depth: Int,
+  limits: Limits,
+) -> Bool {
+  decreases (max(depth, 0), 1)
+
+  are_weights_allowed(draws) and every each in draws {
+    if each.weight > 0 { keeps_rules(position.after_draw(each.draw), depth, limits) }
   }
 }
 

@@ -40,6 +40,13 @@ pub data Answer<Move: Owned> {
 // a rule.
 pub fn search<P: Position>(position: P, depth: Size, limits: Limits) -> Answer<P.Move>
     fails GameError<P> {
+  claim if keeps_rules(position, depth, limits) {
+    succeeds
+      and result.expected_score.value().equals(full_search.full_value(position, depth))
+      and identical(result.best_move, full_search.full_move(position, depth))
+  }
+
+  claim if fails error { full_search.is_real(error, limits) }
   claim if succeeds { tally.is_distribution(result.spread) }
 
   var state = Search { limits }

@@ -1,8 +1,12 @@
 // Why the limits on scores also limit the values that a search hasn't worked out yet.
 
-import ../full_search { draw_values, full_value, is_within, keeps_rules, move_values }
-import ../game { Limits, Position }
-import ../ratio { Ratio, Share, exactly, sums_keep_order, weight_of, weighted_sum, wholes_add }
+import ../full_search {
+  draw_values, draws_keep_rules, full_value, is_within, keeps_rules, move_values, moves_keep_rules,
+}
+import ../game { Limits, Position, Weighted }
+import ../ratio {
+  Ratio, Share, exactly, sums_keep_order, weight_of, weighted_mean, weighted_sum, wholes_add,
+}
 
 pub spec fn are_within(shares: [Share], limits: Limits) -> Bool {
   every share in shares {
@@ -52,32 +56,64 @@ pub proof fn later_shares_are_bounded(shares: [Share], done: Int, limits: Limits
   }
 }
 
+proof fn mean_is_within_limits(shares: [Share], limits: Limits) {
+  require are_within(shares, limits), weight_of(shares) > 0
+  claim is_within(weighted_mean(shares), limits)
+
+  later_shares_are_bounded(shares, 0, limits)
+  prove is_reachable(exactly(0), weighted_sum(shares), weight_of(shares), limits)
+}
+
 pub proof fn value_is_within_limits<P: Position>(position: P, depth: Int, limits: Limits) {
   require keeps_rules(position, depth, limits)
-  decreases max(depth, 0)
+  decreases (max(depth, 0), 0)
   claim is_within(full_value(position, depth), limits)
 
-  if depth > 0 {
-    if position.turn() is :player(moves) | :opponent(moves) {
-      prove every move in moves {
-        is_within(full_value(position.after_move(move), depth - 1), limits)
-      } by {
-        value_is_within_limits(position.after_move(move), depth - 1, limits)
-      }
+  if depth > 0 and position.turn() is :player(moves) | :opponent(moves) {
+    moves_are_within_limits(position, moves, depth - 1, limits)
+  }
+
+  if depth > 0 and position.turn() is :chance(draws) {
+    draws_are_within_limits(position, draws, depth - 1, limits)
+    mean_is_within_limits(draw_values(position, draws, depth - 1), limits)
+  }
+}
+
+pub proof fn moves_are_within_limits<P: Position>(
+  position: P,
+  moves: [P.Move],
+  depth: Int,
+  limits: Limits,
+) {
+  require moves_keep_rules(position, moves, depth, limits)
+  decreases (max(depth, 0), 1)
+  claim every value in move_values(position, moves, depth) { is_within(value, limits) }
+
+  prove every move in moves {
+    is_within(full_value(position.after_move(move), depth), limits)
+  } by {
+    value_is_within_limits(position.after_move(move), depth, limits)
+  }
+}
+
+pub proof fn draws_are_within_limits<P: Position>(
+  position: P,
+  draws: [Weighted<P.Draw>],
+  depth: Int,
+  limits: Limits,
+) {
+  require draws_keep_rules(position, draws, depth, limits)
+  decreases (max(depth, 0), 1)
+  claim are_within(draw_values(position, draws, depth), limits)
+  claim weight_of(draw_values(position, draws, depth)) > 0
+
+  prove every each in draws {
+    if each.weight > 0 {
+      is_within(full_value(position.after_draw(each.draw), depth), limits)
     }
-
-    if position.turn() is :chance(draws) {
-      prove every each in draws {
-        if each.weight > 0 {
-          is_within(full_value(position.after_draw(each.draw), depth - 1), limits)
-        }
-      } by {
-        if each.weight > 0 {
-          value_is_within_limits(position.after_draw(each.draw), depth - 1, limits)
-        }
-      }
-
-      later_shares_are_bounded(draw_values(position, draws, depth - 1), 0, limits)
+  } by {
+    if each.weight > 0 {
+      value_is_within_limits(position.after_draw(each.draw), depth, limits)
     }
   }
 }

@@ -61,3 +61,34 @@ pub proof fn sums_of_equals(a: Ratio, b: Ratio, c: Ratio, d: Ratio) {
 pub proof fn sums_regroup(a: Ratio, b: Ratio, c: Ratio) {
   claim a.plus(b).plus(c) == b.plus(a.plus(c))
 }
+
+pub proof fn scaling_equals(a: Ratio, b: Ratio, n: Int) {
+  require n > 0, a.equals(b)
+  claim a.times(n).equals(b.times(n)) and a.over(n).equals(b.over(n))
+
+  scaling_keeps_order(a, b, n)
+  scaling_keeps_order(b, a, n)
+}
+
+// Adding one more share to a running sum keeps it equal to the weighted sum so far.
+pub proof fn sum_takes_share(shares: [Share], at: Int, sum: Ratio, value: Ratio, added: Ratio) {
+  require 0 <= at < shares.size, shares[at].weight > 0
+  claim if sum.equals(weighted_sum(shares[..at]))
+      and value.equals(shares[at].value)
+      and added.equals(value.times(shares[at].weight)) {
+    sum.plus(added).equals(weighted_sum(shares[..at + 1]))
+  }
+
+  share = shares[at].value.times(shares[at].weight)
+  if sum.equals(weighted_sum(shares[..at]))
+      and value.equals(shares[at].value)
+      and added.equals(value.times(shares[at].weight)) {
+    scaling_equals(value, shares[at].value, shares[at].weight)
+    sums_of_equals(sum, weighted_sum(shares[..at]), added, share)
+  }
+}
+
+pub proof fn sum_skips_share(shares: [Share], at: Int) {
+  require 0 <= at < shares.size, shares[at].weight == 0
+  claim weighted_sum(shares[..at]).equals(weighted_sum(shares[..at + 1]))
+}
