@@ -9,7 +9,7 @@ import ./full_search {
 import ./proofs/bounds
 import ./ratio { Ratio, Share, exactly, weight_of, weighted_mean, weighted_sum }
 import ./game { GameError, Limits, Position, Side, Weighted }
-import ./tally { Part, Tally }
+import ./tally { Part, Tally, means_of }
 import ./whole { Whole }
 import ./window { Miss, Progress, Window, window_follows_mean }
 
@@ -29,6 +29,10 @@ pub spec fn Verdict.is_right(self, window: Window, value: Ratio, move: Move?) ->
   }
 }
 
+pub spec fn Verdict.has_right_mean(self) -> Bool {
+  if self is :inside(outlook) { outlook.tally.mean().equals(outlook.value.value()) } else { true }
+}
+
 pub data Search { limits: Limits, examined: Int = 0 }
 
 pub fn Search.explore<P: Position>(
@@ -40,6 +44,7 @@ pub fn Search.explore<P: Position>(
   decreases (depth, 0)
   claim terminates
   claim @limits == old @limits
+  claim if succeeds { result.has_right_mean() }
   claim if fails error { full_search.is_real(error, @limits) }
   claim if full_search.keeps_rules(position, depth, @limits) {
     succeeds and result.is_right(window, full_value(position, depth), full_move(position, depth))
@@ -73,6 +78,7 @@ fn Search.choose<P: Position>(
     and listed.size == moves.size
   decreases (depth_left, 1)
   claim @limits == old @limits
+  claim if succeeds { result.has_right_mean() }
   claim if fails error { full_search.is_real(error, @limits) }
   claim if is_valid {
     succeeds and result.is_right(window, best_of(side, values), moves.get(first_best(side, values)))
@@ -88,6 +94,7 @@ fn Search.choose<P: Position>(
   var verdict: Verdict<P.Move> = :outside(no_better), narrowed = copy window
   for done, move in moves {
     invariant @limits == old @limits
+    invariant verdict.has_right_mean()
     invariant if is_valid {
       is_best_so_far(verdict, narrowed, window, side, moves, values, done)
     }
@@ -121,6 +128,7 @@ fn Search.average<P: Position>(
   proved require position.turn() is :chance(listed) and identical(listed, draws)
   decreases (depth_left, 1)
   claim @limits == old @limits
+  claim if succeeds { result.has_right_mean() }
   claim if fails error { full_search.is_real(error, @limits) }
   claim if is_valid {
     succeeds and result.is_right(window, weighted_mean(shares), none)
@@ -135,6 +143,8 @@ fn Search.average<P: Position>(
   prove total_weight.value() == weight_of(shares)
   for at, each in draws {
     invariant @limits == old @limits
+    invariant sum.value().equals(weighted_sum(means_of(parts)))
+    invariant weight_of(means_of(parts)) + weight_after.value() == total_weight.value()
     invariant weight_after.value() == weight_of(shares[at..])
     invariant if is_valid { sum.value().equals(weighted_sum(shares[..at])) }
     invariant if is_valid and weight_after.value() == 0 { window.contains(weighted_mean(shares)) }
@@ -162,9 +172,20 @@ fn Search.average<P: Position>(
 
         added = next.value.times(weight)
         proof ratio.sum_takes_share(shares, at, sum.value(), next.value.value(), added.value())
+        spec means = means_of(parts) + [Share { weight: each.weight, value: next.tally.mean() }]
+        prove means[..parts.size] == means_of(parts)
+        proof ratio.sum_takes_share(
+          means,
+          parts.size,
+          sum.value(),
+          next.value.value(),
+          added.value(),
+        )
         sum = sum.add(added)
         prove if is_valid { sum.value().equals(weighted_sum(shares[..at + 1])) }
         parts.push(Part { weight: each.weight, tally: next.tally })
+        prove means_of(parts) == means[..parts.size]
+        prove sum.value().equals(weighted_sum(means[..parts.size]))
       }
     }
   }
@@ -173,5 +194,6 @@ fn Search.average<P: Position>(
     ratio.scaling_equals(sum.value(), weighted_sum(shares), total_weight.value())
   }
 
+  proof ratio.scaling_equals(sum.value(), weighted_sum(means_of(parts)), total_weight.value())
   :inside(Outlook { best_move: none, value: sum.over(total_weight), tally: Tally.mix(parts) })
 }

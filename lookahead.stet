@@ -48,6 +48,9 @@ pub fn search<P: Position>(position: P, depth: Size, limits: Limits) -> Answer<P
 
   claim if fails error { full_search.is_real(error, limits) }
   claim if succeeds { tally.is_distribution(result.spread) }
+  claim if succeeds {
+    tally.mean_score(result.spread).equals(result.expected_score.value())
+  }
 
   var state = Search { limits }
   :inside(outlook) = state.explore(position, depth, Window {})

@@ -1,7 +1,9 @@
 // The spread of the scores that a position can lead to.
 
+part proofs/means
+
 import ./fraction { Fraction }
-import ./ratio { Ratio, exactly }
+import ./ratio { Ratio, Share, exactly, weight_of, weighted_mean, weighted_sum }
 import ./whole { Whole }
 
 pub data Outcome { score: Int, probability: Fraction }
@@ -18,22 +20,30 @@ data Count { score: Int, ways: Whole }
 pub data Part { weight: Int, tally: Tally } where weight > 0
 
 pub fn Tally.certain(score: Int) -> Tally {
+  claim result.mean() == exactly(score)
+
   Tally { counts: [Count { score, ways: Whole(1) }], total: Whole(1) }
 }
 
 // Returns the tally of a chance event.
 pub fn Tally.mix(parts: [Part]) -> Tally {
   require not parts.is_empty()
+  spec shares = means_of(parts)
+  claim result.mean().equals(weighted_mean(shares))
 
   unit = common_total(parts)
   var counts = List<Count>(), total = Whole(0)
   for done, part in parts {
     invariant total_ways(counts) == total.value() and all_possible(counts)
-    invariant total.value() >= done
+    invariant total.value() >= done and total.value() == weight_of(shares[..done]) * unit.value()
+    invariant are_points_of(total_points(counts), shares[..done], unit.value())
 
     share = unit.mul(Whole(part.weight))
     scale = share.div_exact(part.tally.total)
+    spec before = total_points(counts)
     for at, count in part.tally.counts {
+      invariant total_points(counts)
+        == before + total_points(part.tally.counts[..at]) * scale.value()
       invariant all_possible(counts)
       invariant total_ways(counts)
         == total.value() + total_ways(part.tally.counts[..at]) * scale.value()
@@ -42,8 +52,10 @@ pub fn Tally.mix(parts: [Part]) -> Tally {
     }
 
     total = total.add(share)
+    proof points_take_share(before, shares, done, unit.value(), scale.value())
   }
 
+  proof points_give_mean(total_points(counts), shares, unit.value())
   Tally { counts: merge_equal_scores(counts), total }
 }
 
@@ -67,13 +79,14 @@ fn common_total(parts: [Part]) -> Whole {
 fn merge_equal_scores(take counts: List<Count>) -> List<Count> {
   proved require all_possible(counts)
   claim all_possible(result) and each_score_once(result)
-  claim total_ways(result) == total_ways(counts)
+  claim total_ways(result) == total_ways(counts) and total_points(result) == total_points(counts)
 
   var sorted = counts, merged = List<Count>()
   sorted.sort_by_int(count => count.score)
   for at, count in sorted {
     invariant all_possible(merged) and each_score_once(merged)
     invariant total_ways(merged) == total_ways(sorted[..at])
+    invariant total_points(merged) == total_points(sorted[..at])
     invariant if merged.last() is some(top) { at > 0 and top.score == sorted[at - 1].score }
 
     if edit merged.last() is some(last) and last.score == count.score {
@@ -87,20 +100,21 @@ fn merge_equal_scores(take counts: List<Count>) -> List<Count> {
 }
 
 pub fn Tally.spread(self) -> List<Outcome> {
-  claim is_distribution(result)
+  claim is_distribution(result) and mean_score(result).equals(@mean())
 
   var outcomes = List<Outcome>()
   for at, count in @counts {
     invariant outcomes.size == at
+    invariant has_same_totals(outcomes, @counts[..at], @total.value())
     invariant every i in 0..at {
       outcomes[i].score == @counts[i].score and outcomes[i].probability.value().top > 0
     }
 
-    invariant total_probability(outcomes)
-      .equals(exactly(total_ways(@counts[..at])).over(@total.value()))
-
     probability = fraction.from_whole(count.ways).over(@total)
-    outcomes.push(Outcome { score: count.score, probability })
+    outcome = Outcome { score: count.score, probability }
+    proof outcome_adds_count(outcomes, outcome, @counts[..at], count, @total.value())
+    prove @counts[..at + 1] == @counts[..at] + [count]
+    outcomes.push(outcome)
   }
 
   outcomes
@@ -111,6 +125,23 @@ pub spec fn is_distribution(outcomes: [Outcome]) -> Bool {
   total_probability(outcomes).equals(exactly(1))
     and (every outcome in outcomes { exactly(0).below(outcome.probability.value()) })
     and every i in 1..outcomes.size { outcomes[i - 1].score < outcomes[i].score }
+}
+
+pub spec fn mean_score(outcomes: [Outcome]) -> Ratio {
+  last = outcomes.last() else return exactly(0)
+  mean_score(outcomes[..outcomes.size - 1]).plus(last.probability.value().times(last.score))
+}
+
+pub spec fn Tally.mean(self) -> Ratio {
+  Ratio { top: total_points(@counts), bottom: @total.value() }
+}
+
+pub spec fn means_of(parts: [Part]) -> [Share] {
+  parts.map(part => Share { weight: part.weight, value: part.tally.mean() })
+}
+
+spec fn total_points(counts: [Count]) -> Int {
+  counts.sum(count => count.score * count.ways.value())
 }
 
 spec fn total_probability(outcomes: [Outcome]) -> Ratio {
