@@ -29,8 +29,12 @@ pub spec fn Verdict.is_right(self, window: Window, value: Ratio, move: Move?) ->
   }
 }
 
-pub spec fn Verdict.has_right_mean(self) -> Bool {
-  if self is :inside(outlook) { outlook.tally.mean().equals(outlook.value.value()) } else { true }
+pub spec fn Verdict.has_right_tally(self, limits: Limits) -> Bool {
+  if self is :inside(outlook) {
+    outlook.tally.is_within(limits) and outlook.tally.mean().equals(outlook.value.value())
+  } else {
+    true
+  }
 }
 
 pub data Search { limits: Limits, examined: Int = 0 }
@@ -44,7 +48,7 @@ pub fn Search.explore<P: Position>(
   decreases (depth, 0)
   claim terminates
   claim @limits == old @limits
-  claim if succeeds { result.has_right_mean() }
+  claim if succeeds { result.has_right_tally(@limits) }
   claim if fails error { full_search.is_real(error, @limits) }
   claim if full_search.keeps_rules(position, depth, @limits) {
     succeeds and result.is_right(window, full_value(position, depth), full_move(position, depth))
@@ -78,7 +82,7 @@ fn Search.choose<P: Position>(
     and listed.size == moves.size
   decreases (depth_left, 1)
   claim @limits == old @limits
-  claim if succeeds { result.has_right_mean() }
+  claim if succeeds { result.has_right_tally(@limits) }
   claim if fails error { full_search.is_real(error, @limits) }
   claim if is_valid {
     succeeds and result.is_right(window, best_of(side, values), moves.get(first_best(side, values)))
@@ -94,7 +98,7 @@ fn Search.choose<P: Position>(
   var verdict: Verdict<P.Move> = :outside(no_better), narrowed = copy window
   for done, move in moves {
     invariant @limits == old @limits
-    invariant verdict.has_right_mean()
+    invariant verdict.has_right_tally(@limits)
     invariant if is_valid {
       is_best_so_far(verdict, narrowed, window, side, moves, values, done)
     }
@@ -128,7 +132,7 @@ fn Search.average<P: Position>(
   proved require position.turn() is :chance(listed) and identical(listed, draws)
   decreases (depth_left, 1)
   claim @limits == old @limits
-  claim if succeeds { result.has_right_mean() }
+  claim if succeeds { result.has_right_tally(@limits) }
   claim if fails error { full_search.is_real(error, @limits) }
   claim if is_valid {
     succeeds and result.is_right(window, weighted_mean(shares), none)
@@ -143,6 +147,7 @@ fn Search.average<P: Position>(
   prove total_weight.value() == weight_of(shares)
   for at, each in draws {
     invariant @limits == old @limits
+    invariant every part in parts { part.tally.is_within(@limits) }
     invariant sum.value().equals(weighted_sum(means_of(parts)))
     invariant weight_of(means_of(parts)) + weight_after.value() == total_weight.value()
     invariant weight_after.value() == weight_of(shares[at..])

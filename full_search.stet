@@ -138,3 +138,22 @@ pub spec fn are_weights_allowed<Draw: Owned>(draws: [Weighted<Draw>]) -> Bool {
 pub spec fn total_weight<Draw: Owned>(draws: [Weighted<Draw>]) -> Int {
   draws.sum(each => each.weight)
 }
+
+// A check on the definitions above: the move is one that the side can play, it's worth the
+// position's value, and the side would like no other move better.
+pub proof fn move_is_best<P: Position>(position: P, depth: Int, side: Side, moves: [P.Move]) {
+  require depth > 0, moves.size > 0
+  require match position.turn() {
+    :player(listed) => side is :player and identical(listed, moves)
+    :opponent(listed) => side is :opponent and identical(listed, moves)
+    :chance(_) | :over => false
+  }
+
+  spec value = full_value(position, depth)
+  claim full_move(position, depth) is some(best)
+    and moves.any(move => identical(move, best))
+    and full_value(position.after_move(best), depth - 1) == value
+  claim every move in moves {
+    not prefers(side, full_value(position.after_move(move), depth - 1), value)
+  }
+}

@@ -47,6 +47,10 @@ pub fn search<P: Position>(position: P, depth: Size, limits: Limits) -> Answer<P
   }
 
   claim if fails error { full_search.is_real(error, limits) }
+  claim if succeeds {
+    every outcome in result.spread { limits.lowest <= outcome.score <= limits.highest }
+  }
+
   claim if succeeds { tally.is_distribution(result.spread) }
   claim if succeeds {
     tally.mean_score(result.spread).equals(result.expected_score.value())

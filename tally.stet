@@ -3,6 +3,7 @@
 part proofs/means
 
 import ./fraction { Fraction }
+import ./game { Limits }
 import ./ratio { Ratio, Share, exactly, weight_of, weighted_mean, weighted_sum }
 import ./whole { Whole }
 
@@ -21,6 +22,9 @@ pub data Part { weight: Int, tally: Tally } where weight > 0
 
 pub fn Tally.certain(score: Int) -> Tally {
   claim result.mean() == exactly(score)
+  claim every limits: Limits {
+    result.is_within(limits) == (limits.lowest <= score <= limits.highest)
+  }
 
   Tally { counts: [Count { score, ways: Whole(1) }], total: Whole(1) }
 }
@@ -30,12 +34,19 @@ pub fn Tally.mix(parts: [Part]) -> Tally {
   require not parts.is_empty()
   spec shares = means_of(parts)
   claim result.mean().equals(weighted_mean(shares))
+  claim every limits: Limits {
+    if parts.all(part => part.tally.is_within(limits)) { result.is_within(limits) }
+  }
 
   unit = common_total(parts)
   var counts = List<Count>(), total = Whole(0)
   for done, part in parts {
     invariant total_ways(counts) == total.value() and all_possible(counts)
     invariant total.value() >= done and total.value() == weight_of(shares[..done]) * unit.value()
+    invariant every limits: Limits {
+      if parts.all(each => each.tally.is_within(limits)) { are_within(counts, limits) }
+    }
+
     invariant are_points_of(total_points(counts), shares[..done], unit.value())
 
     share = unit.mul(Whole(part.weight))
@@ -45,6 +56,10 @@ pub fn Tally.mix(parts: [Part]) -> Tally {
       invariant total_points(counts)
         == before + total_points(part.tally.counts[..at]) * scale.value()
       invariant all_possible(counts)
+      invariant every limits: Limits {
+        if parts.all(each => each.tally.is_within(limits)) { are_within(counts, limits) }
+      }
+
       invariant total_ways(counts)
         == total.value() + total_ways(part.tally.counts[..at]) * scale.value()
 
@@ -79,12 +94,20 @@ fn common_total(parts: [Part]) -> Whole {
 fn merge_equal_scores(take counts: List<Count>) -> List<Count> {
   proved require all_possible(counts)
   claim all_possible(result) and each_score_once(result)
+  claim every limits: Limits {
+    if are_within(counts, limits) { are_within(result, limits) }
+  }
+
   claim total_ways(result) == total_ways(counts) and total_points(result) == total_points(counts)
 
   var sorted = counts, merged = List<Count>()
   sorted.sort_by_int(count => count.score)
   for at, count in sorted {
     invariant all_possible(merged) and each_score_once(merged)
+    invariant every limits: Limits {
+      if are_within(sorted, limits) { are_within(merged, limits) }
+    }
+
     invariant total_ways(merged) == total_ways(sorted[..at])
     invariant total_points(merged) == total_points(sorted[..at])
     invariant if merged.last() is some(top) { at > 0 and top.score == sorted[at - 1].score }
@@ -101,6 +124,8 @@ fn merge_equal_scores(take counts: List<Count>) -> List<Count> {
 
 pub fn Tally.spread(self) -> List<Outcome> {
   claim is_distribution(result) and mean_score(result).equals(@mean())
+  claim result.size == @counts.size
+    and every i, outcome in result { outcome.score == @counts[i].score }
 
   var outcomes = List<Outcome>()
   for at, count in @counts {
@@ -134,6 +159,12 @@ pub spec fn mean_score(outcomes: [Outcome]) -> Ratio {
 
 pub spec fn Tally.mean(self) -> Ratio {
   Ratio { top: total_points(@counts), bottom: @total.value() }
+}
+
+pub spec fn Tally.is_within(self, limits: Limits) -> Bool { are_within(@counts, limits) }
+
+spec fn are_within(counts: [Count], limits: Limits) -> Bool {
+  every count in counts { limits.lowest <= count.score <= limits.highest }
 }
 
 pub spec fn means_of(parts: [Part]) -> [Share] {

@@ -3,7 +3,7 @@
 import big
 import lookahead { Fraction, Limits, check, search }
 import random
-import ./trees { Branch, Kind, Tree, leaf }
+import ./trees { Branch, Kind, Tree, chance, leaf, opponent }
 
 // A fraction that's never reduced.
 data Exact { top: big.Integer, bottom: big.Integer }
@@ -39,14 +39,14 @@ fn full_search(tree: Tree, depth: Int) -> Plain {
     return Plain { move: none, value: exact(tree.score), endings: [(tree.score, exact(1))] }
   }
 
-  below = tree.branches.map(branch => full_search(branch.tree, depth - 1))
   if tree.kind is :chance {
     var total = big.Integer.from_int(0), value = exact(0), endings = List<(Int, Exact)>()
     for branch in tree.branches { total = total.add_int(branch.weight) }
-    for i, branch in tree.branches {
-      value = value.plus(below[i].value.share(branch.weight, total))
+    for branch in tree.branches {
       if branch.weight == 0 { continue }
-      for (score, probability) in below[i].endings {
+      drawn = full_search(branch.tree, depth - 1)
+      value = value.plus(drawn.value.share(branch.weight, total))
+      for (score, probability) in drawn.endings {
         endings.push((score, probability.share(branch.weight, total)))
       }
     }
@@ -54,6 +54,7 @@ fn full_search(tree: Tree, depth: Int) -> Plain {
     return Plain { move: none, value, endings }
   }
 
+  below = tree.branches.map(branch => full_search(branch.tree, depth - 1))
   var best = 0
   for i, each in below {
     if tree.kind is :player and below[best].value.is_below(each.value) { best = i }
@@ -114,4 +115,46 @@ test "limits that allow only one score" (seed: u64, score: Int) {
   var rng = random.new(seed)
   tree = random_tree(edit rng, 4, [score], [1, 2])
   expect_same_as_full_search(tree, 4, Limits { lowest: score, highest: score })
+}
+
+// Gives each score outside the limits a new one inside them.
+fn mended(tree: Tree, limits: Limits, score: Int) -> Tree {
+  Tree {
+    kind: tree.kind,
+    score: if limits.lowest <= tree.score <= limits.highest { tree.score } else { score },
+    branches: tree.branches.map(branch => Branch {
+      ..branch,
+      tree: mended(branch.tree, limits, score),
+    }),
+  }
+}
+
+test "a bad score is reported, unless no allowed score there would change the answer" (seed: u64) {
+  limits = Limits { lowest: -2, highest: 2 }
+  var rng = random.new(seed)
+  tree = random_tree(edit rng, 3, [-2, -2, -1, -1, 0, 1, 1, 2, 2, each(-3, 3)], [1, 2])
+  answer = search(tree, 3, limits) catch error {
+    expect error.problem == :score_outside_limits(error.position.score, limits)
+    expect error.position.score.abs() == 3
+    return
+  }
+
+  for score in -2..=2 {
+    plain = full_search(mended(tree, limits, score), 3)
+    expect answer.best_move == plain.move and plain.value.matches(answer.expected_score)
+  }
+}
+
+test "any tree at all is answered or refused, without a panic" (tree: Tree) {
+  limits = Limits { lowest: -3, highest: 3 }
+  if check(tree, 4, limits) succeeds {
+    expect_same_as_full_search(tree, 4, limits)
+  } else if search(tree, 4, limits) returns answer {
+    expect answer.spread.all(outcome => -3 <= outcome.score <= 3)
+  }
+}
+
+test "a draw that can't happen may lead anywhere" {
+  tree = chance([(1, leaf(0)), (0, opponent([]))])
+  expect_same_as_full_search(tree, 4, Limits { lowest: -3, highest: 3 })
 }

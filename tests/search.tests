@@ -68,3 +68,17 @@ test "probabilities stay exact far beyond 64 bits" {
   expect "{answer.spread[0].probability}" == "{"9".repeat(50)}/1{"0".repeat(50)}"
   expect answer.spread[0].probability.add(answer.spread[1].probability) == Fraction(1)
 }
+
+test "a turn that can't be played is an error" {
+  expect search(player([opponent([])]), 2, limits) fails GameError { problem: :no_moves, .. }
+  expect search(die([]), 2, limits) fails GameError { problem: :no_possible_draw, .. }
+  expect search(chance([(0, leaf(1))]), 2, limits) fails GameError {
+    problem: :no_possible_draw,
+    ..,
+  }
+
+  expect search(chance([(2, leaf(1)), (-1, leaf(1))]), 2, limits) fails GameError {
+    problem: :negative_weight(-1),
+    ..,
+  }
+}
