@@ -1,4 +1,5 @@
-// The search itself.
+// The search itself. It examines each position at most once, and carries the spread of outcomes up
+// with the value, so that finding the spread takes no second pass.
 
 part proofs/search
 
@@ -6,9 +7,9 @@ import ./fraction { Fraction }
 import ./full_search {
   best_of, draw_values, first_best, full_move, full_value, move_values, prefers,
 }
+import ./game { GameError, Limits, Position, Side, Weighted }
 import ./proofs/bounds
 import ./ratio { Ratio, Share, exactly, weight_of, weighted_mean, weighted_sum }
-import ./game { GameError, Limits, Position, Side, Weighted }
 import ./tally { Part, Tally, means_of }
 import ./whole { Whole }
 import ./window { Miss, Progress, Window, window_follows_mean }
@@ -19,26 +20,9 @@ pub data Outlook<Move: Owned> { best_move: Move?, value: Fraction, tally: Tally 
 // A position is only worked out in full if its value is inside the window.
 pub type Verdict<Move: Owned> = inside(Outlook<Move>) | outside(Miss)
 
-// Whether a verdict agrees with the value and the move that a full search finds.
-pub spec fn Verdict.is_right(self, window: Window, value: Ratio, move: Move?) -> Bool {
-  match self {
-    :inside(outlook) => window.contains(value)
-      and outlook.value.value().equals(value)
-      and identical(outlook.best_move, move)
-    :outside(miss) => window.is_missed(value, miss)
-  }
-}
-
-pub spec fn Verdict.has_right_tally(self, limits: Limits) -> Bool {
-  if self is :inside(outlook) {
-    outlook.tally.is_within(limits) and outlook.tally.mean().equals(outlook.value.value())
-  } else {
-    true
-  }
-}
-
 pub data Search { limits: Limits, examined: Int = 0 }
 
+// allow(deep-input): The caller's `depth` limits the recursion.
 pub fn Search.explore<P: Position>(
   edit self,
   position: P,
@@ -68,6 +52,8 @@ pub fn Search.explore<P: Position>(
   }
 }
 
+// Finds the first of a side's best moves. Each move that's best so far narrows the window for the
+// rest.
 fn Search.choose<P: Position>(
   edit self,
   position: P,
@@ -97,7 +83,6 @@ fn Search.choose<P: Position>(
   ideal = Fraction(if side is :player { @limits.highest } else { @limits.lowest })
   var verdict: Verdict<P.Move> = :outside(no_better), narrowed = copy window
   for done, move in moves {
-    invariant @limits == old @limits
     invariant verdict.has_right_tally(@limits)
     invariant if is_valid {
       is_best_so_far(verdict, narrowed, window, side, moves, values, done)
@@ -120,6 +105,7 @@ fn Search.choose<P: Position>(
   verdict
 }
 
+// Works out a chance event, and stops at the first draw that puts it outside the window.
 fn Search.average<P: Position>(
   edit self,
   position: P,
@@ -171,26 +157,25 @@ fn Search.average<P: Position>(
     match take @explore(drawn, depth_left, needed) {
       :outside(miss) => return :outside(miss)
       :inside(next) => {
-        prove if is_valid {
-          next.value.value().equals(shares[at].value) and needed.contains(shares[at].value)
+        added = next.value.times(weight)
+        proof {
+          prove if is_valid {
+            needed.contains(shares[at].value) and next.value.value().equals(shares[at].value)
+          }
+
+          ratio.sum_takes_share(shares, at, sum.value(), next.value.value(), added.value())
+          sum_takes_part(
+            parts,
+            Part { weight: each.weight, tally: next.tally },
+            sum.value(),
+            next.value.value(),
+            added.value(),
+          )
         }
 
-        added = next.value.times(weight)
-        proof ratio.sum_takes_share(shares, at, sum.value(), next.value.value(), added.value())
-        spec means = means_of(parts) + [Share { weight: each.weight, value: next.tally.mean() }]
-        prove means[..parts.size] == means_of(parts)
-        proof ratio.sum_takes_share(
-          means,
-          parts.size,
-          sum.value(),
-          next.value.value(),
-          added.value(),
-        )
         sum = sum.add(added)
         prove if is_valid { sum.value().equals(weighted_sum(shares[..at + 1])) }
         parts.push(Part { weight: each.weight, tally: next.tally })
-        prove means_of(parts) == means[..parts.size]
-        prove sum.value().equals(weighted_sum(means[..parts.size]))
       }
     }
   }
@@ -201,4 +186,24 @@ fn Search.average<P: Position>(
 
   proof ratio.scaling_equals(sum.value(), weighted_sum(means_of(parts)), total_weight.value())
   :inside(Outlook { best_move: none, value: sum.over(total_weight), tally: Tally.mix(parts) })
+}
+
+// The claims above are written in terms of these definitions, which are never compiled.
+
+// Whether a verdict agrees with the value and the move that a full search finds.
+pub spec fn Verdict.is_right(self, window: Window, value: Ratio, move: Move?) -> Bool {
+  match self {
+    :inside(outlook) => window.contains(value)
+      and outlook.value.value().equals(value)
+      and identical(outlook.best_move, move)
+    :outside(miss) => window.is_missed(value, miss)
+  }
+}
+
+pub spec fn Verdict.has_right_tally(self, limits: Limits) -> Bool {
+  if self is :inside(outlook) {
+    outlook.tally.is_within(limits) and outlook.tally.mean().equals(outlook.value.value())
+  } else {
+    true
+  }
 }

@@ -2,15 +2,13 @@
 
 pub module
 
+import ./explore { Search }
 import ./fraction
 import ./full_search { keeps_rules }
 import ./game
+import ./ratio
 import ./tally
 import ./window { Window }
-import ./ratio
-import ./explore { Search }
-
-pub type Ratio = ratio.Ratio
 
 pub trait Position = game.Position
 pub type Turn<Move: Owned, Draw: Owned> = game.Turn<Move, Draw>
@@ -20,6 +18,9 @@ pub type Problem = game.Problem
 pub type GameError<P: Owned> = game.GameError<P>
 pub type Outcome = tally.Outcome
 pub type Fraction = fraction.Fraction
+
+// A Fraction's value in a claim.
+pub type Ratio = ratio.Ratio
 
 pub data Answer<Move: Owned> {
   // The best move for the side whose turn it is, or the first listed if several tie. It's none at a
@@ -40,6 +41,7 @@ pub data Answer<Move: Owned> {
 // a rule.
 pub fn search<P: Position>(position: P, depth: Size, limits: Limits) -> Answer<P.Move>
     fails GameError<P> {
+  // Pruning changes neither the value nor the move.
   claim if keeps_rules(position, depth, limits) {
     succeeds
       and result.expected_score.value().equals(full_search.full_value(position, depth))

@@ -80,8 +80,6 @@ fn common_total(parts: [Part]) -> Whole {
 
   var multiple = Whole(1)
   for part in parts {
-    invariant multiple.value() > 0
-
     total = part.tally.total
     if total != multiple {
       multiple = multiple.mul(total.div_exact(multiple.gcd(total)))
@@ -144,6 +142,8 @@ pub fn Tally.spread(self) -> List<Outcome> {
 
   outcomes
 }
+
+// The claims above are written in terms of these definitions, which are never compiled.
 
 // The probabilities are positive and add up to exactly one, and the scores rise.
 pub spec fn is_distribution(outcomes: [Outcome]) -> Bool {

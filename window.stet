@@ -98,6 +98,8 @@ pub spec fn Window.contains(self, value: Ratio) -> Bool {
 }
 
 pub spec fn Window.is_for_draw(self, event: Window, progress: Progress, limits: Limits) -> Bool {
+  opaque
+
   require progress.is_valid()
 
   is_floor_right = if event.floor is some(floor) {

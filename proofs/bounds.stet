@@ -4,9 +4,7 @@ import ../full_search {
   draw_values, draws_keep_rules, full_value, is_within, keeps_rules, move_values, moves_keep_rules,
 }
 import ../game { Limits, Position, Weighted }
-import ../ratio {
-  Ratio, Share, exactly, sums_keep_order, weight_of, weighted_mean, weighted_sum, wholes_add,
-}
+import ../ratio { Ratio, Share, exactly, sums_keep_order, weight_of, weighted_mean, weighted_sum }
 
 pub spec fn are_within(shares: [Share], limits: Limits) -> Bool {
   every share in shares {
@@ -35,8 +33,6 @@ proof fn one_more_share(start: Ratio, end: Ratio, weight: Int, share: Share, lim
   (low, high) = (limits.lowest, limits.highest)
   sums_keep_order(start.plus(exactly(weight * low)), end, exactly(share.weight * low), added)
   sums_keep_order(end, start.plus(exactly(weight * high)), added, exactly(share.weight * high))
-  wholes_add(start, weight * low, share.weight * low)
-  wholes_add(start, weight * high, share.weight * high)
 }
 
 pub proof fn later_shares_are_bounded(shares: [Share], done: Int, limits: Limits) {
@@ -51,7 +47,6 @@ pub proof fn later_shares_are_bounded(shares: [Share], done: Int, limits: Limits
     last = shares[shares.size - 1]
     later_shares_are_bounded(earlier, done, limits)
     between = weight_of(earlier[done..])
-    prove later == between + last.weight and earlier[..done] == shares[..done]
     one_more_share(so_far, weighted_sum(earlier), between, last, limits)
   }
 }

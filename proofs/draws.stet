@@ -8,7 +8,6 @@ proof fn mean_follows_value(progress: Progress, a: Ratio, b: Ratio, later_score:
 
   weight = progress.weight.value()
   others = progress.others_if(later_score)
-  ratio.scaling_keeps_order(a, b, weight)
   ratio.adding_keeps_order(a.times(weight), b.times(weight), others)
   ratio.scaling_keeps_order(
     a.times(weight).plus(others),
@@ -41,6 +40,5 @@ pub proof fn window_follows_mean(
     mean_follows_value(progress, ceiling.value(), value, limits.lowest)
   }
 
-  mean_follows_value(progress, exactly(limits.lowest), value, limits.highest)
   mean_follows_value(progress, value, exactly(limits.highest), limits.lowest)
 }

@@ -27,13 +27,7 @@ pub proof fn sums_keep_order(a: Ratio, b: Ratio, c: Ratio, d: Ratio) {
   require a.at_most(b), c.at_most(d)
   claim a.plus(c).at_most(b.plus(d))
 
-  adding_keeps_order(a, b, c)
   adding_keeps_order(c, d, b)
-  order_is_transitive(a.plus(c), b.plus(c), b.plus(d))
-}
-
-pub proof fn wholes_add(a: Ratio, m: Int, n: Int) {
-  claim a.plus(exactly(m)).plus(exactly(n)) == a.plus(exactly(m + n))
 }
 
 pub proof fn over_undoes_times(a: Ratio, b: Ratio, n: Int) {
@@ -44,18 +38,11 @@ pub proof fn over_undoes_times(a: Ratio, b: Ratio, n: Int) {
 pub proof fn plus_undoes_minus(a: Ratio, b: Ratio, difference: Ratio) {
   require difference.equals(a.minus(b))
   claim difference.plus(b).equals(a)
-
-  adding_keeps_order(difference, a.minus(b), b)
-  adding_keeps_order(a.minus(b), difference, b)
-  prove a.minus(b).plus(b).equals(a)
 }
 
 pub proof fn sums_of_equals(a: Ratio, b: Ratio, c: Ratio, d: Ratio) {
   require a.equals(b), c.equals(d)
   claim a.plus(c).equals(b.plus(d))
-
-  sums_keep_order(a, b, c, d)
-  sums_keep_order(b, a, d, c)
 }
 
 pub proof fn sums_regroup(a: Ratio, b: Ratio, c: Ratio) {
@@ -65,9 +52,6 @@ pub proof fn sums_regroup(a: Ratio, b: Ratio, c: Ratio) {
 pub proof fn scaling_equals(a: Ratio, b: Ratio, n: Int) {
   require n > 0, a.equals(b)
   claim a.times(n).equals(b.times(n)) and a.over(n).equals(b.over(n))
-
-  scaling_keeps_order(a, b, n)
-  scaling_keeps_order(b, a, n)
 }
 
 // Adding one more share to a running sum keeps it equal to the weighted sum so far.
@@ -83,7 +67,6 @@ pub proof fn sum_takes_share(shares: [Share], at: Int, sum: Ratio, value: Ratio,
   if sum.equals(weighted_sum(shares[..at]))
       and value.equals(shares[at].value)
       and added.equals(value.times(shares[at].weight)) {
-    scaling_equals(value, shares[at].value, shares[at].weight)
     sums_of_equals(sum, weighted_sum(shares[..at]), added, share)
   }
 }

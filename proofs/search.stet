@@ -33,6 +33,19 @@ spec fn is_best_so_far<Move: Owned + Copy>(
   }
 }
 
+proof fn sum_takes_part(parts: [Part], part: Part, sum: Ratio, value: Ratio, added: Ratio) {
+  require sum.equals(weighted_sum(means_of(parts))),
+    value.equals(part.tally.mean()),
+    added.equals(value.times(part.weight))
+
+  spec means = means_of(parts + [part])
+  claim sum.plus(added).equals(weighted_sum(means))
+  claim weight_of(means) == weight_of(means_of(parts)) + part.weight
+
+  prove means[..parts.size] == means_of(parts) and means[..parts.size + 1] == means
+  ratio.sum_takes_share(means, parts.size, sum, value, added)
+}
+
 // The draw at `at` is worth its share's value, and `progress` is right for it.
 proof fn draw_decides_event(
   event: Window,
@@ -88,7 +101,6 @@ proof fn mean_if_is_exact(
   share = value.times(progress.weight.value())
   later = exactly(progress.weight_after.value() * later_score)
   ratio.sums_regroup(sum, share, later)
-  ratio.sums_of_equals(progress.sum.value(), sum, later, later)
   ratio.sums_of_equals(share, share, progress.sum.value().plus(later), sum.plus(later))
   mine = share.plus(progress.sum.value().plus(later))
   ratio.scaling_keeps_order(mine, other, progress.total_weight.value())
