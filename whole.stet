@@ -4,7 +4,6 @@
 // But they seldom do, and a big.Integer allocates for every result.
 
 import big
-import hint
 
 // Each number has just one form, so `==` compares values.
 pub type Whole = small(Int) | large(Box<Large>)
@@ -40,12 +39,6 @@ pub fn Whole.to_big(self) -> big.Integer {
   }
 }
 
-// Keeps the work on large numbers out of line, so that what's inlined for small ones is short.
-fn slowly<T: Owned>(work: fn() -> T) -> T {
-  hint.no_inline()
-  work()
-}
-
 pub inline fn Whole.add(self, other: Whole) -> Whole {
   claim result.value() == @value() + other.value()
 
@@ -53,7 +46,7 @@ pub inline fn Whole.add(self, other: Whole) -> Whole {
     return :small(sum)
   }
 
-  slowly(() => from_big(@to_big().add(other.to_big())))
+  from_big(@to_big().add(other.to_big()))
 }
 
 pub inline fn Whole.sub(self, other: Whole) -> Whole {
@@ -63,7 +56,7 @@ pub inline fn Whole.sub(self, other: Whole) -> Whole {
     return :small(difference)
   }
 
-  slowly(() => from_big(@to_big().sub(other.to_big())))
+  from_big(@to_big().sub(other.to_big()))
 }
 
 pub inline fn Whole.mul(self, other: Whole) -> Whole {
@@ -73,7 +66,7 @@ pub inline fn Whole.mul(self, other: Whole) -> Whole {
     return :small(product)
   }
 
-  slowly(() => from_big(@to_big().mul(other.to_big())))
+  from_big(@to_big().mul(other.to_big()))
 }
 
 // Returns -1, 0 or 1, as this number is less than, equal to or greater than the other.
@@ -82,7 +75,7 @@ pub inline fn Whole.compare(self, other: Whole) -> Int {
 
   if self is :small(a) and other is :small(b) { return Int(a > b) - Int(a < b) }
 
-  slowly(() => @to_big().compare(other.to_big()))
+  @to_big().compare(other.to_big())
 }
 
 pub fn Whole.is_positive(self) -> Bool {
@@ -100,11 +93,9 @@ pub inline fn Whole.gcd(self, positive: Whole) -> Whole {
     return :small(if a == 1 or b == 1 { 1 } else { a.gcd(b) })
   }
 
-  slowly(() => {
-    divisor = from_big(@to_big().magnitude.gcd(positive.to_big().magnitude).to_integer())
-    if not divisor.is_positive() { panic("a greatest common divisor is positive") }
-    divisor
-  })
+  divisor = from_big(@to_big().magnitude.gcd(positive.to_big().magnitude).to_integer())
+  if not divisor.is_positive() { panic("a greatest common divisor is positive") }
+  divisor
 }
 
 // Divides by a positive number that goes exactly into this one. The divisors come from `gcd`, and
@@ -118,11 +109,9 @@ pub inline fn Whole.div_exact(self, divisor: Whole) -> Whole {
     if a % b == 0 { return :small(a / b) }
   }
 
-  slowly(() => {
-    division = @to_big().div_rem_truncated(divisor.to_big()) else panic("the divisor is positive")
-    if not division.remainder.is_zero() { panic("the divisor goes exactly into the number") }
-    from_big(division.quotient)
-  })
+  division = @to_big().div_rem_truncated(divisor.to_big()) else panic("the divisor is positive")
+  if not division.remainder.is_zero() { panic("the divisor goes exactly into the number") }
+  from_big(division.quotient)
 }
 
 Whole is Shown {
