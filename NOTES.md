@@ -9,6 +9,11 @@
 2. The move that I'm told to play is one that I can play, and is worth the score that I'm told.
 3. The probabilities in a spread add up to exactly one.
 4. The spread is what really happens when both sides play their best, so its mean is the expected score.
-5. A score outside the limits is reported as an error, and is never used in an answer.
+5. A score outside the limits is reported as an error when the search meets it, and is never used in an answer.
 6. A game that keeps the rules is never refused.
-7. Nothing is rounded and nothing overflows, however large the weights, the scores or the depth.
+7. Nothing is rounded and no number overflows, however large the weights or the scores.
+
+## Other rules
+- Of equally good moves, each side takes the first that's listed. That also decides the spread, since equal moves can have different spreads.
+- A draw that weighs 0 can't happen. It isn't followed, so nothing after it is checked, and it's never in a spread.
+- Only a score that's used has to be within the limits: that of a finished game, or of a position where the depth runs out.
