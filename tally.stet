@@ -9,6 +9,10 @@ import ./whole { Whole }
 
 pub data Outcome { score: Int, probability: Fraction }
 
+Outcome is Shown {
+  fn text(self) -> Text { "{@score}: {@probability}" }
+}
+
 // Counts how many of `total` equally likely ways end in each score, lowest score first. Counts are
 // cheaper to mix than fractions, which would each need a gcd at every chance event.
 pub type Tally { counts: List<Count>, total: Whole }

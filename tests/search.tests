@@ -55,6 +55,8 @@ test "the spread follows both sides' best moves, and has each score once, in ord
   ]
 }
 
+expect "{search(die([4, 0, 4]), 1, limits).spread}" == "[0: 1/3, 4: 2/3]"
+
 test "without chance, one outcome is certain" {
   expect search(player([leaf(2), leaf(6)]), 1, limits).spread
     == [Outcome { score: 6, probability: Fraction(1) }]
