@@ -3,6 +3,7 @@
 part proofs/means
 
 import ./fraction { Fraction }
+import ./gcd
 import ./game { Limits }
 import ./ratio { Ratio, Share, exactly, weight_of, weighted_mean, weighted_sum }
 import ./whole { Whole }
@@ -54,7 +55,7 @@ pub fn Tally.mix(parts: [Part]) -> Tally {
     invariant are_points_of(total_points(counts), shares[..done], unit.value())
 
     share = unit.mul(Whole(part.weight))
-    scale = share.div_exact(part.tally.total)
+    scale = unit.div_exact(part.tally.total).mul(Whole(part.weight))
     spec before = total_points(counts)
     for at, count in part.tally.counts {
       invariant total_points(counts)
@@ -80,13 +81,18 @@ pub fn Tally.mix(parts: [Part]) -> Tally {
 
 // Returns the least common multiple of the parts' totals.
 fn common_total(parts: [Part]) -> Whole {
-  claim result.value() > 0
+  claim result.value() > 0 and is_common_total(result.value(), parts)
 
   var multiple = Whole(1)
-  for part in parts {
+  for done, part in parts {
+    invariant multiple.value() > 0 and is_common_total(multiple.value(), parts[..done])
+
     total = part.tally.total
     if total != multiple {
-      multiple = multiple.mul(total.div_exact(multiple.gcd(total)))
+      common = multiple.gcd(total)
+      missing = total.div_exact(common)
+      proof multiple_takes_total(multiple.value(), parts, done, common.value(), missing.value())
+      multiple = multiple.mul(missing)
     }
   }
 
@@ -173,6 +179,10 @@ spec fn are_within(counts: [Count], limits: Limits) -> Bool {
 
 pub spec fn means_of(parts: [Part]) -> [Share] {
   parts.map(part => Share { weight: part.weight, value: part.tally.mean() })
+}
+
+spec fn is_common_total(multiple: Int, parts: [Part]) -> Bool {
+  every part in parts { multiple % part.tally.total.value() == 0 }
 }
 
 spec fn total_points(counts: [Count]) -> Int {

@@ -4,6 +4,7 @@
 // But they seldom do, and a big.Integer allocates for every result.
 
 import big
+import ./gcd { gcd_of }
 
 // Each number has just one form, so `==` compares values.
 pub type Whole = small(Int) | large(Box<Large>)
@@ -87,30 +88,28 @@ pub fn Whole.is_positive(self) -> Bool {
 // Returns the greatest common divisor of this number and a positive one.
 pub inline fn Whole.gcd(self, positive: Whole) -> Whole {
   proved require positive.value() > 0
+  claim result.value() == gcd_of(@value(), positive.value())
   claim result.value() > 0
+  claim @value() % result.value() == 0 and positive.value() % result.value() == 0
 
-  if self is :small(a) and positive is :small(b) and a > Int.min_value() {
-    return :small(if a == 1 or b == 1 { 1 } else { a.gcd(b) })
+  proof gcd.gcd_divides(@value(), positive.value())
+  if self is :small(a) and positive is :small(b) and a > Int.min_value() and b > 0 {
+    return :small(gcd.of_small(a, b))
   }
 
-  divisor = from_big(@to_big().magnitude.gcd(positive.to_big().magnitude).to_integer())
-  if not divisor.is_positive() { panic("a greatest common divisor is positive") }
-  divisor
+  from_big(gcd.of_big(@to_big(), positive.to_big()))
 }
 
-// Divides by a positive number that goes exactly into this one. The divisors come from `gcd`, and
-// big's isn't proved, so this panics if there's a remainder.
+// Divides by a positive number that goes exactly into this one.
 pub inline fn Whole.div_exact(self, divisor: Whole) -> Whole {
-  proved require divisor.value() > 0
+  proved require divisor.value() > 0 and @value() % divisor.value() == 0
   claim result.value() * divisor.value() == @value()
 
-  if self is :small(a) and divisor is :small(b) {
-    if b == 1 { return :small(a) }
-    if a % b == 0 { return :small(a / b) }
+  if self is :small(a) and divisor is :small(b) and b > 0 {
+    return :small(if b == 1 { a } else { a / b })
   }
 
-  division = @to_big().div_rem_truncated(divisor.to_big()) else panic("the divisor is positive")
-  if not division.remainder.is_zero() { panic("the divisor goes exactly into the number") }
+  division = @to_big().div_rem_truncated(divisor.to_big()) else never
   from_big(division.quotient)
 }
 
