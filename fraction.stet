@@ -1,17 +1,29 @@
 // Exact fractions of any size.
 
+part proofs/lowest_terms
+
 import big
+import ./gcd { are_coprime, gcd_of }
 import ./ratio { Ratio, exactly }
 import ./whole { Whole }
 
 // A fraction is always in lowest terms, so `==` compares values.
 pub type Fraction { top: Whole, bottom: Whole }
   claim @bottom.value() > 0
+  claim are_coprime(@top.value(), @bottom.value())
 
 Fraction is Equal
 
 // The number itself, for claims.
 pub spec fn Fraction.value(self) -> Ratio { Ratio { top: @top.value(), bottom: @bottom.value() } }
+
+pub proof fn Fraction.equals_by_value(self, other: Fraction) {
+  claim (self == other) == @value().equals(other.value())
+
+  @top.equals_by_value(other.top)
+  @bottom.equals_by_value(other.bottom)
+  if @value().equals(other.value()) { lowest_terms_are_unique(@value(), other.value()) }
+}
 
 // Makes a fraction, as in `Fraction(7, 2)`, or a whole number, as in `Fraction(3)`.
 pub fn Fraction.new(numerator: Int, denominator: Int = 1) -> Fraction {
@@ -57,6 +69,7 @@ pub fn Fraction.add(self, other: Fraction) -> Fraction {
 
   // Scores are whole, so this is the usual case, and nothing can cancel.
   if other.bottom is :small(1) {
+    proof gcd.multiples_are_ignored(@top.value(), @bottom.value(), other.top.value())
     return Fraction { top: @top.add(other.top.mul(@bottom)), bottom: copy @bottom }
   }
 
@@ -65,13 +78,20 @@ pub fn Fraction.add(self, other: Fraction) -> Fraction {
   mine = @bottom.div_exact(shared)
   theirs = other.bottom.div_exact(shared)
   sum = @top.mul(theirs).add(other.top.mul(mine))
-  common = sum.gcd(shared)
-  Fraction { top: sum.div_exact(common), bottom: mine.mul(other.bottom.div_exact(common)) }
+  proof only_shared_factors_cancel(
+    @top.value(),
+    other.top.value(),
+    mine.value(),
+    theirs.value(),
+    shared.value(),
+  )
+  Fraction { top: sum, bottom: mine.mul(theirs) }.over(shared)
 }
 
 pub fn Fraction.sub(self, other: Fraction) -> Fraction {
   claim result.value().equals(@value().minus(other.value()))
 
+  proof gcd.sign_is_ignored(other.top.value(), other.bottom.value())
   @add(Fraction { top: Whole(0).sub(other.top), bottom: other.bottom })
 }
 
@@ -80,7 +100,21 @@ internal fn Fraction.times(self, n: Whole) -> Fraction {
 
   if @bottom is :small(1) { return from_whole(@top.mul(n)) }
   common = n.gcd(@bottom)
-  Fraction { top: @top.mul(n.div_exact(common)), bottom: @bottom.div_exact(common) }
+  (bottom, rest) = (@bottom.div_exact(common), n.div_exact(common))
+  proof {
+    gcd.order_is_ignored(@top.value(), @bottom.value())
+    gcd.order_is_ignored(n.value(), @bottom.value())
+    dividing_keeps_lowest(
+      @bottom.value(),
+      @top.value(),
+      n.value(),
+      common.value(),
+      bottom.value(),
+      rest.value(),
+    )
+  }
+
+  Fraction { top: @top.mul(rest), bottom }
 }
 
 internal fn Fraction.over(self, n: Whole) -> Fraction {
@@ -89,7 +123,16 @@ internal fn Fraction.over(self, n: Whole) -> Fraction {
 
   if n is :small(1) { return self }
   common = @top.gcd(n)
-  Fraction { top: @top.div_exact(common), bottom: @bottom.mul(n.div_exact(common)) }
+  (top, rest) = (@top.div_exact(common), n.div_exact(common))
+  proof dividing_keeps_lowest(
+    @top.value(),
+    @bottom.value(),
+    n.value(),
+    common.value(),
+    top.value(),
+    rest.value(),
+  )
+  Fraction { top, bottom: @bottom.mul(rest) }
 }
 
 // A fraction prints as "-7/2", or as "3" if it's whole.

@@ -88,7 +88,7 @@ fn distance(a: big.Integer, b: big.Integer) -> big.Integer {
   a.sub(b).magnitude.to_integer()
 }
 
-// The claims above are written in terms of this definition, which is never compiled.
+// The claims above are written in terms of these definitions, which are never compiled.
 
 pub spec fn gcd_of(a: Int, b: Int) -> Int {
   decreases b.abs()
@@ -96,3 +96,5 @@ pub spec fn gcd_of(a: Int, b: Int) -> Int {
 
   if b == 0 { a.abs() } else { gcd_of(b, a % b) }
 }
+
+pub spec fn are_coprime(a: Int, b: Int) -> Bool { gcd_of(a, b) == 1 }

@@ -19,6 +19,12 @@ pub spec fn Whole.value(self) -> Int {
   }
 }
 
+pub proof fn Whole.equals_by_value(self, other: Whole) {
+  claim (self == other) == (@value() == other.value())
+
+  if self is :large(a) and other is :large(b) { a.value.equals_by_value(b.value) }
+}
+
 pub fn Whole.new(n: Int) -> Whole {
   claim result.value() == n
 

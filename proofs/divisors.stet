@@ -103,3 +103,56 @@ proof fn steps_keep_gcd(steps: Steps, a: Int, b: Int) {
   sign_is_ignored(x, y)
   sign_is_ignored(x.abs(), y)
 }
+
+pub proof fn order_is_ignored(a: Int, b: Int) {
+  claim gcd_of(a, b) == gcd_of(b, a)
+
+  mixing_keeps_divisors(a, b, b, a, Pair { x: 0, y: 1 }, Pair { x: 1, y: 0 })
+  mixing_keeps_divisors(b, a, a, b, Pair { x: 0, y: 1 }, Pair { x: 1, y: 0 })
+}
+
+pub proof fn multiples_are_ignored(a: Int, b: Int, factor: Int) {
+  claim gcd_of(a + factor * b, b) == gcd_of(a, b)
+
+  mixing_keeps_divisors(a, b, a + factor * b, b, Pair { x: 1, y: factor }, Pair { x: 0, y: 1 })
+  mixing_keeps_divisors(a + factor * b, b, a, b, Pair { x: 1, y: -factor }, Pair { x: 0, y: 1 })
+}
+
+proof fn multiples_make_one(a: Int, b: Int, x: Int, y: Int) {
+  require x * a + y * b == 1
+  claim are_coprime(a, b)
+
+  mixing_keeps_divisors(a, b, 1, 0, Pair { x, y }, Pair { x: 0, y: 0 })
+}
+
+pub proof fn cofactors_are_coprime(a: Int, b: Int, common: Int) {
+  require common > 0, gcd_of(a * common, b * common) == common
+  claim are_coprime(a, b)
+
+  by = multipliers(a * common, b * common)
+  multiples_make_one(a, b, by.x, by.y)
+}
+
+pub proof fn coprime_to_product(a: Int, b: Int, c: Int) {
+  claim are_coprime(a, b * c) == (are_coprime(a, b) and are_coprime(a, c))
+
+  if are_coprime(a, b * c) {
+    by = multipliers(a, b * c)
+    multiples_make_one(a, b, by.x, by.y * c)
+    multiples_make_one(a, c, by.x, by.y * b)
+  }
+
+  if are_coprime(a, b) and are_coprime(a, c) {
+    (first, second) = (multipliers(a, b), multipliers(a, c))
+    multiples_make_one(a, b * c, first.x + first.y * b * second.x, first.y * second.y)
+  }
+}
+
+// Euclid's lemma: `b` divides a * d and shares nothing with `a`, so it divides `d`.
+pub proof fn coprime_factor_is_at_most(a: Int, b: Int, c: Int, d: Int) {
+  require are_coprime(a, b), a * d == c * b, d > 0
+  claim b <= d
+
+  by = multipliers(a, b)
+  prove d == (by.x * c + by.y * d) * b
+}
