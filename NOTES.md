@@ -1,7 +1,7 @@
 # Notes
 
 ## Open questions
-- **Must a score outside the limits be reported even where pruning skips it?** A search can't both skip a position and read its score. So `search` reports a bad score in any position that it examines, and trusts the limits for the rest. If a skipped score breaks them, its answer may be wrong. `check` skips nothing, and is there to test a game's limits.
+- **Must a score outside the limits be reported even where pruning skips it?** A search can't both skip a position and read its score. So `search` reports a bad score in any position that it examines, and trusts the limits for the rest. If a skipped score breaks them, the answer is the one that any allowed score there would give, which may not be what the score as it's written would give. `check` skips nothing, and is there to test a game's limits.
 - **Does a chance event use up depth?** Here it does, just as a move does. Otherwise a game with "roll again on a six" would never reach the bottom of a search.
 
 ## Rules that must always hold

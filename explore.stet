@@ -1,11 +1,11 @@
 // The search itself. It examines each position at most once, and carries the spread of outcomes up
 // with the value, so that finding the spread takes no second pass.
 
-part proofs/search
+part proofs/choices, proofs/events
 
 import ./fraction { Fraction }
 import ./full_search {
-  best_of, draw_values, first_best, full_move, full_value, move_values, prefers,
+  Mending, best_of, draw_values, first_best, full_move, full_value, is_sound, move_values, prefers,
 }
 import ./game { GameError, Limits, Position, Side, Weighted }
 import ./proofs/bounds
@@ -20,7 +20,13 @@ pub data Outlook<Move: Owned> { best_move: Move?, value: Fraction, tally: Tally 
 // A position is only worked out in full if its value is inside the window.
 pub type Verdict<Move: Owned> = inside(Outlook<Move>) | outside(Miss)
 
-pub data Search { limits: Limits, examined: Int = 0 }
+pub data Search<P: Owned> {
+  limits: Limits,
+  examined: Int = 0,
+
+  // Each position that was examined, with the depth that was left there.
+  visits: ProofOnly<List<(P, Size)>> = proof_only([]),
+}
 
 // allow(deep-input): The caller's `depth` limits the recursion.
 pub fn Search.explore<P: Position>(
@@ -29,16 +35,18 @@ pub fn Search.explore<P: Position>(
   depth: Size,
   window: Window,
 ) -> Verdict<P.Move> fails GameError<P> {
+  spec task = Task { position, depth, limits: old @limits, window }
   decreases (depth, 0)
   claim terminates
   claim @limits == old @limits
+  claim if succeeds { task.is_answered_by(result) }
   claim if succeeds { result.has_right_tally(@limits) }
+  claim if succeeds and (old self).has_met_no_fault() { @has_met_no_fault() }
   claim if fails error { full_search.is_real(error, @limits) }
-  claim if full_search.keeps_rules(position, depth, @limits) {
-    succeeds and result.is_right(window, full_value(position, depth), full_move(position, depth))
-  }
+  claim if full_search.keeps_rules(position, depth, @limits) { succeeds }
 
   @examined += 1
+  @visits = proof_only(@visits + [(position, depth)])
   match game.turn_within(position, depth) {
     :over => {
       score = game.checked_score(position, @limits)
@@ -62,46 +70,43 @@ fn Search.choose<P: Position>(
   depth_left: Size,
   window: Window,
 ) -> Verdict<P.Move> fails GameError<P> {
-  spec values = move_values(position, moves, depth_left)
-  spec is_valid = full_search.moves_keep_rules(position, moves, depth_left, old @limits)
-  proved require position.turn() is :player(listed) | :opponent(listed)
-    and listed.size == moves.size
+  spec task = Task { position, depth: depth_left + 1, limits: old @limits, window }
+  proved require task.is_choice(side, moves)
   decreases (depth_left, 1)
   claim @limits == old @limits
+  claim if succeeds { task.is_answered_by(result) }
   claim if succeeds { result.has_right_tally(@limits) }
+  claim if succeeds { moves.size > 0 }
+  claim if succeeds and (old self).has_met_no_fault() { @has_met_no_fault() }
   claim if fails error { full_search.is_real(error, @limits) }
-  claim if is_valid {
-    succeeds and result.is_right(window, best_of(side, values), moves.get(first_best(side, values)))
-  }
-
-  proof if is_valid {
-    bounds.moves_are_within_limits(position, moves, depth_left, @limits)
-  }
+  claim if full_search.moves_keep_rules(position, moves, depth_left, @limits) { succeeds }
 
   game.check_moves(position, moves)
   no_better: Miss = if side is :player { :too_low } else { :too_high }
   ideal = Fraction(if side is :player { @limits.highest } else { @limits.lowest })
   var verdict: Verdict<P.Move> = :outside(no_better), narrowed = copy window
   for done, move in moves {
+    invariant @limits == old @limits
+    invariant if (old self).has_met_no_fault() { @has_met_no_fault() }
     invariant verdict.has_right_tally(@limits)
-    invariant if is_valid {
-      is_best_so_far(verdict, narrowed, window, side, moves, values, done)
-    }
+    invariant task.is_chosen_so_far(side, moves, done, verdict, narrowed)
 
     moved = position.after_move(move)
-    prove values[done] == full_value(moved, depth_left)
-    match take @explore(moved, depth_left, narrowed) {
+    found = @explore(moved, depth_left, narrowed)
+    proof task.takes_move(side, moves, done, verdict, narrowed, moved, found)
+    match take found {
       // If the move is too good, the other side won't let the game come here.
       :outside(miss) => if miss != no_better { return :outside(miss) }
       :inside(next) => {
         if side is :player { narrowed.floor = next.value } else { narrowed.ceiling = next.value }
         is_ideal = next.value.compare(ideal) == 0
         verdict = :inside(Outlook { ..next, best_move: move })
-        if is_ideal { break }
+        if is_ideal { return verdict }
       }
     }
   }
 
+  proof task.ends_choice(side, moves, verdict, narrowed)
   verdict
 }
 
@@ -113,84 +118,95 @@ fn Search.average<P: Position>(
   depth_left: Size,
   window: Window,
 ) -> Verdict<P.Move> fails GameError<P> {
-  spec shares = draw_values(position, draws, depth_left)
-  spec is_valid = full_search.draws_keep_rules(position, draws, depth_left, old @limits)
-  proved require position.turn() is :chance(listed) and identical(listed, draws)
+  spec task = Task { position, depth: depth_left + 1, limits: old @limits, window }
+  proved require task.is_event(draws)
   decreases (depth_left, 1)
   claim @limits == old @limits
+  claim if succeeds { task.is_answered_by(result) }
   claim if succeeds { result.has_right_tally(@limits) }
+  claim if succeeds { full_search.are_weights_allowed(draws) }
+  claim if succeeds and (old self).has_met_no_fault() { @has_met_no_fault() }
   claim if fails error { full_search.is_real(error, @limits) }
-  claim if is_valid {
-    succeeds and result.is_right(window, weighted_mean(shares), none)
-  }
-
-  proof if is_valid {
-    bounds.draws_are_within_limits(position, draws, depth_left, @limits)
-  }
+  claim if full_search.draws_keep_rules(position, draws, depth_left, @limits) { succeeds }
 
   total_weight = game.checked_total_weight(position, draws)
   var sum = Fraction(0), weight_after = copy total_weight, parts = List<Part>()
-  prove total_weight.value() == weight_of(shares)
   for at, each in draws {
     invariant @limits == old @limits
+    invariant if (old self).has_met_no_fault() { @has_met_no_fault() }
     invariant every part in parts { part.tally.is_within(@limits) }
     invariant sum.value().equals(weighted_sum(means_of(parts)))
     invariant weight_of(means_of(parts)) + weight_after.value() == total_weight.value()
-    invariant weight_after.value() == weight_of(shares[at..])
-    invariant if is_valid { sum.value().equals(weighted_sum(shares[..at])) }
-    invariant if is_valid and weight_after.value() == 0 { window.contains(weighted_mean(shares)) }
+    invariant weight_after.value() == full_search.total_weight(draws[at..])
+    invariant task.is_summed_so_far(draws, at, sum.value())
 
-    prove shares[at].weight == each.weight
-      and weight_of(shares[at..]) == each.weight + weight_of(shares[at + 1..])
-    proof if each.weight == 0 { ratio.sum_skips_share(shares, at) }
+    prove weight_after.value() == each.weight + full_search.total_weight(draws[at + 1..])
+    proof if each.weight == 0 { task.skips_draw(draws, at, sum.value()) }
     if each.weight == 0 { continue }
     weight = Whole(each.weight)
     weight_after = weight_after.sub(weight)
     progress = Progress { total_weight, sum, weight, weight_after }
     needed = window.for_draw(progress, @limits)
-    proof if is_valid {
-      draw_decides_event(window, needed, progress, @limits, shares, at)
-    }
-
     drawn = position.after_draw(each.draw)
-    prove shares[at].value == full_value(drawn, depth_left)
-    match take @explore(drawn, depth_left, needed) {
+    found = @explore(drawn, depth_left, needed)
+    proof task.takes_draw(draws, at, progress, needed, drawn, found)
+    match take found {
       :outside(miss) => return :outside(miss)
       :inside(next) => {
         added = next.value.times(weight)
-        proof {
-          prove if is_valid {
-            needed.contains(shares[at].value) and next.value.value().equals(shares[at].value)
-          }
-
-          ratio.sum_takes_share(shares, at, sum.value(), next.value.value(), added.value())
-          sum_takes_part(
-            parts,
-            Part { weight: each.weight, tally: next.tally },
-            sum.value(),
-            next.value.value(),
-            added.value(),
-          )
-        }
-
+        spec (before, value) = (sum.value(), next.value.value())
         sum = sum.add(added)
-        prove if is_valid { sum.value().equals(weighted_sum(shares[..at + 1])) }
-        parts.push(Part { weight: each.weight, tally: next.tally })
+        part = Part { weight: each.weight, tally: next.tally }
+        proof sum_takes_part(parts, part, before, value, added.value())
+        proof task.sum_may_be_reduced(
+          draws,
+          at + 1,
+          before,
+          value.times(each.weight),
+          added.value(),
+          sum.value(),
+        )
+        parts.push(part)
       }
     }
   }
 
-  proof if is_valid {
-    ratio.scaling_equals(sum.value(), weighted_sum(shares), total_weight.value())
+  outlook = Outlook<P.Move> {
+    best_move: none,
+    value: sum.over(total_weight),
+    tally: Tally.mix(parts),
   }
 
   proof ratio.scaling_equals(sum.value(), weighted_sum(means_of(parts)), total_weight.value())
-  :inside(Outlook { best_move: none, value: sum.over(total_weight), tally: Tally.mix(parts) })
+  proof task.ends_event(draws, sum.value(), outlook)
+  :inside(outlook)
 }
 
 // The claims above are written in terms of these definitions, which are never compiled.
 
-// Whether a verdict agrees with the value and the move that a full search finds.
+// Whether every position that was examined keeps the rules, and was counted.
+pub spec fn Search.has_met_no_fault<P: Position>(self) -> Bool {
+  @examined == @visits.size and every visit in @visits { is_sound(visit.0, visit.1, @limits) }
+}
+
+// What one call of `explore` is asked.
+pub spec data Task<P: Owned> { position: P, depth: Int, limits: Limits, window: Window }
+
+// Whether a verdict agrees with a full search, however the positions that break a rule are mended.
+pub spec fn Task.is_answered_by<P: Position>(self, verdict: Verdict<P.Move>) -> Bool {
+  opaque
+
+  every mending: Mending<P> {
+    if mending.limits == @limits {
+      verdict.is_right(
+        @window,
+        full_value(@position, @depth, mending),
+        full_move(@position, @depth, mending),
+      )
+    }
+  }
+}
+
 pub spec fn Verdict.is_right(self, window: Window, value: Ratio, move: Move?) -> Bool {
   match self {
     :inside(outlook) => window.contains(value)

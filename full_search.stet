@@ -4,46 +4,77 @@
 import ./game { GameError, Limits, Position, Problem, Side, Weighted }
 import ./ratio { Ratio, Share, exactly, weighted_mean }
 
-// The player's expected score. It only means something if the game keeps the rules.
-pub spec fn full_value<P: Position>(position: P, depth: Int) -> Ratio {
+// One way to repair a game. Each position that breaks a rule ends the game instead, with whatever
+// score within the limits is listed for it. The functions below search the game as it's written if
+// they're given no mending.
+pub spec data Mending<P: Owned> { limits: Limits, scores: List<(P, Int)> }
+
+pub spec fn Mending.score_for(self, position: P) -> Int {
+  opaque
+
+  claim @limits.lowest <= result <= @limits.highest
+
+  listed = @scores.first_where(each => identical(each.0, position)) else return @limits.lowest
+  listed.1.clamp(@limits.lowest, @limits.highest)
+}
+
+// The score, if play stops at this position.
+pub spec fn final_score<P: Position>(position: P, depth: Int, mending: Mending<P>?) -> Int? {
+  if mending is some(repair) and not is_sound(position, depth, repair.limits) {
+    return repair.score_for(position)
+  }
+
+  if depth <= 0 or position.turn() is :over { position.score() } else { none }
+}
+
+// The player's expected score. It only means something if the game keeps the rules, or is mended.
+pub spec fn full_value<P: Position>(position: P, depth: Int, mending: Mending<P>?) -> Ratio {
   decreases (max(depth, 0), 0)
 
-  if depth <= 0 { return exactly(position.score()) }
+  if final_score(position, depth, mending) is some(score) { return exactly(score) }
   match position.turn() {
-    :over => exactly(position.score())
-    :player(moves) => best_of(:player, move_values(position, moves, depth - 1))
-    :opponent(moves) => best_of(:opponent, move_values(position, moves, depth - 1))
-    :chance(draws) => weighted_mean(draw_values(position, draws, depth - 1))
+    :over => never
+    :player(moves) => best_of(:player, move_values(position, moves, depth - 1, mending))
+    :opponent(moves) => best_of(:opponent, move_values(position, moves, depth - 1, mending))
+    :chance(draws) => weighted_mean(draw_values(position, draws, depth - 1, mending))
   }
 }
 
 // The first of the best moves for the side whose turn it is.
-pub spec fn full_move<P: Position>(position: P, depth: Int) -> P.Move? {
+pub spec fn full_move<P: Position>(position: P, depth: Int, mending: Mending<P>?) -> P.Move? {
   if depth <= 0 { return none }
   match position.turn() {
-    :player(moves) => moves.get(first_best(:player, move_values(position, moves, depth - 1)))
-    :opponent(moves) => moves.get(first_best(:opponent, move_values(position, moves, depth - 1)))
+    :player(moves) =>
+      moves.get(first_best(:player, move_values(position, moves, depth - 1, mending)))
+    :opponent(moves) =>
+      moves.get(first_best(:opponent, move_values(position, moves, depth - 1, mending)))
     :over | :chance(_) => none
   }
 }
 
-pub spec fn move_values<P: Position>(position: P, moves: [P.Move], depth: Int) -> [Ratio] {
+pub spec fn move_values<P: Position>(
+  position: P,
+  moves: [P.Move],
+  depth: Int,
+  mending: Mending<P>?,
+) -> [Ratio] {
   decreases (max(depth, 0), 1)
 
-  moves.map(move => full_value(position.after_move(move), depth))
+  moves.map(move => full_value(position.after_move(move), depth, mending))
 }
 
 pub spec fn draw_values<P: Position>(
   position: P,
   draws: [Weighted<P.Draw>],
   depth: Int,
+  mending: Mending<P>?,
 ) -> [Share] {
   decreases (max(depth, 0), 1)
 
   draws.map(each => Share {
     weight: each.weight,
     value: if each.weight > 0 {
-      full_value(position.after_draw(each.draw), depth)
+      full_value(position.after_draw(each.draw), depth, mending)
     } else {
       exactly(0)
     },
@@ -71,6 +102,17 @@ pub spec fn prefers(side: Side, a: Ratio, b: Ratio) -> Bool {
 
 pub spec fn is_within(value: Ratio, limits: Limits) -> Bool {
   exactly(limits.lowest).at_most(value) and value.at_most(exactly(limits.highest))
+}
+
+// Whether this position keeps the rules, whatever comes after it.
+pub spec fn is_sound<P: Position>(position: P, depth: Int, limits: Limits) -> Bool {
+  is_score_allowed = limits.lowest <= position.score() <= limits.highest
+  if depth <= 0 { return is_score_allowed }
+  match position.turn() {
+    :over => is_score_allowed
+    :player(moves) | :opponent(moves) => moves.size > 0
+    :chance(draws) => are_weights_allowed(draws)
+  }
 }
 
 // Whether every position that can be reached within the depth keeps the rules.
@@ -149,11 +191,11 @@ pub proof fn move_is_best<P: Position>(position: P, depth: Int, side: Side, move
     :chance(_) | :over => false
   }
 
-  spec value = full_value(position, depth)
-  claim full_move(position, depth) is some(best)
+  spec value = full_value(position, depth, none)
+  claim full_move(position, depth, none) is some(best)
     and moves.any(move => identical(move, best))
-    and full_value(position.after_move(best), depth - 1) == value
+    and full_value(position.after_move(best), depth - 1, none) == value
   claim every move in moves {
-    not prefers(side, full_value(position.after_move(move), depth - 1), value)
+    not prefers(side, full_value(position.after_move(move), depth - 1, none), value)
   }
 }

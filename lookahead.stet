@@ -4,8 +4,9 @@ pub module
 
 import ./explore { Search }
 import ./fraction
-import ./full_search { keeps_rules }
+import ./full_search { Mending, full_move, full_value, keeps_rules }
 import ./game
+import ./proofs/mending as unmended
 import ./ratio
 import ./tally
 import ./window { Window }
@@ -44,8 +45,19 @@ pub fn search<P: Position>(position: P, depth: Size, limits: Limits) -> Answer<P
   // Pruning changes neither the value nor the move.
   claim if keeps_rules(position, depth, limits) {
     succeeds
-      and result.expected_score.value().equals(full_search.full_value(position, depth))
-      and identical(result.best_move, full_search.full_move(position, depth))
+      and result.expected_score.value().equals(full_value(position, depth, none))
+      and identical(result.best_move, full_move(position, depth, none))
+  }
+
+  // An answer doesn't depend on any position that breaks a rule. However those are mended, it's
+  // what a full search of the mended game gives.
+  claim if succeeds {
+    every mending: Mending<P> {
+      if mending.limits == limits {
+        result.expected_score.value().equals(full_value(position, depth, mending))
+          and identical(result.best_move, full_move(position, depth, mending))
+      }
+    }
   }
 
   claim if fails error { full_search.is_real(error, limits) }
@@ -58,9 +70,17 @@ pub fn search<P: Position>(position: P, depth: Size, limits: Limits) -> Answer<P
     tally.mean_score(result.spread).equals(result.expected_score.value())
   }
 
-  var state = Search { limits }
+  var state = Search<P> { limits }
   :inside(outlook) = state.explore(position, depth, Window {})
     else panic("no value is outside a window that has no bounds")
+
+  // The search has failed by now, if any position that it examined breaks a rule.
+  prove state.has_met_no_fault()
+
+  proof if keeps_rules(position, depth, limits) {
+    unmended.changes_nothing(position, depth, Mending<P> { limits, scores: [] })
+  }
+
   Answer {
     best_move: outlook.best_move,
     expected_score: outlook.value,

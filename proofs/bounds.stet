@@ -1,7 +1,7 @@
 // Why the limits on scores also limit the values that a search hasn't worked out yet.
 
 import ../full_search {
-  draw_values, draws_keep_rules, full_value, is_within, keeps_rules, move_values, moves_keep_rules,
+  Mending, are_weights_allowed, draw_values, full_value, is_within, move_values,
 }
 import ../game { Limits, Position, Weighted }
 import ../ratio { Ratio, Share, exactly, sums_keep_order, weight_of, weighted_mean, weighted_sum }
@@ -59,18 +59,17 @@ proof fn mean_is_within_limits(shares: [Share], limits: Limits) {
   prove is_reachable(exactly(0), weighted_sum(shares), weight_of(shares), limits)
 }
 
-pub proof fn value_is_within_limits<P: Position>(position: P, depth: Int, limits: Limits) {
-  require keeps_rules(position, depth, limits)
+pub proof fn value_is_within_limits<P: Position>(position: P, depth: Int, mending: Mending<P>) {
   decreases (max(depth, 0), 0)
-  claim is_within(full_value(position, depth), limits)
+  claim is_within(full_value(position, depth, mending), mending.limits)
 
   if depth > 0 and position.turn() is :player(moves) | :opponent(moves) {
-    moves_are_within_limits(position, moves, depth - 1, limits)
+    moves_are_within_limits(position, moves, depth - 1, mending)
   }
 
-  if depth > 0 and position.turn() is :chance(draws) {
-    draws_are_within_limits(position, draws, depth - 1, limits)
-    mean_is_within_limits(draw_values(position, draws, depth - 1), limits)
+  if depth > 0 and position.turn() is :chance(draws) and are_weights_allowed(draws) {
+    draws_are_within_limits(position, draws, depth - 1, mending)
+    mean_is_within_limits(draw_values(position, draws, depth - 1, mending), mending.limits)
   }
 }
 
@@ -78,16 +77,17 @@ pub proof fn moves_are_within_limits<P: Position>(
   position: P,
   moves: [P.Move],
   depth: Int,
-  limits: Limits,
+  mending: Mending<P>,
 ) {
-  require moves_keep_rules(position, moves, depth, limits)
   decreases (max(depth, 0), 1)
-  claim every value in move_values(position, moves, depth) { is_within(value, limits) }
+  claim every value in move_values(position, moves, depth, mending) {
+    is_within(value, mending.limits)
+  }
 
   prove every move in moves {
-    is_within(full_value(position.after_move(move), depth), limits)
+    is_within(full_value(position.after_move(move), depth, mending), mending.limits)
   } by {
-    value_is_within_limits(position.after_move(move), depth, limits)
+    value_is_within_limits(position.after_move(move), depth, mending)
   }
 }
 
@@ -95,20 +95,16 @@ pub proof fn draws_are_within_limits<P: Position>(
   position: P,
   draws: [Weighted<P.Draw>],
   depth: Int,
-  limits: Limits,
+  mending: Mending<P>,
 ) {
-  require draws_keep_rules(position, draws, depth, limits)
+  require are_weights_allowed(draws)
   decreases (max(depth, 0), 1)
-  claim are_within(draw_values(position, draws, depth), limits)
-  claim weight_of(draw_values(position, draws, depth)) > 0
+  claim are_within(draw_values(position, draws, depth, mending), mending.limits)
+  claim weight_of(draw_values(position, draws, depth, mending)) == full_search.total_weight(draws)
 
   prove every each in draws {
-    if each.weight > 0 {
-      is_within(full_value(position.after_draw(each.draw), depth), limits)
-    }
+    is_within(full_value(position.after_draw(each.draw), depth, mending), mending.limits)
   } by {
-    if each.weight > 0 {
-      value_is_within_limits(position.after_draw(each.draw), depth, limits)
-    }
+    value_is_within_limits(position.after_draw(each.draw), depth, mending)
   }
 }

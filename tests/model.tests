@@ -1,9 +1,9 @@
 // Compares the search with a plain full search, which shares none of its code or its arithmetic.
 
 import big
-import lookahead { Fraction, Limits, check, search }
+import lookahead { Answer, Fraction, GameError, Limits, check, search }
 import random
-import ./trees { Branch, Kind, Tree, chance, leaf, opponent }
+import ./trees { Branch, Kind, Tree, chance, leaf, opponent, player }
 
 // A fraction that's never reduced.
 data Exact { top: big.Integer, bottom: big.Integer }
@@ -66,10 +66,13 @@ fn full_search(tree: Tree, depth: Int) -> Plain {
 
 fn expect_same_as_full_search(tree: Tree, depth: Size, limits: Limits) {
   answer = search(tree, depth, limits)
-  plain = full_search(tree, depth)
+  expect answer.positions_examined <= check(tree, depth, limits)
+  expect_same(answer, full_search(tree, depth))
+}
+
+fn expect_same(answer: Answer<Int>, plain: Plain) {
   expect answer.best_move == plain.move
   expect plain.value.matches(answer.expected_score)
-  expect answer.positions_examined <= check(tree, depth, limits)
 
   var spread = Map<Int, Exact>()
   for (score, probability) in plain.endings {
@@ -140,8 +143,45 @@ test "a bad score is reported, unless no allowed score there would change the an
   }
 
   for score in -2..=2 {
-    plain = full_search(mended(tree, limits, score), 3)
-    expect answer.best_move == plain.move and plain.value.matches(answer.expected_score)
+    expect_same(answer, full_search(mended(tree, limits, score), 3))
+  }
+}
+
+// Replaces some of a tree's positions. The first tree has a fault at each, and the second an ending
+// with a score of its own, from -2 to 2.
+fn broken_and_mended(edit rng: random.Rng, tree: Tree) -> (Tree, Tree) {
+  faults = [leaf(-3), leaf(3), player([]), opponent([]), chance([]), chance([(-1, leaf(0))])]
+  var broken = tree, repaired = tree
+  for i, branch in tree.branches {
+    // The first branch is seldom skipped, so a fault there would end most searches.
+    (with_fault, without) = if i > 0 and rng.below(5) == 0 {
+      (faults[rng.below(faults.size)], leaf(rng.below(5) - 2))
+    } else {
+      broken_and_mended(edit rng, branch.tree)
+    }
+
+    broken.branches[i].tree = with_fault
+    repaired.branches[i].tree = without
+  }
+
+  (broken, repaired)
+}
+
+test "faults of every kind are reported, or don't matter however each is mended" (seed: u64) {
+  limits = Limits { lowest: -2, highest: 2 }
+  var rng = random.new(seed), skipped = 0
+
+  // Few trees have faults that are all skipped, so this goes on until it has seen two.
+  while skipped < 2 {
+    tree = random_tree(edit rng, 3, [-2, -1, 0, 1, 2], [1, 2])
+    (broken, repaired) = broken_and_mended(edit rng, tree)
+    answer = search(broken, 4, limits) catch error {
+      expect check(error.position, 1, limits) fails GameError { problem: error.problem, .. }
+      continue
+    }
+
+    expect_same(answer, full_search(repaired, 4))
+    if check(broken, 4, limits) fails GameError { .. } { skipped += 1 }
   }
 }
 

@@ -52,3 +52,14 @@ test "skipped positions aren't counted" {
   expect answer.best_move == 0 and answer.expected_score == Fraction(8)
   expect answer.positions_examined == 4
 }
+
+test "a bad score that's skipped counts for no more than an allowed one could" {
+  // Taken as it's written, the gamble would be worth 104/3.
+  answer = search(player([leaf(5), die([2, 3, trap])]), 2, limits)
+  expect answer.best_move == 0 and answer.expected_score == Fraction(5)
+}
+
+test "a bad score is reported even where it would be pruned as soon as it was read" {
+  expect search(player([leaf(5), opponent([leaf(-1)])]), 2, limits) fails GameError { .. }
+  expect search(opponent([leaf(5), player([leaf(11)])]), 2, limits) fails GameError { .. }
+}

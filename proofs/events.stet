@@ -1,0 +1,218 @@
+// Why each pass of the loop over an event's draws keeps its answer right.
+
+part of explore
+
+spec fn Task.is_event<P: Position>(self, draws: [Weighted<P.Draw>]) -> Bool {
+  @depth > 0 and @position.turn() is :chance(listed) and identical(listed, draws)
+}
+
+// Whether `sum` is right for the first `done` draws, and the event is inside the window if the rest
+// have no weight.
+spec fn Task.is_summed_so_far<P: Position>(
+  self,
+  draws: [Weighted<P.Draw>],
+  done: Int,
+  sum: Ratio,
+) -> Bool {
+  opaque
+
+  0 <= done <= draws.size and every mending: Mending<P> {
+    shares = draw_values(@position, draws, @depth - 1, mending)
+    if mending.limits == @limits {
+      sum.equals(weighted_sum(shares[..done]))
+        and if full_search.total_weight(draws[done..]) == 0 {
+          @window.contains(weighted_mean(shares))
+        }
+    }
+  }
+}
+
+proof fn Task.skips_draw<P: Position>(self, draws: [Weighted<P.Draw>], at: Int, sum: Ratio) {
+  require 0 <= at < draws.size, draws[at].weight == 0, @is_summed_so_far(draws, at, sum)
+  claim @is_summed_so_far(draws, at + 1, sum)
+
+  prove full_search.total_weight(draws[at..]) == full_search.total_weight(draws[at + 1..])
+  prove every mending: Mending<P> {
+    shares = draw_values(@position, draws, @depth - 1, mending)
+    weighted_sum(shares[..at]).equals(weighted_sum(shares[..at + 1]))
+  } by {
+    ratio.sum_skips_share(draw_values(@position, draws, @depth - 1, mending), at)
+  }
+}
+
+// `found` is the verdict on the draw at `at`, which leads to `drawn`.
+proof fn Task.takes_draw<P: Position>(
+  self,
+  draws: [Weighted<P.Draw>],
+  at: Int,
+  progress: Progress,
+  needed: Window,
+  drawn: P,
+  found: Verdict<P.Move>,
+) {
+  require @is_event(draws), full_search.are_weights_allowed(draws), 0 <= at < draws.size
+  require @is_summed_so_far(draws, at, progress.sum.value())
+  require progress.is_valid(), needed.is_for_draw(@window, progress, @limits)
+  require progress.total_weight.value() == full_search.total_weight(draws),
+    progress.weight.value() == draws[at].weight,
+    progress.weight_after.value() == full_search.total_weight(draws[at + 1..])
+  require identical(drawn, @position.after_draw(draws[at].draw))
+  require Task {
+    position: drawn,
+    depth: @depth - 1,
+    limits: @limits,
+    window: needed,
+  }.is_answered_by(found)
+
+  claim match found {
+    :outside(miss) => @is_answered_by(:outside(miss))
+    :inside(next) => @is_summed_so_far(
+      draws,
+      at + 1,
+      progress.sum.value().plus(next.value.value().times(draws[at].weight)),
+    )
+  }
+
+  prove every mending: Mending<P> {
+    shares = draw_values(@position, draws, @depth - 1, mending)
+    if mending.limits == @limits {
+      match found {
+        :outside(miss) => @window.is_missed(full_value(@position, @depth, mending), miss)
+        :inside(next) => progress.sum.value()
+            .plus(next.value.value().times(draws[at].weight))
+            .equals(weighted_sum(shares[..at + 1]))
+          and if progress.weight_after.value() == 0 { @window.contains(weighted_mean(shares)) }
+      }
+    }
+  } by {
+    shares = draw_values(@position, draws, @depth - 1, mending)
+    prove shares[at].value == full_value(drawn, @depth - 1, mending)
+    prove full_value(@position, @depth, mending) == weighted_mean(shares)
+    prove weight_of(shares[at + 1..]) == full_search.total_weight(draws[at + 1..])
+    bounds.draws_are_within_limits(@position, draws, @depth - 1, mending)
+    draw_decides_event(@window, needed, progress, @limits, shares, at)
+    if found is :inside(next) {
+      value = next.value.value()
+      ratio.sum_takes_share(shares, at, progress.sum.value(), value, value.times(draws[at].weight))
+    }
+  }
+}
+
+// The code's sum is the same number as the one above, but in lowest terms.
+proof fn Task.sum_may_be_reduced<P: Position>(
+  self,
+  draws: [Weighted<P.Draw>],
+  done: Int,
+  before: Ratio,
+  share: Ratio,
+  added: Ratio,
+  sum: Ratio,
+) {
+  require @is_summed_so_far(draws, done, before.plus(share)),
+    added.equals(share),
+    sum.equals(before.plus(added))
+  claim @is_summed_so_far(draws, done, sum)
+
+  ratio.sums_of_equals(before, before, added, share)
+  prove sum.equals(before.plus(share))
+}
+
+proof fn Task.ends_event<P: Position>(
+  self,
+  draws: [Weighted<P.Draw>],
+  sum: Ratio,
+  outlook: Outlook<P.Move>,
+) {
+  require @is_event(draws), full_search.are_weights_allowed(draws)
+  require @is_summed_so_far(draws, draws.size, sum)
+  require outlook.best_move is none,
+    outlook.value.value().equals(sum.over(full_search.total_weight(draws)))
+  claim @is_answered_by(:inside(outlook))
+
+  prove every mending: Mending<P> {
+    value = full_value(@position, @depth, mending)
+    if mending.limits == @limits {
+      @window.contains(value) and outlook.value.value().equals(value)
+    }
+  } by {
+    shares = draw_values(@position, draws, @depth - 1, mending)
+    prove shares[..draws.size] == shares
+      and full_value(@position, @depth, mending) == weighted_mean(shares)
+    prove weight_of(shares) == full_search.total_weight(draws)
+    ratio.scaling_equals(sum, weighted_sum(shares), weight_of(shares))
+  }
+}
+
+proof fn sum_takes_part(parts: [Part], part: Part, sum: Ratio, value: Ratio, added: Ratio) {
+  require sum.equals(weighted_sum(means_of(parts))),
+    value.equals(part.tally.mean()),
+    added.equals(value.times(part.weight))
+
+  spec means = means_of(parts + [part])
+  claim sum.plus(added).equals(weighted_sum(means))
+  claim weight_of(means) == weight_of(means_of(parts)) + part.weight
+
+  prove means[..parts.size] == means_of(parts) and means[..parts.size + 1] == means
+  ratio.sum_takes_share(means, parts.size, sum, value, added)
+}
+
+// The draw at `at` is worth its share's value, and `progress` is right for it.
+proof fn draw_decides_event(
+  event: Window,
+  draw: Window,
+  progress: Progress,
+  limits: Limits,
+  shares: [Share],
+  at: Int,
+) {
+  require 0 <= at < shares.size, bounds.are_within(shares, limits)
+  require progress.is_valid(), draw.is_for_draw(event, progress, limits)
+  require progress.total_weight.value() == weight_of(shares),
+    progress.weight.value() == shares[at].weight
+  require progress.weight_after.value() == weight_of(shares[at + 1..]),
+    progress.sum.value().equals(weighted_sum(shares[..at]))
+
+  spec value = shares[at].value
+  spec mean = weighted_mean(shares)
+  claim if draw.is_missed(value, :too_low) { event.is_missed(mean, :too_low) }
+  claim if draw.is_missed(value, :too_high) { event.is_missed(mean, :too_high) }
+  claim if draw.contains(value) and progress.weight_after.value() == 0 { event.contains(mean) }
+
+  bounds.later_shares_are_bounded(shares, at + 1, limits)
+  prove weighted_sum(shares[..at + 1])
+    == weighted_sum(shares[..at]).plus(value.times(shares[at].weight))
+  mean_if_is_exact(progress, weighted_sum(shares[..at]), value, limits.lowest, weighted_sum(shares))
+  mean_if_is_exact(
+    progress,
+    weighted_sum(shares[..at]),
+    value,
+    limits.highest,
+    weighted_sum(shares),
+  )
+  window_follows_mean(event, draw, progress, limits, value, mean)
+}
+
+proof fn mean_if_is_exact(
+  progress: Progress,
+  sum: Ratio,
+  value: Ratio,
+  later_score: Int,
+  other: Ratio,
+) {
+  require progress.is_valid(), progress.sum.value().equals(sum)
+
+  spec all = sum
+    .plus(value.times(progress.weight.value()))
+    .plus(exactly(progress.weight_after.value() * later_score))
+  spec other_mean = other.over(progress.total_weight.value())
+  claim progress.mean_if(value, later_score).at_most(other_mean) == all.at_most(other)
+  claim other_mean.at_most(progress.mean_if(value, later_score)) == other.at_most(all)
+
+  share = value.times(progress.weight.value())
+  later = exactly(progress.weight_after.value() * later_score)
+  ratio.sums_regroup(sum, share, later)
+  ratio.sums_of_equals(share, share, progress.sum.value().plus(later), sum.plus(later))
+  mine = share.plus(progress.sum.value().plus(later))
+  ratio.scaling_keeps_order(mine, other, progress.total_weight.value())
+  ratio.scaling_keeps_order(other, mine, progress.total_weight.value())
+}
