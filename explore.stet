@@ -1,16 +1,17 @@
 // The search itself. It examines each position at most once, and carries the spread of outcomes up
 // with the value, so that finding the spread takes no second pass.
 
-part proofs/choices, proofs/events
+part proofs/choices, proofs/events, proofs/spreads
 
 import ./fraction { Fraction }
 import ./full_search {
-  Mending, best_of, draw_values, first_best, full_move, full_value, is_sound, move_values, prefers,
+  Mending, best_of, draw_chances, draw_values, first_best, full_chance, full_move, full_value,
+  is_sound, move_values, prefers,
 }
 import ./game { GameError, Limits, Position, Side, Weighted }
 import ./proofs/bounds
 import ./ratio { Ratio, Share, exactly, weight_of, weighted_mean, weighted_sum }
-import ./tally { Part, Tally, means_of }
+import ./tally { Part, Tally, chances_of, means_of }
 import ./whole { Whole }
 import ./window { Miss, Progress, Window, window_follows_mean }
 
@@ -39,7 +40,7 @@ pub fn Search.explore<P: Position>(
   decreases (depth, 0)
   claim terminates
   claim @limits == old @limits
-  claim if succeeds { task.is_answered_by(result) }
+  claim if succeeds { task.is_answered_by(result) and task.is_tallied_by(result) }
   claim if succeeds { result.has_right_tally(@limits) }
   claim if succeeds and (old self).has_met_no_fault() { @has_met_no_fault() }
   claim if fails error { full_search.is_real(error, @limits) }
@@ -74,7 +75,7 @@ fn Search.choose<P: Position>(
   proved require task.is_choice(side, moves)
   decreases (depth_left, 1)
   claim @limits == old @limits
-  claim if succeeds { task.is_answered_by(result) }
+  claim if succeeds { task.is_answered_by(result) and task.is_tallied_by(result) }
   claim if succeeds { result.has_right_tally(@limits) }
   claim if succeeds { moves.size > 0 }
   claim if succeeds and (old self).has_met_no_fault() { @has_met_no_fault() }
@@ -90,6 +91,7 @@ fn Search.choose<P: Position>(
     invariant if (old self).has_met_no_fault() { @has_met_no_fault() }
     invariant verdict.has_right_tally(@limits)
     invariant task.is_chosen_so_far(side, moves, done, verdict, narrowed)
+    invariant task.is_tallied_after_move(verdict)
 
     moved = position.after_move(move)
     found = @explore(moved, depth_left, narrowed)
@@ -101,12 +103,14 @@ fn Search.choose<P: Position>(
         if side is :player { narrowed.floor = next.value } else { narrowed.ceiling = next.value }
         is_ideal = next.value.compare(ideal) == 0
         verdict = :inside(Outlook { ..next, best_move: move })
+        proof task.tally_follows_move(side, moves, verdict)
         if is_ideal { return verdict }
       }
     }
   }
 
   proof task.ends_choice(side, moves, verdict, narrowed)
+  proof task.tally_follows_move(side, moves, verdict)
   verdict
 }
 
@@ -122,7 +126,7 @@ fn Search.average<P: Position>(
   proved require task.is_event(draws)
   decreases (depth_left, 1)
   claim @limits == old @limits
-  claim if succeeds { task.is_answered_by(result) }
+  claim if succeeds { task.is_answered_by(result) and task.is_tallied_by(result) }
   claim if succeeds { result.has_right_tally(@limits) }
   claim if succeeds { full_search.are_weights_allowed(draws) }
   claim if succeeds and (old self).has_met_no_fault() { @has_met_no_fault() }
@@ -139,9 +143,14 @@ fn Search.average<P: Position>(
     invariant weight_of(means_of(parts)) + weight_after.value() == total_weight.value()
     invariant weight_after.value() == full_search.total_weight(draws[at..])
     invariant task.is_summed_so_far(draws, at, sum.value())
+    invariant task.is_mixed_so_far(draws, at, parts)
 
     prove weight_after.value() == each.weight + full_search.total_weight(draws[at + 1..])
-    proof if each.weight == 0 { task.skips_draw(draws, at, sum.value()) }
+    proof if each.weight == 0 {
+      task.skips_draw(draws, at, sum.value())
+      task.mix_skips_draw(draws, at, parts)
+    }
+
     if each.weight == 0 { continue }
     weight = Whole(each.weight)
     weight_after = weight_after.sub(weight)
@@ -166,6 +175,7 @@ fn Search.average<P: Position>(
           added.value(),
           sum.value(),
         )
+        proof task.mix_takes_draw(draws, at, parts, drawn, part)
         parts.push(part)
       }
     }
@@ -179,6 +189,7 @@ fn Search.average<P: Position>(
 
   proof ratio.scaling_equals(sum.value(), weighted_sum(means_of(parts)), total_weight.value())
   proof task.ends_event(draws, sum.value(), outlook)
+  proof task.ends_mix(draws, parts, outlook.tally)
   :inside(outlook)
 }
 
@@ -203,6 +214,32 @@ pub spec fn Task.is_answered_by<P: Position>(self, verdict: Verdict<P.Move>) -> 
         full_value(@position, @depth, mending),
         full_move(@position, @depth, mending),
       )
+    }
+  }
+}
+
+pub spec fn Task.is_tallied_by<P: Position>(self, verdict: Verdict<P.Move>) -> Bool {
+  if verdict is :inside(outlook) {
+    is_tally_of(outlook.tally, @position, @depth, @limits)
+  } else {
+    true
+  }
+}
+
+// Whether each score has the probability that best play gives it, however the game is mended.
+pub spec fn is_tally_of<P: Position>(
+  tally: Tally,
+  position: P,
+  depth: Int,
+  limits: Limits,
+) -> Bool {
+  opaque
+
+  every mending: Mending<P> {
+    every score: Int {
+      if mending.limits == limits {
+        tally.chance(score).equals(full_chance(position, depth, mending, score))
+      }
     }
   }
 }

@@ -52,6 +52,24 @@ pub spec fn full_move<P: Position>(position: P, depth: Int, mending: Mending<P>?
   }
 }
 
+// The probability that play ends with this score, if each side always takes its `full_move`.
+pub spec fn full_chance<P: Position>(
+  position: P,
+  depth: Int,
+  mending: Mending<P>?,
+  score: Int,
+) -> Ratio {
+  decreases (max(depth, 0), 0)
+
+  if final_score(position, depth, mending) is some(last) { return exactly(Int(last == score)) }
+  if position.turn() is :chance(draws) {
+    return weighted_mean(draw_chances(position, draws, depth - 1, mending, score))
+  }
+
+  move = full_move(position, depth, mending) else return exactly(0)
+  full_chance(position.after_move(move), depth - 1, mending, score)
+}
+
 pub spec fn move_values<P: Position>(
   position: P,
   moves: [P.Move],
@@ -75,6 +93,25 @@ pub spec fn draw_values<P: Position>(
     weight: each.weight,
     value: if each.weight > 0 {
       full_value(position.after_draw(each.draw), depth, mending)
+    } else {
+      exactly(0)
+    },
+  })
+}
+
+pub spec fn draw_chances<P: Position>(
+  position: P,
+  draws: [Weighted<P.Draw>],
+  depth: Int,
+  mending: Mending<P>?,
+  score: Int,
+) -> [Share] {
+  decreases (max(depth, 0), 1)
+
+  draws.map(each => Share {
+    weight: each.weight,
+    value: if each.weight > 0 {
+      full_chance(position.after_draw(each.draw), depth, mending, score)
     } else {
       exactly(0)
     },

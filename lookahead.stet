@@ -4,7 +4,7 @@ pub module
 
 import ./explore { Search }
 import ./fraction
-import ./full_search { Mending, full_move, full_value, keeps_rules }
+import ./full_search { Mending, full_chance, full_move, full_value, keeps_rules }
 import ./game
 import ./proofs/mending as unmended
 import ./ratio
@@ -42,21 +42,16 @@ pub data Answer<Move: Owned> {
 // a rule.
 pub fn search<P: Position>(position: P, depth: Size, limits: Limits) -> Answer<P.Move>
     fails GameError<P> {
-  // Pruning changes neither the value nor the move.
+  // Pruning changes neither the value, the move nor the spread.
   claim if keeps_rules(position, depth, limits) {
-    succeeds
-      and result.expected_score.value().equals(full_value(position, depth, none))
-      and identical(result.best_move, full_move(position, depth, none))
+    succeeds and is_full_answer(result, position, depth, none)
   }
 
   // An answer doesn't depend on any position that breaks a rule. However those are mended, it's
   // what a full search of the mended game gives.
   claim if succeeds {
     every mending: Mending<P> {
-      if mending.limits == limits {
-        result.expected_score.value().equals(full_value(position, depth, mending))
-          and identical(result.best_move, full_move(position, depth, mending))
-      }
+      if mending.limits == limits { is_full_answer(result, position, depth, mending) }
     }
   }
 
@@ -77,16 +72,28 @@ pub fn search<P: Position>(position: P, depth: Size, limits: Limits) -> Answer<P
   // The search has failed by now, if any position that it examined breaks a rule.
   prove state.has_met_no_fault()
 
-  proof if keeps_rules(position, depth, limits) {
-    unmended.changes_nothing(position, depth, Mending<P> { limits, scores: [] })
-  }
-
-  Answer {
+  answer = Answer {
     best_move: outlook.best_move,
     expected_score: outlook.value,
     spread: outlook.tally.spread(),
     positions_examined: state.examined,
   }
+
+  prove every mending: Mending<P> {
+    if mending.limits == limits { is_full_answer(answer, position, depth, mending) }
+  }
+
+  proof if keeps_rules(position, depth, limits) {
+    mending = Mending<P> { limits, scores: [] }
+    unmended.changes_nothing(position, depth, mending)
+    prove every score: Int {
+      full_chance(position, depth, mending, score) == full_chance(position, depth, none, score)
+    } by {
+      unmended.chance_is_unchanged(position, depth, mending, score)
+    }
+  }
+
+  answer
 }
 
 // Examines every position that a search to this depth could, and fails at the first one that breaks
@@ -124,4 +131,20 @@ pub fn check<P: Position>(position: P, depth: Size, limits: Limits) -> Int fails
   }
 
   examined
+}
+
+// Whether an answer has the value and the move that a full search finds, and gives each score the
+// probability that best play does. This is only for claims.
+spec fn is_full_answer<P: Position>(
+  answer: Answer<P.Move>,
+  position: P,
+  depth: Int,
+  mending: Mending<P>?,
+) -> Bool {
+  answer.expected_score.value().equals(full_value(position, depth, mending))
+    and identical(answer.best_move, full_move(position, depth, mending))
+    and every score: Int {
+      tally.probability_of(answer.spread, score)
+        .equals(full_chance(position, depth, mending, score))
+    }
 }

@@ -1,6 +1,6 @@
 // The spread of the scores that a position can lead to.
 
-part proofs/means
+part proofs/chances, proofs/means
 
 import ./fraction { Fraction }
 import ./gcd
@@ -27,6 +27,7 @@ pub data Part { weight: Int, tally: Tally } where weight > 0
 
 pub fn Tally.certain(score: Int) -> Tally {
   claim result.mean() == exactly(score)
+  claim every other: Int { result.chance(other) == exactly(Int(other == score)) }
   claim every limits: Limits {
     result.is_within(limits) == (limits.lowest <= score <= limits.highest)
   }
@@ -39,6 +40,7 @@ pub fn Tally.mix(parts: [Part]) -> Tally {
   require not parts.is_empty()
   spec shares = means_of(parts)
   claim result.mean().equals(weighted_mean(shares))
+  claim result.is_mix_of(parts)
   claim every limits: Limits {
     if parts.all(part => part.tally.is_within(limits)) { result.is_within(limits) }
   }
@@ -53,13 +55,20 @@ pub fn Tally.mix(parts: [Part]) -> Tally {
     }
 
     invariant are_points_of(total_points(counts), shares[..done], unit.value())
+    invariant are_ways_of(counts, parts, done, unit.value())
 
     share = unit.mul(Whole(part.weight))
     scale = unit.div_exact(part.tally.total).mul(Whole(part.weight))
+    spec earlier = counts
     spec before = total_points(counts)
     for at, count in part.tally.counts {
       invariant total_points(counts)
         == before + total_points(part.tally.counts[..at]) * scale.value()
+      invariant every score: Int {
+        ways_to(counts, score)
+          == ways_to(earlier, score) + ways_to(part.tally.counts[..at], score) * scale.value()
+      }
+
       invariant all_possible(counts)
       invariant every limits: Limits {
         if parts.all(each => each.tally.is_within(limits)) { are_within(counts, limits) }
@@ -73,10 +82,14 @@ pub fn Tally.mix(parts: [Part]) -> Tally {
 
     total = total.add(share)
     proof points_take_share(before, shares, done, unit.value(), scale.value())
+    proof ways_take_part(earlier, counts, parts, done, unit.value(), scale.value())
   }
 
   proof points_give_mean(total_points(counts), shares, unit.value())
-  Tally { counts: merge_equal_scores(counts), total }
+  spec unmerged = counts
+  mixed = Tally { counts: merge_equal_scores(counts), total }
+  proof ways_give_chances(mixed, unmerged, parts, unit.value())
+  mixed
 }
 
 // Returns the least common multiple of the parts' totals.
@@ -107,6 +120,7 @@ fn merge_equal_scores(take counts: List<Count>) -> List<Count> {
   }
 
   claim total_ways(result) == total_ways(counts) and total_points(result) == total_points(counts)
+  claim every score: Int { ways_to(result, score) == ways_to(counts, score) }
 
   var sorted = counts, merged = List<Count>()
   sorted.sort_by_int(count => count.score)
@@ -118,6 +132,7 @@ fn merge_equal_scores(take counts: List<Count>) -> List<Count> {
 
     invariant total_ways(merged) == total_ways(sorted[..at])
     invariant total_points(merged) == total_points(sorted[..at])
+    invariant every score: Int { ways_to(merged, score) == ways_to(sorted[..at], score) }
     invariant if merged.last() is some(top) { at > 0 and top.score == sorted[at - 1].score }
 
     if edit merged.last() is some(last) and last.score == count.score {
@@ -132,6 +147,7 @@ fn merge_equal_scores(take counts: List<Count>) -> List<Count> {
 
 pub fn Tally.spread(self) -> List<Outcome> {
   claim is_distribution(result) and mean_score(result).equals(@mean())
+  claim every score: Int { probability_of(result, score).equals(@chance(score)) }
   claim result.size == @counts.size
     and every i, outcome in result { outcome.score == @counts[i].score }
 
@@ -143,9 +159,12 @@ pub fn Tally.spread(self) -> List<Outcome> {
       outcomes[i].score == @counts[i].score and outcomes[i].probability.value().top > 0
     }
 
+    invariant has_same_chances(outcomes, @counts[..at], @total.value())
+
     probability = fraction.from_whole(count.ways).over(@total)
     outcome = Outcome { score: count.score, probability }
     proof outcome_adds_count(outcomes, outcome, @counts[..at], count, @total.value())
+    proof outcome_adds_chance(outcomes, outcome, @counts, at, @total.value())
     prove @counts[..at + 1] == @counts[..at] + [count]
     outcomes.push(outcome)
   }
@@ -167,6 +186,28 @@ pub spec fn mean_score(outcomes: [Outcome]) -> Ratio {
   mean_score(outcomes[..outcomes.size - 1]).plus(last.probability.value().times(last.score))
 }
 
+// This is 0 for a score that isn't listed.
+pub spec fn probability_of(outcomes: [Outcome], score: Int) -> Ratio {
+  last = outcomes.last() else return exactly(0)
+  if last.score == score {
+    last.probability.value()
+  } else {
+    probability_of(outcomes[..outcomes.size - 1], score)
+  }
+}
+
+pub spec fn Tally.chance(self, score: Int) -> Ratio {
+  Ratio { top: ways_to(@counts, score), bottom: @total.value() }
+}
+
+pub spec fn Tally.is_mix_of(self, parts: [Part]) -> Bool {
+  opaque
+
+  every score: Int {
+    @chance(score).equals(weighted_mean(chances_of(parts, score)))
+  }
+}
+
 pub spec fn Tally.mean(self) -> Ratio {
   Ratio { top: total_points(@counts), bottom: @total.value() }
 }
@@ -179,6 +220,10 @@ spec fn are_within(counts: [Count], limits: Limits) -> Bool {
 
 pub spec fn means_of(parts: [Part]) -> [Share] {
   parts.map(part => Share { weight: part.weight, value: part.tally.mean() })
+}
+
+pub spec fn chances_of(parts: [Part], score: Int) -> [Share] {
+  parts.map(part => Share { weight: part.weight, value: part.tally.chance(score) })
 }
 
 spec fn is_common_total(multiple: Int, parts: [Part]) -> Bool {
@@ -195,6 +240,10 @@ spec fn total_probability(outcomes: [Outcome]) -> Ratio {
 }
 
 spec fn total_ways(counts: [Count]) -> Int { counts.sum(count => count.ways.value()) }
+
+spec fn ways_to(counts: [Count], score: Int) -> Int {
+  counts.sum(count => if count.score == score { count.ways.value() } else { 0 })
+}
 
 spec fn all_possible(counts: [Count]) -> Bool {
   every count in counts { count.ways.value() > 0 }

@@ -1,8 +1,8 @@
 // Why mending a game that keeps the rules changes nothing.
 
 import ../full_search {
-  Mending, draw_values, draws_keep_rules, full_move, full_value, keeps_rules, move_values,
-  moves_keep_rules,
+  Mending, draw_chances, draw_values, draws_keep_rules, full_chance, full_move, full_value,
+  keeps_rules, move_values, moves_keep_rules,
 }
 import ../game { Position, Weighted }
 
@@ -57,6 +57,50 @@ proof fn draws_are_unchanged<P: Position>(
   } by {
     if each.weight > 0 {
       changes_nothing(position.after_draw(each.draw), depth, mending)
+    }
+  }
+}
+
+pub proof fn chance_is_unchanged<P: Position>(
+  position: P,
+  depth: Int,
+  mending: Mending<P>,
+  score: Int,
+) {
+  require keeps_rules(position, depth, mending.limits)
+  decreases (max(depth, 0), 0)
+  claim full_chance(position, depth, mending, score) == full_chance(position, depth, none, score)
+
+  changes_nothing(position, depth, mending)
+  if full_move(position, depth, none) is some(move) {
+    chance_is_unchanged(position.after_move(move), depth - 1, mending, score)
+  }
+
+  if depth > 0 and position.turn() is :chance(draws) {
+    draw_chances_are_unchanged(position, draws, depth - 1, mending, score)
+  }
+}
+
+proof fn draw_chances_are_unchanged<P: Position>(
+  position: P,
+  draws: [Weighted<P.Draw>],
+  depth: Int,
+  mending: Mending<P>,
+  score: Int,
+) {
+  require draws_keep_rules(position, draws, depth, mending.limits)
+  decreases (max(depth, 0), 1)
+  claim draw_chances(position, draws, depth, mending, score)
+    == draw_chances(position, draws, depth, none, score)
+
+  prove every each in draws {
+    if each.weight > 0 {
+      drawn = position.after_draw(each.draw)
+      full_chance(drawn, depth, mending, score) == full_chance(drawn, depth, none, score)
+    }
+  } by {
+    if each.weight > 0 {
+      chance_is_unchanged(position.after_draw(each.draw), depth, mending, score)
     }
   }
 }

@@ -55,6 +55,16 @@ test "the spread follows both sides' best moves, and has each score once, in ord
   ]
 }
 
+test "of tied moves with different spreads, the spread is that of the one that's chosen" {
+  (safe, risky) = (die([4, 6]), die([0, 10]))
+  for tree in [player([safe, risky]), opponent([safe, risky])] {
+    expect "{search(tree, 2, limits).spread}" == "[4: 1/2, 6: 1/2]"
+  }
+
+  below = chance([(1, player([risky, safe])), (2, opponent([leaf(5), risky]))])
+  expect "{search(below, 3, limits).spread}" == "[0: 1/6, 5: 2/3, 10: 1/6]"
+}
+
 expect "{search(die([4, 0, 4]), 1, limits).spread}" == "[0: 1/3, 4: 2/3]"
 
 test "without chance, one outcome is certain" {
