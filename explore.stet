@@ -46,7 +46,7 @@ pub fn Search.explore<P: Position>(
   claim if fails error { full_search.is_real(error, @limits) }
   claim if full_search.keeps_rules(position, depth, @limits) { succeeds }
 
-  @examined += 1
+  game.count_position(edit @examined)
   @visits = proof_only(@visits + [(position, depth)])
   match game.turn_within(position, depth) {
     :over => {
@@ -151,7 +151,7 @@ fn Search.average<P: Position>(
       task.mix_skips_draw(draws, at, parts)
     }
 
-    if each.weight == 0 { continue }
+    if each.weight <= 0 { continue }
     weight = Whole(each.weight)
     weight_after = weight_after.sub(weight)
     progress = Progress { total_weight, sum, weight, weight_after }

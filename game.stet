@@ -67,6 +67,8 @@ GameError<P: Owned> is Shown {
 
 // Where a search runs out of depth, it treats the game as over.
 pub fn turn_within<P: Position>(position: P, depth: Size) -> Turn<P.Move, P.Draw> {
+  claim depth > 0 or result is :over
+
   if depth == 0 { :over } else { position.turn() }
 }
 
@@ -104,4 +106,11 @@ pub fn checked_total_weight<P: Position>(position: P, draws: [Weighted<P.Draw>])
 
   if not total.is_positive() { fail GameError { position, problem: :no_possible_draw } }
   total
+}
+
+// A count that only goes up by one would take centuries to overflow.
+pub fn count_position(edit examined: Int) {
+  claim examined == old examined + 1
+
+  examined += 1
 }

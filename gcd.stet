@@ -10,14 +10,16 @@ import big
 pub fn of_big(number: big.Integer, positive: big.Integer) -> big.Integer {
   proved require positive.value() > 0
   claim result.value() == gcd_of(number.value(), positive.value())
-  claim terminates
 
   var a = number.abs(), b = copy positive
   proof sign_is_ignored(number.value(), positive.value())
-  loop {
+
+  // Each pass takes at least one bit off b. They're counted, so that a user's `must terminate` can
+  // see that the loop ends.
+  for bits in reverse 0..b.magnitude.bit_length() {
     invariant a.value() >= 0 and b.value() >= 0
     invariant gcd_of(a.value(), b.value()) == gcd_of(number.value(), positive.value())
-    decreases b.value()
+    invariant big.bit_size(b.value()) <= bits
 
     if a.to_int() is some(x) and b.to_int() is some(y) and x >= 0 and y > 0 {
       return big.Integer.from_int(of_small(x, y))
@@ -25,15 +27,19 @@ pub fn of_big(number: big.Integer, positive: big.Integer) -> big.Integer {
 
     if leading_steps(a.magnitude, b.magnitude) is some(steps) {
       (next_a, next_b) = steps.apply(a, b)
-      if next_b.compare(b) < 0 {
+      if next_b.magnitude.bit_length() < b.magnitude.bit_length() {
         (a, b) = (next_a, next_b)
         continue
       }
     }
 
-    division = a.magnitude.div_rem(b.magnitude) else return a
-    (a, b) = (b, division.remainder.to_integer())
+    first = a.magnitude.div_rem(b.magnitude) else return a
+    second = b.magnitude.div_rem(first.remainder) else return b
+    proof two_steps_take_a_bit(b.value(), first.remainder.value())
+    (a, b) = (first.remainder.to_integer(), second.remainder.to_integer())
   }
+
+  a
 }
 
 pub inline fn of_small(number: Int, positive: Int) -> Int {

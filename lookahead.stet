@@ -65,9 +65,10 @@ pub fn search<P: Position>(position: P, depth: Size, limits: Limits) -> Answer<P
     tally.mean_score(result.spread).equals(result.expected_score.value())
   }
 
+  claim terminates
+
   var state = Search<P> { limits }
-  :inside(outlook) = state.explore(position, depth, Window {})
-    else panic("no value is outside a window that has no bounds")
+  :inside(outlook) = state.explore(position, depth, Window {}) else never
 
   // The search has failed by now, if any position that it examined breaks a rule.
   prove state.has_met_no_fault()
@@ -99,19 +100,34 @@ pub fn search<P: Position>(position: P, depth: Size, limits: Limits) -> Answer<P
 // Examines every position that a search to this depth could, and fails at the first one that breaks
 // a rule. Returns how many there are. Call this in your game's tests, since `search` can't report a
 // score that it skips.
-// allow(deep-input): The caller's `depth` limits the recursion.
 pub fn check<P: Position>(position: P, depth: Size, limits: Limits) -> Int fails GameError<P> {
   claim succeeds == keeps_rules(position, depth, limits)
   claim if fails error { full_search.is_real(error, limits) }
   claim terminates
 
-  var examined = 1
+  var examined = 0
+  check_from(position, depth, limits, edit examined)
+  examined
+}
+
+// allow(deep-input): The caller's `depth` limits the recursion.
+fn check_from<P: Position>(position: P, depth: Size, limits: Limits, edit examined: Int)
+    fails GameError<P> {
+  claim succeeds == keeps_rules(position, depth, limits)
+  claim if fails error { full_search.is_real(error, limits) }
+  claim terminates
+
+  game.count_position(edit examined)
   match game.turn_within(position, depth) {
     :over => _ = game.checked_score(position, limits)
     :player(moves) | :opponent(moves) => {
       game.check_moves(position, moves)
-      for move in moves {
-        examined += check(position.after_move(move), depth - 1, limits)
+      for at, move in moves {
+        invariant every i in 0..at {
+          keeps_rules(position.after_move(moves[i]), depth - 1, limits)
+        }
+
+        check_from(position.after_move(move), depth - 1, limits, edit examined)
       }
     }
     :chance(draws) => {
@@ -124,13 +140,11 @@ pub fn check<P: Position>(position: P, depth: Size, limits: Limits) -> Int fails
         }
 
         if each.weight > 0 {
-          examined += check(position.after_draw(each.draw), depth - 1, limits)
+          check_from(position.after_draw(each.draw), depth - 1, limits, edit examined)
         }
       }
     }
   }
-
-  examined
 }
 
 // Whether an answer has the value and the move that a full search finds, and gives each score the

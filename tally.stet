@@ -37,7 +37,7 @@ pub fn Tally.certain(score: Int) -> Tally {
 
 // Returns the tally of a chance event.
 pub fn Tally.mix(parts: [Part]) -> Tally {
-  require not parts.is_empty()
+  proved require not parts.is_empty()
   spec shares = means_of(parts)
   claim result.mean().equals(weighted_mean(shares))
   claim result.is_mix_of(parts)

@@ -104,6 +104,15 @@ proof fn steps_keep_gcd(steps: Steps, a: Int, b: Int) {
   sign_is_ignored(x.abs(), y)
 }
 
+proof fn two_steps_take_a_bit(b: Int, remainder: Int) {
+  require 0 < remainder < b
+  claim big.bit_size(b % remainder) < big.bit_size(b)
+
+  prove b % remainder <= b / 2
+
+  big.bit_size_is_monotonic(b % remainder, b / 2)
+}
+
 pub proof fn order_is_ignored(a: Int, b: Int) {
   claim gcd_of(a, b) == gcd_of(b, a)
 

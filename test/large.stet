@@ -41,6 +41,10 @@ fn solve<P: Position>(position: P, depth: Size, limits: Limits) -> lookahead.Ans
   lookahead.search(position, depth, limits) catch error { panic("refused: {error}") }
 }
 
+fn count<P: Position>(position: P, depth: Size, limits: Limits) -> Int {
+  lookahead.check(position, depth, limits) catch error { panic("refused: {error}") }
+}
+
 fn total_probability(answer: lookahead.Answer<Bool>) -> Fraction {
   var total = Fraction(0)
   for outcome in answer.spread { total = total.add(outcome.probability) }
@@ -53,6 +57,9 @@ fn main() {
   if wide.expected_score != Fraction(2 * tickets + 1, 3) { panic("the raffle's mean is wrong") }
   if wide.spread.size != tickets { panic("the raffle's spread lacks a ticket") }
   if total_probability(wide) != Fraction(1) { panic("the raffle's spread doesn't add up") }
+  if count(Raffle { tickets }, 1, Limits { lowest: 1, highest: tickets }) != tickets + 1 {
+    panic("the raffle's positions are miscounted")
+  }
 
   tosses = 10_000
   deep = solve(Streak {}, tosses, Limits { lowest: 0, highest: 1 })
@@ -62,4 +69,7 @@ fn main() {
   }
 
   if total_probability(deep) != Fraction(1) { panic("the streak's spread doesn't add up") }
+  if count(Streak {}, tosses, Limits { lowest: 0, highest: 1 }) != 2 * tosses + 1 {
+    panic("the streak's positions are miscounted")
+  }
 }

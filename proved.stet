@@ -1,0 +1,37 @@
+// Shows that the package doesn't panic. Nothing imports this file.
+//
+// These rules aren't in lookahead.stet, because there each user's release would have to prove them
+// again for its own game, and would be refused if that game's code might panic.
+
+must only panic explicitly
+
+import ./game
+import ./lookahead { Answer, GameError, Limits, Position, Turn, Weighted }
+
+// Any game that has finitely many positions, whether or not it keeps the rules. A move or a draw is
+// the index of the state that it leads to, and one that leads to no state ends the game.
+pub data Graph { states: List<State>, at: Int }
+pub data State { turn: Turn<Int, Int>, score: Int }
+
+pub Graph is Position {
+  Move = Int
+  Draw = Int
+
+  fn turn(self) -> Turn<Int, Int> { @states.get(@at)?.turn else :over }
+  fn after_move(self, move: Int) -> Graph { Graph { ..self, at: move } }
+  fn after_draw(self, draw: Int) -> Graph { Graph { ..self, at: draw } }
+  fn score(self) -> Int { @states.get(@at)?.score else 0 }
+}
+
+pub fn search_any_game(graph: Graph, depth: Size, limits: Limits) -> Answer<Int>
+    fails GameError<Graph> {
+  claim never panics except ["deep recursion", game.count_position]
+
+  lookahead.search(graph, depth, limits)
+}
+
+pub fn check_any_game(graph: Graph, depth: Size, limits: Limits) -> Int fails GameError<Graph> {
+  claim never panics except ["deep recursion", game.count_position]
+
+  lookahead.check(graph, depth, limits)
+}
