@@ -35,3 +35,21 @@ test "fractions that are too close for a float are told apart" {
   expect "{gap}" == "1/85070591730234615838173535747377725442"
   expect Fraction(most - 1, most).compare(Fraction(most - 2, most - 1)) == 1
 }
+
+test "a fraction prints as its two parts do" (a: Int, b: Positive, c: Int, d: Positive) {
+  sum = Fraction(a, b).add(Fraction(c, d))
+  (top, bottom) = (sum.numerator(), sum.denominator())
+  expect "{sum}" == if bottom.to_int() == 1 { "{top}" } else { "{top}/{bottom}" }
+}
+
+test "a float is the nearest one" (a: i32, b: u32) {
+  expect Fraction(a, Int(b) + 1).to_float() == F64(a) / (F64(b) + 1.0)
+}
+
+test "a fraction has a float even if its parts are too large for one" {
+  var huge = Whole(1)
+  for _ in 0..400 { huge = huge.mul(Whole(10)) }
+  expect from_whole(huge).to_float() is none
+  expect from_whole(huge.add(Whole(1))).over(huge.mul(Whole(4))).to_float() == 0.25
+  expect Fraction(1).over(huge).to_float() == 0.0
+}

@@ -64,9 +64,16 @@ fn full_search(tree: Tree, depth: Int) -> Plain {
   Plain { ..below[best], move: best }
 }
 
+fn count_positions(tree: Tree, depth: Int) -> Int {
+  if depth == 0 or tree.kind is :over { return 1 }
+  followed = tree.branches.filter(branch => tree.kind is not :chance or branch.weight > 0)
+  1 + followed.sum(branch => count_positions(branch.tree, depth - 1))
+}
+
 fn expect_same_as_full_search(tree: Tree, depth: Size, limits: Limits) {
   answer = search(tree, depth, limits)
   expect answer.positions_examined <= check(tree, depth, limits)
+  expect check(tree, depth, limits) == count_positions(tree, depth)
   expect_same(answer, full_search(tree, depth))
 }
 
