@@ -136,8 +136,6 @@ fn Search.average<P: Position>(
   total_weight = game.checked_total_weight(position, draws)
   var sum = Fraction(0), weight_after = copy total_weight, parts = List<Part>()
   for at, each in draws {
-    invariant @limits == old @limits
-    invariant if (old self).has_met_no_fault() { @has_met_no_fault() }
     invariant every part in parts { part.tally.is_within(@limits) }
     invariant sum.value().equals(weighted_sum(means_of(parts)))
     invariant weight_of(means_of(parts)) + weight_after.value() == total_weight.value()

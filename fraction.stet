@@ -103,7 +103,6 @@ internal fn Fraction.times(self, n: Whole) -> Fraction {
   (bottom, rest) = (@bottom.div_exact(common), n.div_exact(common))
   proof {
     gcd.order_is_ignored(@top.value(), @bottom.value())
-    gcd.order_is_ignored(n.value(), @bottom.value())
     dividing_keeps_lowest(
       @bottom.value(),
       @top.value(),

@@ -98,6 +98,7 @@ fn common_total(parts: [Part]) -> Whole {
 
   var multiple = Whole(1)
   for done, part in parts {
+    // Each total so far divides it.
     invariant multiple.value() > 0 and is_common_total(multiple.value(), parts[..done])
 
     total = part.tally.total

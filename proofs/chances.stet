@@ -29,8 +29,6 @@ proof fn ways_take_part(
 
   prove every score: Int {
     are_points_of(ways_to(after, score), chances_of(parts, score)[..at + 1], unit)
-  } by {
-    points_take_share(ways_to(before, score), chances_of(parts, score), at, unit, scale)
   }
 }
 
@@ -44,7 +42,6 @@ proof fn ways_give_chances(mixed: Tally, counts: [Count], parts: [Part], unit: I
     mixed.chance(score).equals(weighted_mean(chances_of(parts, score)))
   } by {
     shares = chances_of(parts, score)
-    prove weight_of(shares) == weight_of(means_of(parts)) and shares[..parts.size] == shares
     points_give_mean(ways_to(counts, score), shares, unit)
   }
 }
@@ -72,13 +69,6 @@ proof fn outcome_adds_chance(
   claim has_same_chances(outcomes + [outcome], counts[..at + 1], total)
 
   higher_score_has_no_ways(counts, at, outcome.score)
-  prove every score: Int {
-    probability_of(outcomes + [outcome], score)
-      .equals(Ratio { top: ways_to(counts[..at + 1], score), bottom: total })
-  } by {
-    prove (outcomes + [outcome])[..outcomes.size] == outcomes
-    cases score == outcome.score
-  }
 }
 
 proof fn higher_score_has_no_ways(counts: [Count], at: Int, score: Int) {

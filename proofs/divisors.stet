@@ -1,4 +1,5 @@
-// Why `gcd_of` is the greatest common divisor, and why Lehmer's steps keep it.
+// Why `gcd_of` is the greatest common divisor, why Lehmer's steps keep it, and the usual laws of
+// numbers that have no factor in common.
 
 part of gcd
 
@@ -56,8 +57,6 @@ proof fn gcd_is_greatest(a: Int, b: Int, divisor: Int) {
   claim divisor == gcd_of(a, b)
 
   gcd_divides(a, b)
-  prove gcd_of(a, b) <= b
-  prove divisor % gcd_of(a, b) == 0
   divisor_is_at_most_gcd(divisor, a / divisor, b / divisor)
 }
 
@@ -69,17 +68,14 @@ proof fn mixing_keeps_divisors(a: Int, b: Int, c: Int, d: Int, first: Pair, seco
   left = cofactors(a, b)
   x = first.x * left.x + first.y * left.y
   y = second.x * left.x + second.y * left.y
+
+  // So the first pair's gcd divides the second pair.
   prove c == x * gcd_of(a, b) and d == y * gcd_of(a, b)
   if x != 0 or y != 0 { divisor_is_at_most_gcd(gcd_of(a, b), x, y) }
 }
 
 pub proof fn sign_is_ignored(a: Int, b: Int) {
   claim gcd_of(-a, b) == gcd_of(a, b) and gcd_of(a, -b) == gcd_of(a, b)
-
-  mixing_keeps_divisors(a, b, -a, b, Pair { x: -1, y: 0 }, Pair { x: 0, y: 1 })
-  mixing_keeps_divisors(-a, b, a, b, Pair { x: -1, y: 0 }, Pair { x: 0, y: 1 })
-  mixing_keeps_divisors(a, b, a, -b, Pair { x: 1, y: 0 }, Pair { x: 0, y: -1 })
-  mixing_keeps_divisors(a, -b, a, b, Pair { x: 1, y: 0 }, Pair { x: 0, y: -1 })
 }
 
 // The steps can be undone, so each pair's gcd divides the other's.
@@ -90,6 +86,8 @@ proof fn steps_keep_gcd(steps: Steps, a: Int, b: Int) {
 
   (p, q, r, s) = (steps.p, steps.q, steps.r, steps.s)
   sign = p * s - q * r
+
+  // This is how to undo them.
   prove p * x + q * y == sign * a and r * x + s * y == sign * b
   mixing_keeps_divisors(a, b, x, y, Pair { x: s, y: -q }, Pair { x: -r, y: p })
   mixing_keeps_divisors(
@@ -101,24 +99,16 @@ proof fn steps_keep_gcd(steps: Steps, a: Int, b: Int) {
     Pair { x: sign * r, y: sign * s },
   )
   sign_is_ignored(x, y)
-  sign_is_ignored(x.abs(), y)
 }
 
 proof fn two_steps_take_a_bit(b: Int, remainder: Int) {
   require 0 < remainder < b
   claim big.bit_size(b % remainder) < big.bit_size(b)
 
-  prove b % remainder <= b / 2
-
   big.bit_size_is_monotonic(b % remainder, b / 2)
 }
 
-pub proof fn order_is_ignored(a: Int, b: Int) {
-  claim gcd_of(a, b) == gcd_of(b, a)
-
-  mixing_keeps_divisors(a, b, b, a, Pair { x: 0, y: 1 }, Pair { x: 1, y: 0 })
-  mixing_keeps_divisors(b, a, a, b, Pair { x: 0, y: 1 }, Pair { x: 1, y: 0 })
-}
+pub proof fn order_is_ignored(a: Int, b: Int) { claim gcd_of(a, b) == gcd_of(b, a) }
 
 pub proof fn multiples_are_ignored(a: Int, b: Int, factor: Int) {
   claim gcd_of(a + factor * b, b) == gcd_of(a, b)

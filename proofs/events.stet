@@ -30,14 +30,6 @@ spec fn Task.is_summed_so_far<P: Position>(
 proof fn Task.skips_draw<P: Position>(self, draws: [Weighted<P.Draw>], at: Int, sum: Ratio) {
   require 0 <= at < draws.size, draws[at].weight == 0, @is_summed_so_far(draws, at, sum)
   claim @is_summed_so_far(draws, at + 1, sum)
-
-  prove full_search.total_weight(draws[at..]) == full_search.total_weight(draws[at + 1..])
-  prove every mending: Mending<P> {
-    shares = draw_values(@position, draws, @depth - 1, mending)
-    weighted_sum(shares[..at]).equals(weighted_sum(shares[..at + 1]))
-  } by {
-    ratio.sum_skips_share(draw_values(@position, draws, @depth - 1, mending), at)
-  }
 }
 
 // `found` is the verdict on the draw at `at`, which leads to `drawn`.
@@ -88,7 +80,6 @@ proof fn Task.takes_draw<P: Position>(
     shares = draw_values(@position, draws, @depth - 1, mending)
     prove shares[at].value == full_value(drawn, @depth - 1, mending)
     prove full_value(@position, @depth, mending) == weighted_mean(shares)
-    prove weight_of(shares[at + 1..]) == full_search.total_weight(draws[at + 1..])
     bounds.draws_are_within_limits(@position, draws, @depth - 1, mending)
     draw_decides_event(@window, needed, progress, @limits, shares, at)
     if found is :inside(next) {
@@ -114,7 +105,6 @@ proof fn Task.sum_may_be_reduced<P: Position>(
   claim @is_summed_so_far(draws, done, sum)
 
   ratio.sums_of_equals(before, before, added, share)
-  prove sum.equals(before.plus(share))
 }
 
 proof fn Task.ends_event<P: Position>(
@@ -136,8 +126,6 @@ proof fn Task.ends_event<P: Position>(
     }
   } by {
     shares = draw_values(@position, draws, @depth - 1, mending)
-    prove shares[..draws.size] == shares
-      and full_value(@position, @depth, mending) == weighted_mean(shares)
     prove weight_of(shares) == full_search.total_weight(draws)
     ratio.scaling_equals(sum, weighted_sum(shares), weight_of(shares))
   }

@@ -19,7 +19,6 @@ proof fn dividing_keeps_lowest(
   gcd.coprime_to_product(new_top, bottom, rest)
   gcd.order_is_ignored(top, bottom)
   gcd.order_is_ignored(bottom, new_top)
-  gcd.order_is_ignored(new_top, bottom * rest)
 }
 
 // The fractions are a / (mine * shared) and b / (theirs * shared). Their sum has no factor in
@@ -43,7 +42,6 @@ proof fn sum_is_coprime(a: Int, b: Int, mine: Int, theirs: Int, shared: Int) {
   gcd.coprime_to_product(a, mine, shared)
   gcd.order_is_ignored(a, mine)
   gcd.coprime_to_product(mine, a, theirs)
-  gcd.order_is_ignored(mine, a * theirs)
   gcd.multiples_are_ignored(a * theirs, mine, b)
 }
 

@@ -6,14 +6,6 @@ proof fn multiple_takes_total(multiple: Int, parts: [Part], at: Int, common: Int
   require 0 <= at < parts.size, is_common_total(multiple, parts[..at])
   require common > 0, multiple % common == 0, missing * common == parts[at].tally.total.value()
   claim is_common_total(multiple * missing, parts[..at + 1])
-
-  gcd.multiple_has_no_remainder(multiple / common, missing * common)
-  prove multiple * missing == (multiple / common) * (missing * common)
-  prove every i in 0..at { (multiple * missing) % parts[i].tally.total.value() == 0 } by {
-    total = parts[i].tally.total.value()
-    gcd.multiple_has_no_remainder((multiple / total) * missing, total)
-    prove multiple * missing == (multiple / total) * missing * total
-  }
 }
 
 // Whether `points` is the shares' weighted sum, when each unit of weight counts as `unit` ways.

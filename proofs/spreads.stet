@@ -18,19 +18,6 @@ proof fn Task.tally_follows_move<P: Position>(
 ) {
   require @is_choice(side, moves), moves.size > 0, @is_tallied_after_move(verdict)
   claim if @is_answered_by(verdict) { @is_tallied_by(verdict) }
-
-  if @is_answered_by(verdict) and verdict is :inside(outlook) and outlook.best_move is some(move) {
-    prove every mending: Mending<P> {
-      every score: Int {
-        if mending.limits == @limits {
-          full_chance(@position, @depth, mending, score)
-            == full_chance(@position.after_move(move), @depth - 1, mending, score)
-        }
-      }
-    } by {
-      prove if mending.limits == @limits { identical(full_move(@position, @depth, mending), move) }
-    }
-  }
 }
 
 // Whether the parts give each score the weight that the first `done` draws do.
@@ -55,15 +42,6 @@ spec fn Task.is_mixed_so_far<P: Position>(
 proof fn Task.mix_skips_draw<P: Position>(self, draws: [Weighted<P.Draw>], at: Int, parts: [Part]) {
   require 0 <= at < draws.size, draws[at].weight == 0, @is_mixed_so_far(draws, at, parts)
   claim @is_mixed_so_far(draws, at + 1, parts)
-
-  prove every mending: Mending<P> {
-    every score: Int {
-      shares = draw_chances(@position, draws, @depth - 1, mending, score)
-      weighted_sum(shares[..at]).equals(weighted_sum(shares[..at + 1]))
-    }
-  } by {
-    ratio.sum_skips_share(draw_chances(@position, draws, @depth - 1, mending, score), at)
-  }
 }
 
 proof fn Task.mix_takes_draw<P: Position>(
@@ -92,7 +70,6 @@ proof fn Task.mix_takes_draw<P: Position>(
     (sum, chance) = (weighted_sum(chances_of(parts, score)), part.tally.chance(score))
     prove shares[at].value == full_chance(drawn, @depth - 1, mending, score)
     prove chances_of(parts + [part], score)[..parts.size] == chances_of(parts, score)
-    prove weighted_sum(chances_of(parts + [part], score)) == sum.plus(chance.times(part.weight))
     ratio.sum_takes_share(shares, at, sum, chance, chance.times(part.weight))
   }
 }
