@@ -70,7 +70,8 @@ pub fn search<P: Position>(position: P, depth: Size, limits: Limits) -> Answer<P
   var state = Search<P> { limits }
   :inside(outlook) = state.explore(position, depth, Window {}) else never
 
-  // The search has failed by now, if any position that it examined breaks a rule.
+  // The search has failed by now, if any position that it examined breaks a rule. The README relies
+  // on this, so it's more than a step.
   prove state.has_met_no_fault()
 
   answer = Answer {
