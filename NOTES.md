@@ -3,6 +3,7 @@
 ## Open questions
 - **Must a score outside the limits be reported even where pruning skips it?** A search can't both skip a position and read its score. So `search` reports a bad score in any position that it examines, and trusts the limits for the rest. If a skipped score breaks them, the answer is the one that any allowed score there would give, which may not be what the score as it's written would give. `check` skips nothing, and is there to test a game's limits.
 - **Does a chance event use up depth?** Here it does, just as a move does. Otherwise a game with "roll again on a six" would never reach the bottom of a search.
+- **Must a search go deeper than the stack allows?** The spec sets no limit on the depth, but `search` and `check` are recursive. A line of 50,000 chance events is answered, and one of 100,000 runs out of stack, which is a panic. So does a huge depth that's meant as "to the end", in a game that can repeat. The alternatives are an error beyond some stated depth, or a stack on the heap, which would answer those long lines but let an endless one fill the memory.
 
 ## Rules that must always hold
 1. Pruning never changes the value that a full search to the same depth would give.
