@@ -3,9 +3,15 @@
 import lookahead { Answer, Fraction, Limits, Position, Turn, Weighted, search }
 import tasks
 
-// Draws one of the bags, which are numbered from 1, and then a ball from it. Bag n has n winning
-// balls and n losing ones.
-data Bags { count: Size, bag: Int = 0, has_won: Bool? = none }
+// Draws one of the bags, which are numbered from 1, and then a ball from it. Bag n has n losing
+// balls, and `extra_winners` more than that which win. A win scores n, up to `top_prize`.
+data Bags {
+  count: Size,
+  extra_winners: Int = 0,
+  top_prize: Int = 1,
+  bag: Int = 0,
+  has_won: Bool? = none,
+}
 
 Bags is Position {
   Move = Bool
@@ -17,7 +23,10 @@ Bags is Position {
       return :chance(List.filled_by(@count, i => Weighted { draw: i + 1, weight: 1 }))
     }
 
-    :chance([Weighted { draw: 1, weight: @bag }, Weighted { draw: 0, weight: @bag }])
+    :chance([
+      Weighted { draw: 1, weight: @bag + @extra_winners },
+      Weighted { draw: 0, weight: @bag },
+    ])
   }
 
   fn after_move(self, _move: Bool) -> Bags { self }
@@ -26,16 +35,27 @@ Bags is Position {
     if @bag == 0 { Bags { ..self, bag: draw } } else { Bags { ..self, has_won: draw == 1 } }
   }
 
-  fn score(self) -> Int { Int(@has_won == true) }
+  fn score(self) -> Int {
+    if @has_won == true { min(@bag, @top_prize) } else { 0 }
+  }
 }
 
 const bytes_per_bag = 1000
 
 fn search_in_little_memory(bags: Bags) -> Answer<Bool> {
   limits = tasks.Limits { memory: bags.count * bytes_per_bag }
-  tasks.isolated(limits: limits, () => search(bags, 2, Limits { lowest: 0, highest: 1 }))
+  tasks.isolated(limits: limits, () => search(bags, 2, Limits {
+    lowest: 0,
+    highest: bags.top_prize,
+  }))
 }
 
 test "even odds take little memory, however many ways they're written" {
   expect search_in_little_memory(Bags { count: 5000 }).expected_score == Fraction(1, 2)
+}
+
+test "so do any odds, whether the bags share a prize or each has its own" (extra_winners: u16) {
+  top_prize = each(1, 1000)
+  answer = search_in_little_memory(Bags { count: 1000, extra_winners, top_prize })
+  expect answer.spread.size == top_prize + 1
 }
