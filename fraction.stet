@@ -98,6 +98,7 @@ pub fn Fraction.sub(self, other: Fraction) -> Fraction {
 internal fn Fraction.times(self, n: Whole) -> Fraction {
   claim result.value().equals(@value().times(n.value()))
 
+  if n is :small(1) { return self }
   if @bottom is :small(1) { return from_whole(@top.mul(n)) }
   common = n.gcd(@bottom)
   (bottom, rest) = (@bottom.div_exact(common), n.div_exact(common))

@@ -1,9 +1,8 @@
 // The spread of the scores that a position can lead to.
 
-part proofs/chances, proofs/means
+part proofs/payoffs
 
 import ./fraction { Fraction }
-import ./gcd
 import ./game { Limits }
 import ./ratio { Ratio, Share, exactly, weight_of, weighted_mean, weighted_sum }
 import ./whole { Whole }
@@ -14,13 +13,11 @@ Outcome is Shown {
   fn text(self) -> Text { "{@score}: {@probability}" }
 }
 
-// Counts how many of `total` equally likely ways end in each score, lowest score first. Counts are
-// cheaper to mix than fractions, which would each need a gcd at every chance event.
-pub type Tally { counts: List<Count>, total: Whole }
-  claim @total.value() > 0 and total_ways(@counts) == @total.value()
-  claim all_possible(@counts) and each_score_once(@counts)
-
-data Count { score: Int, ways: Whole }
+// Each score's probability, lowest score first. They don't share a denominator, since that could be
+// far larger than any of their own.
+pub type Tally { outcomes: List<Outcome> }
+  claim expected(@outcomes, :one).equals(exactly(1))
+  claim all_possible(@outcomes) and each_score_once(@outcomes)
 
 // One draw of a chance event, and what follows it.
 pub data Part { weight: Int, tally: Tally } where weight > 0
@@ -32,145 +29,129 @@ pub fn Tally.certain(score: Int) -> Tally {
     result.is_within(limits) == (limits.lowest <= score <= limits.highest)
   }
 
-  Tally { counts: [Count { score, ways: Whole(1) }], total: Whole(1) }
+  Tally { outcomes: [Outcome { score, probability: fraction.from_whole(Whole(1)) }] }
 }
 
 // Returns the tally of a chance event.
 pub fn Tally.mix(parts: [Part]) -> Tally {
   proved require not parts.is_empty()
-  spec shares = means_of(parts)
-  claim result.mean().equals(weighted_mean(shares))
+  claim result.mean().equals(weighted_mean(means_of(parts)))
   claim result.is_mix_of(parts)
   claim every limits: Limits {
     if parts.all(part => part.tally.is_within(limits)) { result.is_within(limits) }
   }
 
-  unit = common_total(parts)
-  var counts = List<Count>(), total = Whole(0)
+  // Dividing by the total weight comes last, since whole numbers are the cheapest to add.
+  var weighted = List<Outcome>(), total = Whole(0)
   for done, part in parts {
-    invariant total_ways(counts) == total.value() and all_possible(counts)
-    invariant total.value() >= done and total.value() == weight_of(shares[..done]) * unit.value()
+    invariant total.value() >= done and total.value() == total_weight(parts[..done])
+    invariant all_possible(weighted) and is_sum_of(weighted, parts, done)
     invariant every limits: Limits {
-      if parts.all(each => each.tally.is_within(limits)) { are_within(counts, limits) }
+      if parts.all(each => each.tally.is_within(limits)) { are_within(weighted, limits) }
     }
 
-    invariant are_points_of(total_points(counts), shares[..done], unit.value())
-    invariant are_ways_of(counts, parts, done, unit.value())
-
-    share = unit.mul(Whole(part.weight))
-    scale = unit.div_exact(part.tally.total).mul(Whole(part.weight))
-    spec earlier = counts
-    spec before = total_points(counts)
-    for at, count in part.tally.counts {
-      invariant total_points(counts)
-        == before + total_points(part.tally.counts[..at]) * scale.value()
-      invariant every score: Int {
-        ways_to(counts, score)
-          == ways_to(earlier, score) + ways_to(part.tally.counts[..at], score) * scale.value()
-      }
-
-      invariant all_possible(counts)
-      invariant every limits: Limits {
-        if parts.all(each => each.tally.is_within(limits)) { are_within(counts, limits) }
-      }
-
-      invariant total_ways(counts)
-        == total.value() + total_ways(part.tally.counts[..at]) * scale.value()
-
-      counts.push(Count { score: count.score, ways: count.ways.mul(scale) })
-    }
-
-    total = total.add(share)
-    proof points_take_share(before, shares, done, unit.value(), scale.value())
-    proof ways_take_part(earlier, counts, parts, done, unit.value(), scale.value())
+    spec earlier = weighted
+    push_weighted(edit weighted, part)
+    total = total.add(Whole(part.weight))
+    proof sum_takes_part(earlier, weighted, parts, done)
   }
 
-  proof points_give_mean(total_points(counts), shares, unit.value())
-  spec unmerged = counts
-  mixed = Tally { counts: merge_equal_scores(counts), total }
-  proof ways_give_chances(mixed, unmerged, parts, unit.value())
-  mixed
+  spec unmerged = weighted
+  var outcomes = merge_equal_scores(weighted)
+  spec merged = outcomes
+  divide(edit outcomes, total)
+  proof sum_gives_means(unmerged, merged, outcomes, parts)
+  Tally { outcomes }
 }
 
-// Returns the least common multiple of the parts' totals.
-fn common_total(parts: [Part]) -> Whole {
-  claim result.value() > 0 and is_common_total(result.value(), parts)
-
-  var multiple = Whole(1)
-  for done, part in parts {
-    // Each total so far divides it.
-    invariant multiple.value() > 0 and is_common_total(multiple.value(), parts[..done])
-
-    total = part.tally.total
-    if total != multiple {
-      common = multiple.gcd(total)
-      missing = total.div_exact(common)
-      proof multiple_takes_total(multiple.value(), parts, done, common.value(), missing.value())
-      multiple = multiple.mul(missing)
-    }
-  }
-
-  multiple
-}
-
-fn merge_equal_scores(take counts: List<Count>) -> List<Count> {
-  proved require all_possible(counts)
-  claim all_possible(result) and each_score_once(result)
+// Adds a part's outcomes to a list, with each probability multiplied by the part's weight.
+fn push_weighted(edit weighted: List<Outcome>, part: Part) {
+  proved require all_possible(weighted)
+  claim all_possible(weighted)
+  claim has_gained(weighted, old weighted, part.tally.outcomes, part.weight)
   claim every limits: Limits {
-    if are_within(counts, limits) { are_within(result, limits) }
+    if are_within(old weighted, limits) and part.tally.is_within(limits) {
+      are_within(weighted, limits)
+    }
   }
 
-  claim total_ways(result) == total_ways(counts) and total_points(result) == total_points(counts)
-  claim every score: Int { ways_to(result, score) == ways_to(counts, score) }
+  proof gain_starts(weighted, part.tally.outcomes, part.weight)
+  for at, outcome in part.tally.outcomes {
+    invariant all_possible(weighted)
+    invariant has_gained(weighted, old weighted, part.tally.outcomes[..at], part.weight)
+    invariant every limits: Limits {
+      if are_within(old weighted, limits) and part.tally.is_within(limits) {
+        are_within(weighted, limits)
+      }
+    }
 
-  var sorted = counts, merged = List<Count>()
-  sorted.sort_by_int(count => count.score)
-  for at, count in sorted {
+    next = Outcome {
+      score: outcome.score,
+      probability: outcome.probability.times(Whole(part.weight)),
+    }
+
+    proof gain_takes_outcome(weighted, old weighted, part.tally.outcomes, at, part.weight, next)
+    weighted.push(next)
+  }
+}
+
+fn merge_equal_scores(take outcomes: List<Outcome>) -> List<Outcome> {
+  proved require all_possible(outcomes)
+  claim all_possible(result) and each_score_once(result)
+  claim pay_the_same(result, outcomes)
+  claim every limits: Limits {
+    if are_within(outcomes, limits) { are_within(result, limits) }
+  }
+
+  spec unsorted = outcomes
+  var sorted = outcomes, merged = List<Outcome>()
+  sorted.sort_by_int(outcome => outcome.score)
+  for at, outcome in sorted {
     invariant all_possible(merged) and each_score_once(merged)
+    invariant pay_the_same(merged, sorted[..at])
+    invariant if merged.last() is some(top) { at > 0 and top.score == sorted[at - 1].score }
     invariant every limits: Limits {
       if are_within(sorted, limits) { are_within(merged, limits) }
     }
 
-    invariant total_ways(merged) == total_ways(sorted[..at])
-    invariant total_points(merged) == total_points(sorted[..at])
-    invariant every score: Int { ways_to(merged, score) == ways_to(sorted[..at], score) }
-    invariant if merged.last() is some(top) { at > 0 and top.score == sorted[at - 1].score }
-
-    if edit merged.last() is some(last) and last.score == count.score {
-      last.ways = last.ways.add(count.ways)
+    spec earlier = merged
+    if edit merged.last() is some(last) and last.score == outcome.score {
+      last.probability = last.probability.add(outcome.probability)
+      proof joining_pays_the_same(earlier, merged, sorted, at)
     } else {
-      merged.push(count)
+      proof pushing_pays_the_same(merged, sorted, at)
+      merged.push(outcome)
     }
   }
 
+  proof sorting_pays_the_same(merged, sorted, unsorted)
   merged
 }
 
-pub fn Tally.spread(self) -> List<Outcome> {
+fn divide(edit outcomes: List<Outcome>, total: Whole) {
+  proved require total.value() > 0
+  claim are_divided(outcomes, old outcomes, total.value())
+
+  for at in 0..outcomes.size {
+    invariant outcomes.size == (old outcomes).size
+    invariant every i in 0..at { is_divided(outcomes[i], (old outcomes)[i], total.value()) }
+    invariant every i in at..outcomes.size { identical(outcomes[i], (old outcomes)[i]) }
+
+    outcomes[at].probability = outcomes[at].probability.over(total)
+  }
+}
+
+pub fn Tally.spread(take self) -> List<Outcome> {
   claim is_distribution(result) and mean_score(result).equals(@mean())
   claim every score: Int { probability_of(result, score).equals(@chance(score)) }
-  claim result.size == @counts.size
-    and every i, outcome in result { outcome.score == @counts[i].score }
+  claim identical(result, @outcomes)
 
-  var outcomes = List<Outcome>()
-  for at, count in @counts {
-    invariant outcomes.size == at
-    invariant has_same_totals(outcomes, @counts[..at], @total.value())
-    invariant every i in 0..at {
-      outcomes[i].score == @counts[i].score and outcomes[i].probability.value().top > 0
-    }
-
-    invariant has_same_chances(outcomes, @counts[..at], @total.value())
-
-    probability = fraction.from_whole(count.ways).over(@total)
-    outcome = Outcome { score: count.score, probability }
-    proof outcome_adds_count(outcomes, outcome, @counts[..at], count, @total.value())
-    proof outcome_adds_chance(outcomes, outcome, @counts, at, @total.value())
-    prove @counts[..at + 1] == @counts[..at] + [count]
-    outcomes.push(outcome)
+  proof totals_are_payoffs(@outcomes)
+  prove every score: Int { probability_of(@outcomes, score).equals(@chance(score)) } by {
+    probability_is_payoff(@outcomes, score)
   }
 
-  outcomes
+  @outcomes
 }
 
 // The claims above are written in terms of these definitions, which are never compiled.
@@ -197,9 +178,33 @@ pub spec fn probability_of(outcomes: [Outcome], score: Int) -> Ratio {
   }
 }
 
-pub spec fn Tally.chance(self, score: Int) -> Ratio {
-  Ratio { top: ways_to(@counts, score), bottom: @total.value() }
+spec fn total_probability(outcomes: [Outcome]) -> Ratio {
+  last = outcomes.last() else return exactly(0)
+  total_probability(outcomes[..outcomes.size - 1]).plus(last.probability.value())
 }
+
+// What a bet pays for each score. On average, these pay the total probability, the mean score and
+// one score's probability, so a proof about every payoff covers all three.
+spec type Payoff = one | score | one_for(Int)
+
+spec fn Payoff.of(self, score: Int) -> Int {
+  match self {
+    :one => 1
+    :score => score
+    :one_for(chosen) => Int(score == chosen)
+  }
+}
+
+spec fn Outcome.worth(self, payoff: Payoff) -> Ratio {
+  @probability.value().times(payoff.of(@score))
+}
+
+spec fn expected(outcomes: [Outcome], payoff: Payoff) -> Ratio {
+  last = outcomes.last() else return exactly(0)
+  expected(outcomes[..outcomes.size - 1], payoff).plus(last.worth(payoff))
+}
+
+pub spec fn Tally.chance(self, score: Int) -> Ratio { expected(@outcomes, :one_for(score)) }
 
 pub spec fn Tally.is_mix_of(self, parts: [Part]) -> Bool {
   opaque
@@ -209,47 +214,28 @@ pub spec fn Tally.is_mix_of(self, parts: [Part]) -> Bool {
   }
 }
 
-pub spec fn Tally.mean(self) -> Ratio {
-  Ratio { top: total_points(@counts), bottom: @total.value() }
+pub spec fn Tally.mean(self) -> Ratio { expected(@outcomes, :score) }
+
+pub spec fn Tally.is_within(self, limits: Limits) -> Bool { are_within(@outcomes, limits) }
+
+spec fn are_within(outcomes: [Outcome], limits: Limits) -> Bool {
+  every outcome in outcomes { limits.lowest <= outcome.score <= limits.highest }
 }
 
-pub spec fn Tally.is_within(self, limits: Limits) -> Bool { are_within(@counts, limits) }
+pub spec fn means_of(parts: [Part]) -> [Share] { shares_of(parts, :score) }
 
-spec fn are_within(counts: [Count], limits: Limits) -> Bool {
-  every count in counts { limits.lowest <= count.score <= limits.highest }
+pub spec fn chances_of(parts: [Part], score: Int) -> [Share] { shares_of(parts, :one_for(score)) }
+
+spec fn shares_of(parts: [Part], payoff: Payoff) -> [Share] {
+  parts.map(part => Share { weight: part.weight, value: expected(part.tally.outcomes, payoff) })
 }
 
-pub spec fn means_of(parts: [Part]) -> [Share] {
-  parts.map(part => Share { weight: part.weight, value: part.tally.mean() })
+spec fn total_weight(parts: [Part]) -> Int { parts.sum(part => part.weight) }
+
+spec fn all_possible(outcomes: [Outcome]) -> Bool {
+  every outcome in outcomes { outcome.probability.value().top > 0 }
 }
 
-pub spec fn chances_of(parts: [Part], score: Int) -> [Share] {
-  parts.map(part => Share { weight: part.weight, value: part.tally.chance(score) })
-}
-
-spec fn is_common_total(multiple: Int, parts: [Part]) -> Bool {
-  every part in parts { multiple % part.tally.total.value() == 0 }
-}
-
-spec fn total_points(counts: [Count]) -> Int {
-  counts.sum(count => count.score * count.ways.value())
-}
-
-spec fn total_probability(outcomes: [Outcome]) -> Ratio {
-  last = outcomes.last() else return exactly(0)
-  total_probability(outcomes[..outcomes.size - 1]).plus(last.probability.value())
-}
-
-spec fn total_ways(counts: [Count]) -> Int { counts.sum(count => count.ways.value()) }
-
-spec fn ways_to(counts: [Count], score: Int) -> Int {
-  counts.sum(count => if count.score == score { count.ways.value() } else { 0 })
-}
-
-spec fn all_possible(counts: [Count]) -> Bool {
-  every count in counts { count.ways.value() > 0 }
-}
-
-spec fn each_score_once(counts: [Count]) -> Bool {
-  every i in 1..counts.size { counts[i - 1].score < counts[i].score }
+spec fn each_score_once(outcomes: [Outcome]) -> Bool {
+  every i in 1..outcomes.size { outcomes[i - 1].score < outcomes[i].score }
 }

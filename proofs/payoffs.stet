@@ -1,0 +1,313 @@
+// Why mixing tallies averages what each payoff is worth.
+
+part of tally
+
+// Multiplying by the weights.
+
+// Whether `after` pays what `before` does, and `weight` times what `added` does.
+spec fn has_gained(after: [Outcome], before: [Outcome], added: [Outcome], weight: Int) -> Bool {
+  opaque
+
+  every payoff: Payoff {
+    expected(after, payoff)
+      .equals(expected(before, payoff).plus(expected(added, payoff).times(weight)))
+  }
+}
+
+proof fn gain_starts(before: [Outcome], added: [Outcome], weight: Int) {
+  claim has_gained(before, before, added[..0], weight)
+}
+
+proof fn gain_takes_outcome(
+  after: [Outcome],
+  before: [Outcome],
+  added: [Outcome],
+  at: Int,
+  weight: Int,
+  next: Outcome,
+) {
+  require 0 <= at < added.size, has_gained(after, before, added[..at], weight)
+  require next.score == added[at].score
+  require next.probability.value().equals(added[at].probability.value().times(weight))
+  claim has_gained(after + [next], before, added[..at + 1], weight)
+
+  prove every payoff: Payoff {
+    expected(after + [next], payoff)
+      .equals(expected(before, payoff).plus(expected(added[..at + 1], payoff).times(weight)))
+  } by {
+    (base, done, worth) =
+      (expected(before, payoff), expected(added[..at], payoff), added[at].worth(payoff))
+    prove expected(after + [next], payoff) == expected(after, payoff).plus(next.worth(payoff))
+    prove expected(added[..at + 1], payoff) == done.plus(worth)
+    factors_commute(
+      next.probability.value(),
+      added[at].probability.value(),
+      weight,
+      payoff.of(next.score),
+    )
+    ratio.sums_of_equals(
+      expected(after, payoff),
+      base.plus(done.times(weight)),
+      next.worth(payoff),
+      worth.times(weight),
+    )
+    times_distributes(base, done, worth, weight)
+  }
+}
+
+// Whether the outcomes pay the weighted sum of what the first `done` parts do.
+spec fn is_sum_of(outcomes: [Outcome], parts: [Part], done: Int) -> Bool {
+  opaque
+
+  0 <= done <= parts.size and every payoff: Payoff {
+    expected(outcomes, payoff).equals(weighted_sum(shares_of(parts, payoff)[..done]))
+  }
+}
+
+proof fn sum_takes_part(before: [Outcome], after: [Outcome], parts: [Part], at: Int) {
+  require 0 <= at < parts.size, is_sum_of(before, parts, at)
+  require has_gained(after, before, parts[at].tally.outcomes, parts[at].weight)
+  claim is_sum_of(after, parts, at + 1)
+
+  prove every payoff: Payoff {
+    expected(after, payoff).equals(weighted_sum(shares_of(parts, payoff)[..at + 1]))
+  } by {
+    value = expected(parts[at].tally.outcomes, payoff)
+    ratio.sum_takes_share(
+      shares_of(parts, payoff),
+      at,
+      expected(before, payoff),
+      value,
+      value.times(parts[at].weight),
+    )
+  }
+}
+
+// Merging equal scores.
+
+spec fn pay_the_same(a: [Outcome], b: [Outcome]) -> Bool {
+  opaque
+
+  every payoff: Payoff { expected(a, payoff).equals(expected(b, payoff)) }
+}
+
+proof fn pushing_pays_the_same(merged: [Outcome], sorted: [Outcome], at: Int) {
+  require 0 <= at < sorted.size, pay_the_same(merged, sorted[..at])
+  claim pay_the_same(merged + [sorted[at]], sorted[..at + 1])
+
+  prove every payoff: Payoff {
+    expected(merged + [sorted[at]], payoff).equals(expected(sorted[..at + 1], payoff))
+  } by {
+    worth = sorted[at].worth(payoff)
+    prove expected(merged + [sorted[at]], payoff) == expected(merged, payoff).plus(worth)
+    prove expected(sorted[..at + 1], payoff) == expected(sorted[..at], payoff).plus(worth)
+    ratio.sums_of_equals(expected(merged, payoff), expected(sorted[..at], payoff), worth, worth)
+  }
+}
+
+// `after` is `before`, with the outcome at `at` added to its last one.
+proof fn joining_pays_the_same(before: [Outcome], after: [Outcome], sorted: [Outcome], at: Int) {
+  require 0 <= at < sorted.size, pay_the_same(before, sorted[..at])
+  require after.size == before.size > 0
+
+  spec last = before.size - 1
+
+  require identical(after[..last], before[..last])
+  require after[last].score == before[last].score == sorted[at].score
+  require after[last].probability.value()
+    .equals(before[last].probability.value().plus(sorted[at].probability.value()))
+
+  claim pay_the_same(after, sorted[..at + 1])
+
+  prove every payoff: Payoff {
+    expected(after, payoff).equals(expected(sorted[..at + 1], payoff))
+  } by {
+    (rest, worth, pay) =
+      (expected(before[..last], payoff), sorted[at].worth(payoff), payoff.of(sorted[at].score))
+    (had, added) = (before[last].probability.value(), sorted[at].probability.value())
+    prove expected(before, payoff) == rest.plus(had.times(pay))
+    prove expected(after, payoff) == rest.plus(after[last].worth(payoff))
+    prove expected(sorted[..at + 1], payoff) == expected(sorted[..at], payoff).plus(worth)
+    factors_commute(after[last].probability.value(), had.plus(added), 1, pay)
+    ratio.sums_of_equals(rest, rest, after[last].worth(payoff), had.plus(added).times(pay))
+    times_distributes(rest, had, added, pay)
+    ratio.sums_of_equals(expected(before, payoff), expected(sorted[..at], payoff), worth, worth)
+  }
+}
+
+proof fn sorting_pays_the_same(merged: [Outcome], sorted: [Outcome], outcomes: [Outcome]) {
+  require pay_the_same(merged, sorted), is_permutation(sorted, outcomes)
+  claim pay_the_same(merged, outcomes)
+
+  prove every payoff: Payoff { expected(sorted, payoff) == expected(outcomes, payoff) } by {
+    order_is_ignored(sorted, outcomes, payoff)
+  }
+}
+
+proof fn order_is_ignored(a: [Outcome], b: [Outcome], payoff: Payoff) {
+  require is_permutation(a, b)
+  decreases a.size
+  claim expected(a, payoff) == expected(b, payoff)
+
+  if a.last() is some(last) {
+    at = b.find_where(outcome => identical(outcome, last)) else never
+    outcome_can_come_last(b, at, payoff)
+    order_is_ignored(a[..a.size - 1], b[..at] + b[at + 1..], payoff)
+  }
+}
+
+proof fn outcome_can_come_last(outcomes: [Outcome], at: Int, payoff: Payoff) {
+  require 0 <= at < outcomes.size
+  decreases outcomes.size
+
+  spec others = outcomes[..at] + outcomes[at + 1..]
+  claim expected(outcomes, payoff) == expected(others, payoff).plus(outcomes[at].worth(payoff))
+
+  last = outcomes.size - 1
+  if at < last {
+    earlier = outcomes[..last]
+    outcome_can_come_last(earlier, at, payoff)
+    prove identical(others[..last - 1], earlier[..at] + earlier[at + 1..])
+    addends_swap(
+      expected(others[..last - 1], payoff),
+      outcomes[at].worth(payoff),
+      outcomes[last].worth(payoff),
+    )
+  }
+}
+
+// Dividing by the total weight.
+
+spec fn is_divided(after: Outcome, before: Outcome, total: Int) -> Bool {
+  total > 0
+    and after.score == before.score
+    and after.probability.value().equals(before.probability.value().over(total))
+}
+
+spec fn are_divided(after: [Outcome], before: [Outcome], total: Int) -> Bool {
+  after.size == before.size and every i in 0..after.size { is_divided(after[i], before[i], total) }
+}
+
+proof fn payoff_is_divided(after: [Outcome], before: [Outcome], total: Int, payoff: Payoff) {
+  require total > 0, are_divided(after, before, total)
+  decreases after.size
+  claim expected(after, payoff).equals(expected(before, payoff).over(total))
+
+  last = after.size - 1
+  if last >= 0 {
+    (rest, worth) = (expected(before[..last], payoff), before[last].worth(payoff))
+    payoff_is_divided(after[..last], before[..last], total, payoff)
+    factors_commute(
+      after[last].probability.value(),
+      before[last].probability.value().over(total),
+      1,
+      payoff.of(after[last].score),
+    )
+    ratio.sums_of_equals(
+      expected(after[..last], payoff),
+      rest.over(total),
+      after[last].worth(payoff),
+      worth.over(total),
+    )
+    over_distributes(rest, worth, total)
+  }
+}
+
+proof fn sum_gives_means(weighted: [Outcome], merged: [Outcome], mixed: [Outcome], parts: [Part]) {
+  spec total = total_weight(parts)
+
+  require is_sum_of(weighted, parts, parts.size), pay_the_same(merged, weighted)
+  require total > 0, are_divided(mixed, merged, total), all_possible(merged)
+
+  claim every payoff: Payoff {
+    expected(mixed, payoff).equals(weighted_mean(shares_of(parts, payoff)))
+  }
+
+  claim expected(mixed, :one).equals(exactly(1))
+  claim all_possible(mixed)
+
+  prove every i in 0..mixed.size { mixed[i].probability.value().top > 0 } by {
+    prove is_divided(mixed[i], merged[i], total) and merged[i].probability.value().top > 0
+  }
+
+  prove every payoff: Payoff {
+    expected(mixed, payoff).equals(weighted_mean(shares_of(parts, payoff)))
+  } by {
+    shares = shares_of(parts, payoff)
+    prove shares[..parts.size] == shares and weight_of(shares) == total
+    payoff_is_divided(mixed, merged, total, payoff)
+    ratio.scaling_equals(expected(merged, payoff), weighted_sum(shares), total)
+  }
+
+  prove weight_of(shares_of(parts, :one)) == total
+  probabilities_add_up_to_weight(parts)
+  ratio.over_undoes_times(exactly(1), weighted_sum(shares_of(parts, :one)), total)
+}
+
+proof fn probabilities_add_up_to_weight(parts: [Part]) {
+  decreases parts.size
+
+  spec shares = shares_of(parts, :one)
+  claim weighted_sum(shares).equals(exactly(total_weight(parts)))
+
+  last = parts.size - 1
+  if last >= 0 {
+    probabilities_add_up_to_weight(parts[..last])
+    prove shares[..last] == shares_of(parts[..last], :one) and shares[..last + 1] == shares
+    ratio.sum_takes_share(
+      shares,
+      last,
+      exactly(total_weight(parts[..last])),
+      exactly(1),
+      exactly(parts[last].weight),
+    )
+  }
+}
+
+// Reading a spread.
+
+proof fn totals_are_payoffs(outcomes: [Outcome]) {
+  claim total_probability(outcomes) == expected(outcomes, :one)
+  claim mean_score(outcomes) == expected(outcomes, :score)
+
+  if outcomes.size > 0 { totals_are_payoffs(outcomes[..outcomes.size - 1]) }
+}
+
+proof fn probability_is_payoff(outcomes: [Outcome], score: Int) {
+  require each_score_once(outcomes)
+  claim probability_of(outcomes, score).equals(expected(outcomes, :one_for(score)))
+  claim if outcomes.last() is some(top) and top.score < score {
+    probability_of(outcomes, score) == exactly(0)
+  }
+
+  if outcomes.last() is some(last) {
+    earlier = outcomes[..outcomes.size - 1]
+    probability_is_payoff(earlier, score)
+    zero_adds_nothing(expected(earlier, :one_for(score)), last.worth(:one_for(score)))
+  }
+}
+
+// The algebra that those need.
+
+proof fn factors_commute(a: Ratio, b: Ratio, m: Int, n: Int) {
+  require a.equals(b.times(m))
+  claim a.times(n).equals(b.times(n).times(m))
+}
+
+proof fn times_distributes(base: Ratio, a: Ratio, b: Ratio, n: Int) {
+  claim base.plus(a.times(n)).plus(b.times(n)) == base.plus(a.plus(b).times(n))
+}
+
+proof fn over_distributes(a: Ratio, b: Ratio, n: Int) {
+  require n > 0
+  claim a.over(n).plus(b.over(n)).equals(a.plus(b).over(n))
+}
+
+proof fn addends_swap(base: Ratio, a: Ratio, b: Ratio) {
+  claim base.plus(a).plus(b) == base.plus(b).plus(a)
+}
+
+proof fn zero_adds_nothing(a: Ratio, b: Ratio) {
+  claim if a.equals(exactly(0)) { a.plus(b).equals(b) }
+  claim if b.top == 0 { a.plus(b).equals(a) }
+}
