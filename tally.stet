@@ -45,10 +45,9 @@ pub fn Tally.mix(parts: [Part]) -> Tally {
   var weighted = List<Outcome>(), total = Whole(0)
   for done, part in parts {
     invariant total.value() >= done and total.value() == total_weight(parts[..done])
+
+    // Any bet on the outcomes so far pays the weighted sum of what it does on their parts.
     invariant all_possible(weighted) and is_sum_of(weighted, parts, done)
-    invariant every limits: Limits {
-      if parts.all(each => each.tally.is_within(limits)) { are_within(weighted, limits) }
-    }
 
     spec earlier = weighted
     push_weighted(edit weighted, part)
@@ -133,10 +132,6 @@ fn divide(edit outcomes: List<Outcome>, total: Whole) {
   claim are_divided(outcomes, old outcomes, total.value())
 
   for at in 0..outcomes.size {
-    invariant outcomes.size == (old outcomes).size
-    invariant every i in 0..at { is_divided(outcomes[i], (old outcomes)[i], total.value()) }
-    invariant every i in at..outcomes.size { identical(outcomes[i], (old outcomes)[i]) }
-
     outcomes[at].probability = outcomes[at].probability.over(total)
   }
 }

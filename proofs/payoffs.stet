@@ -38,7 +38,6 @@ proof fn gain_takes_outcome(
     (base, done, worth) =
       (expected(before, payoff), expected(added[..at], payoff), added[at].worth(payoff))
     prove expected(after + [next], payoff) == expected(after, payoff).plus(next.worth(payoff))
-    prove expected(added[..at + 1], payoff) == done.plus(worth)
     factors_commute(
       next.probability.value(),
       added[at].probability.value(),
@@ -99,8 +98,6 @@ proof fn pushing_pays_the_same(merged: [Outcome], sorted: [Outcome], at: Int) {
     expected(merged + [sorted[at]], payoff).equals(expected(sorted[..at + 1], payoff))
   } by {
     worth = sorted[at].worth(payoff)
-    prove expected(merged + [sorted[at]], payoff) == expected(merged, payoff).plus(worth)
-    prove expected(sorted[..at + 1], payoff) == expected(sorted[..at], payoff).plus(worth)
     ratio.sums_of_equals(expected(merged, payoff), expected(sorted[..at], payoff), worth, worth)
   }
 }
@@ -126,9 +123,6 @@ proof fn joining_pays_the_same(before: [Outcome], after: [Outcome], sorted: [Out
       (expected(before[..last], payoff), sorted[at].worth(payoff), payoff.of(sorted[at].score))
     (had, added) = (before[last].probability.value(), sorted[at].probability.value())
     prove expected(before, payoff) == rest.plus(had.times(pay))
-    prove expected(after, payoff) == rest.plus(after[last].worth(payoff))
-    prove expected(sorted[..at + 1], payoff) == expected(sorted[..at], payoff).plus(worth)
-    factors_commute(after[last].probability.value(), had.plus(added), 1, pay)
     ratio.sums_of_equals(rest, rest, after[last].worth(payoff), had.plus(added).times(pay))
     times_distributes(rest, had, added, pay)
     ratio.sums_of_equals(expected(before, payoff), expected(sorted[..at], payoff), worth, worth)
@@ -168,11 +162,6 @@ proof fn outcome_can_come_last(outcomes: [Outcome], at: Int, payoff: Payoff) {
     earlier = outcomes[..last]
     outcome_can_come_last(earlier, at, payoff)
     prove identical(others[..last - 1], earlier[..at] + earlier[at + 1..])
-    addends_swap(
-      expected(others[..last - 1], payoff),
-      outcomes[at].worth(payoff),
-      outcomes[last].worth(payoff),
-    )
   }
 }
 
@@ -226,15 +215,12 @@ proof fn sum_gives_means(weighted: [Outcome], merged: [Outcome], mixed: [Outcome
   claim expected(mixed, :one).equals(exactly(1))
   claim all_possible(mixed)
 
-  prove every i in 0..mixed.size { mixed[i].probability.value().top > 0 } by {
-    prove is_divided(mixed[i], merged[i], total) and merged[i].probability.value().top > 0
-  }
+  prove every i in 0..mixed.size { mixed[i].probability.value().top > 0 }
 
   prove every payoff: Payoff {
     expected(mixed, payoff).equals(weighted_mean(shares_of(parts, payoff)))
   } by {
     shares = shares_of(parts, payoff)
-    prove shares[..parts.size] == shares and weight_of(shares) == total
     payoff_is_divided(mixed, merged, total, payoff)
     ratio.scaling_equals(expected(merged, payoff), weighted_sum(shares), total)
   }
@@ -283,7 +269,6 @@ proof fn probability_is_payoff(outcomes: [Outcome], score: Int) {
   if outcomes.last() is some(last) {
     earlier = outcomes[..outcomes.size - 1]
     probability_is_payoff(earlier, score)
-    zero_adds_nothing(expected(earlier, :one_for(score)), last.worth(:one_for(score)))
   }
 }
 
@@ -301,13 +286,4 @@ proof fn times_distributes(base: Ratio, a: Ratio, b: Ratio, n: Int) {
 proof fn over_distributes(a: Ratio, b: Ratio, n: Int) {
   require n > 0
   claim a.over(n).plus(b.over(n)).equals(a.plus(b).over(n))
-}
-
-proof fn addends_swap(base: Ratio, a: Ratio, b: Ratio) {
-  claim base.plus(a).plus(b) == base.plus(b).plus(a)
-}
-
-proof fn zero_adds_nothing(a: Ratio, b: Ratio) {
-  claim if a.equals(exactly(0)) { a.plus(b).equals(b) }
-  claim if b.top == 0 { a.plus(b).equals(a) }
 }

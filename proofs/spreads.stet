@@ -89,7 +89,6 @@ proof fn Task.ends_mix<P: Position>(self, draws: [Weighted<P.Draw>], parts: [Par
   } by {
     shares = draw_chances(@position, draws, @depth - 1, mending, score)
     total = full_search.total_weight(draws)
-    prove shares[..draws.size] == shares
     prove full_chance(@position, @depth, mending, score) == weighted_mean(shares)
     prove weight_of(shares) == total and weight_of(chances_of(parts, score)) == total
     if mending.limits == @limits {
