@@ -1,0 +1,23 @@
+#!/bin/sh
+# Adds the package to a new project, as a user would, and runs the README's example there. Then
+# releases the demo there, whose own arithmetic isn't proved safe, under `must terminate`.
+set -eu
+
+package=$PWD
+work=$(mktemp -d)
+trap 'rm -rf "$work"' EXIT
+
+stet new "$work/user" tool empty
+cd "$work/user"
+stet add "$package" games/lookahead
+
+sed -n '/^```stet$/,/^```$/p' "$package/README.md" | grep -v '^```' >src/main.stet
+stet run src/main.stet >"$work/printed"
+{ echo 'roll, for 7/2'; printf '%s: 1/6\n' 1 2 3 4 5 6; } | diff - "$work/printed"
+
+{
+  printf 'must terminate\n\n'
+  sed 's|^import lookahead|import games/lookahead|' "$package/demo/main.stet"
+} >src/main.stet
+stet release
+out/main | grep -x 'On 7, roll. Your expected score is -132420997/362797056.'
