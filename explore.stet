@@ -1,5 +1,5 @@
-// The search itself. It examines each position at most once, and carries the spread of outcomes up
-// with the value, so that finding the spread takes no second pass.
+// The search itself. It carries the spread of outcomes up with the value, so that finding the
+// spread takes no second pass.
 
 part proofs/choices, proofs/events, proofs/spreads
 
@@ -9,6 +9,7 @@ import ./full_search {
   is_sound, move_values, prefers,
 }
 import ./game { GameError, Limits, Position, Side, Weighted }
+import ./memory { Store }
 import ./proofs/bounds
 import ./ratio { Ratio, Share, exactly, weight_of, weighted_mean, weighted_sum }
 import ./tally { Part, Tally, chances_of, means_of }
@@ -24,14 +25,46 @@ pub type Verdict<Move: Owned> = inside(Outlook<Move>) | outside(Miss)
 pub data Search<P: Owned> {
   limits: Limits,
   examined: Int = 0,
+  answered_from_memory: Int = 0,
 
   // Each position that was examined, with the depth that was left there.
   visits: ProofOnly<List<(P, Size)>> = proof_only([]),
 }
 
 // allow(deep-input): The caller's `depth` limits the recursion.
-pub fn Search.explore<P: Position>(
+pub fn Search.explore<P: Position, S: Store<P>>(
   edit self,
+  edit store: S,
+  position: P,
+  depth: Size,
+  window: Window,
+) -> Verdict<P.Move> fails GameError<P> {
+  spec task = Task { position, depth, limits: old @limits, window }
+  decreases (depth, 1)
+  claim terminates
+  claim @limits == old @limits
+  claim if succeeds { task.is_answered_by(result) and task.is_tallied_by(result) }
+  claim if succeeds { result.has_right_tally(@limits) }
+  claim if succeeds and (old self).has_met_no_fault() { @has_met_no_fault() }
+  claim if fails error { full_search.is_real(error, @limits) }
+  claim if full_search.keeps_rules(position, depth, @limits) { succeeds }
+
+  game.count_position(edit @examined)
+  @visits = proof_only(@visits + [(position, depth)])
+  if not S.remembers { return @work_out(edit store, position, depth, window) }
+  if store.recall(position, depth, window) is some(verdict) {
+    game.count_position(edit @answered_from_memory)
+    return verdict
+  }
+
+  verdict = @work_out(edit store, position, depth, window)
+  store.learn(position, depth, verdict)
+  verdict
+}
+
+fn Search.work_out<P: Position, S: Store<P>>(
+  edit self,
+  edit store: S,
   position: P,
   depth: Size,
   window: Window,
@@ -46,8 +79,6 @@ pub fn Search.explore<P: Position>(
   claim if fails error { full_search.is_real(error, @limits) }
   claim if full_search.keeps_rules(position, depth, @limits) { succeeds }
 
-  game.count_position(edit @examined)
-  @visits = proof_only(@visits + [(position, depth)])
   match game.turn_within(position, depth) {
     :over => {
       score = game.checked_score(position, @limits)
@@ -55,16 +86,17 @@ pub fn Search.explore<P: Position>(
       if window.miss(value) is some(miss) { return :outside(miss) }
       :inside(Outlook { best_move: none, value, tally: Tally.certain(score) })
     }
-    :player(moves) => @choose(position, :player, moves, depth - 1, window)
-    :opponent(moves) => @choose(position, :opponent, moves, depth - 1, window)
-    :chance(draws) => @average(position, draws, depth - 1, window)
+    :player(moves) => @choose(edit store, position, :player, moves, depth - 1, window)
+    :opponent(moves) => @choose(edit store, position, :opponent, moves, depth - 1, window)
+    :chance(draws) => @average(edit store, position, draws, depth - 1, window)
   }
 }
 
 // Finds the first of a side's best moves. Each move that's best so far narrows the window for the
 // rest.
-fn Search.choose<P: Position>(
+fn Search.choose<P: Position, S: Store<P>>(
   edit self,
+  edit store: S,
   position: P,
   side: Side,
   moves: [P.Move],
@@ -73,7 +105,7 @@ fn Search.choose<P: Position>(
 ) -> Verdict<P.Move> fails GameError<P> {
   spec task = Task { position, depth: depth_left + 1, limits: old @limits, window }
   proved require task.is_choice(side, moves)
-  decreases (depth_left, 1)
+  decreases (depth_left, 2)
   claim @limits == old @limits
   claim if succeeds { task.is_answered_by(result) and task.is_tallied_by(result) }
   claim if succeeds { result.has_right_tally(@limits) }
@@ -94,7 +126,7 @@ fn Search.choose<P: Position>(
     invariant task.is_tallied_after_move(verdict)
 
     moved = position.after_move(move)
-    found = @explore(moved, depth_left, narrowed)
+    found = @explore(edit store, moved, depth_left, narrowed)
     proof task.takes_move(side, moves, done, verdict, narrowed, moved, found)
     match take found {
       // If the move is too good, the other side won't let the game come here.
@@ -115,8 +147,9 @@ fn Search.choose<P: Position>(
 }
 
 // Works out a chance event, and stops at the first draw that puts it outside the window.
-fn Search.average<P: Position>(
+fn Search.average<P: Position, S: Store<P>>(
   edit self,
+  edit store: S,
   position: P,
   draws: [Weighted<P.Draw>],
   depth_left: Size,
@@ -124,7 +157,7 @@ fn Search.average<P: Position>(
 ) -> Verdict<P.Move> fails GameError<P> {
   spec task = Task { position, depth: depth_left + 1, limits: old @limits, window }
   proved require task.is_event(draws)
-  decreases (depth_left, 1)
+  decreases (depth_left, 2)
   claim @limits == old @limits
   claim if succeeds { task.is_answered_by(result) and task.is_tallied_by(result) }
   claim if succeeds { result.has_right_tally(@limits) }
@@ -155,7 +188,7 @@ fn Search.average<P: Position>(
     progress = Progress { total_weight, sum, weight, weight_after }
     needed = window.for_draw(progress, @limits)
     drawn = position.after_draw(each.draw)
-    found = @explore(drawn, depth_left, needed)
+    found = @explore(edit store, drawn, depth_left, needed)
     proof task.takes_draw(draws, at, progress, needed, drawn, found)
     match take found {
       :outside(miss) => return :outside(miss)

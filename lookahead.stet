@@ -6,6 +6,7 @@ import ./explore { Search }
 import ./fraction
 import ./full_search { Mending, full_chance, full_move, full_value, keeps_rules }
 import ./game
+import ./memory as stores { NoMemory, Store }
 import ./proofs/mending as unmended
 import ./ratio
 import ./tally
@@ -19,6 +20,7 @@ pub type Problem = game.Problem
 pub type GameError<P: Owned> = game.GameError<P>
 pub type Outcome = tally.Outcome
 pub type Fraction = fraction.Fraction
+pub type Memory<P: Position + Key> = stores.Memory<P>
 
 // A Fraction's value in a claim.
 pub type Ratio = ratio.Ratio
@@ -35,6 +37,18 @@ pub data Answer<Move: Owned> {
   spread: List<Outcome>,
 
   positions_examined: Int,
+}
+
+// An Answer's fields, and one more. Adding that to Answer would break a program that takes one
+// apart.
+pub data AnswerWithMemory<Move: Owned> {
+  best_move: Move?,
+  expected_score: Fraction,
+  spread: List<Outcome>,
+  positions_examined: Int,
+
+  // How many of the positions examined were answered from memory.
+  answered_from_memory: Int,
 }
 
 // Looks `depth` steps ahead, where each move and each draw is one step. It skips what can't
@@ -67,8 +81,36 @@ pub fn search<P: Position>(position: P, depth: Size, limits: Limits) -> Answer<P
 
   claim terminates
 
-  var state = Search<P> { limits }
-  :inside(outlook) = state.explore(position, depth, Window {}) else never
+  var state = Search<P> { limits }, store = NoMemory<P> {}
+  answer_from(edit state, edit store, position, depth)
+}
+
+// Searches as `search` does, within the memory's limits. It uses what the memory knows, and adds
+// what it learns, even if it then fails.
+pub fn search_with<P: Position + Key>(
+  position: P,
+  depth: Size,
+  edit memory: Memory<P>,
+) -> AnswerWithMemory<P.Move> fails GameError<P> {
+  var state = Search<P> { limits: memory.limits }
+  answer = answer_from(edit state, edit memory, position, depth)
+  AnswerWithMemory {
+    best_move: answer.best_move,
+    expected_score: answer.expected_score,
+    spread: answer.spread,
+    positions_examined: answer.positions_examined,
+    answered_from_memory: state.answered_from_memory,
+  }
+}
+
+fn answer_from<P: Position, S: Store<P>>(
+  edit state: Search<P>,
+  edit store: S,
+  position: P,
+  depth: Size,
+) -> Answer<P.Move> fails GameError<P> {
+  spec limits = state.limits
+  :inside(outlook) = state.explore(edit store, position, depth, Window {}) else never
 
   // The search has failed by now, if any position that it examined breaks a rule. The README relies
   // on this, so it's more than a step.
