@@ -22,6 +22,10 @@ pub data Outlook<Move: Owned> { best_move: Move?, value: Fraction, tally: Tally 
 // A position is only worked out in full if its value is inside the window.
 pub type Verdict<Move: Owned> = inside(Outlook<Move>) | outside(Miss)
 
+pub fn Outlook.verdict(take self, window: Window) -> Verdict<Move> {
+  if window.miss(@value) is some(miss) { :outside(miss) } else { :inside(self) }
+}
+
 pub data Search<P: Owned> {
   limits: Limits,
   examined: Int = 0,
@@ -52,14 +56,24 @@ pub fn Search.explore<P: Position, S: Store<P>>(
   game.count_position(edit @examined)
   @visits = proof_only(@visits + [(position, depth)])
   if not S.remembers { return @work_out(edit store, position, depth, window) }
-  if store.recall(position, depth, window) is some(verdict) {
-    game.count_position(edit @answered_from_memory)
-    return verdict
+  asked = match take store.recall(position, depth, window) {
+    :enough(verdict) => {
+      game.count_position(edit @answered_from_memory)
+      return verdict
+    }
+    :nothing => window
+
+    // Each way to reach a position can bring a new window, so one miss after another could take as
+    // long as having no memory. With no bounds, the second search is sure to be the last.
+    :too_little => Window {}
   }
 
-  verdict = @work_out(edit store, position, depth, window)
-  store.learn(position, depth, verdict)
-  verdict
+  found = @work_out(edit store, position, depth, asked)
+  store.learn(position, depth, asked, found)
+  match take found {
+    :inside(outlook) => outlook.verdict(window)
+    :outside(miss) => :outside(miss)
+  }
 }
 
 fn Search.work_out<P: Position, S: Store<P>>(

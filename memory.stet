@@ -2,24 +2,31 @@
 
 import ./explore { Outlook, Verdict }
 import ./game { Limits, Position }
-import ./window { Window }
+import ./window { Bound, Window }
 
 // What a search asks of a memory. It's a trait so that a search without one pays nothing for it,
 // and doesn't have to compare positions.
 internal trait Store<P: Position> {
   const remembers: Bool
 
-  recall(self, position: P, depth: Size, window: Window) -> Verdict<P.Move>? uses nothing
-  learn(edit self, position: P, depth: Size, verdict: Verdict<P.Move>) uses nothing
+  recall(self, position: P, depth: Size, window: Window) -> Recalled<P.Move> uses nothing
+  learn(edit self, position: P, depth: Size, window: Window, verdict: Verdict<P.Move>) uses nothing
 }
+
+pub type Recalled<Move: Owned> =
+  | enough(Verdict<Move>)
+
+  // An earlier search of the position was cut short, and what it learned doesn't settle this one.
+  | too_little
+  | nothing
 
 pub data NoMemory<P: Position> {}
 
 pub NoMemory<P: Position> is Store<P> {
   remembers = false
 
-  fn recall(self, _position: P, _depth: Size, _window: Window) -> Verdict<P.Move>? { none }
-  fn learn(edit self, _position: P, _depth: Size, _verdict: Verdict<P.Move>) {}
+  fn recall(self, _position: P, _depth: Size, _window: Window) -> Recalled<P.Move> { :nothing }
+  fn learn(edit self, _position: P, _depth: Size, _window: Window, _verdict: Verdict<P.Move>) {}
 }
 
 // Remembers positions, within a call and from one call to the next.
@@ -30,13 +37,15 @@ pub type Memory<P: Position + Key> {
   // The most entries that it may hold.
   pub readonly capacity: Int,
 
-  entries: Map<Place<P>, Outlook<P.Move>>,
+  entries: Map<Place<P>, Entry<P.Move>>,
 
   // Where the oldest entry is, once the memory is full.
   oldest: Int = 0,
 }
 
 data Place<P: Owned> { position: P, depth: Size }
+
+data Entry<Move: Owned> { outlook: Outlook<Move>? = none, bound: Bound? = none }
 
 // Makes an empty memory, which takes room only as it fills.
 pub fn Memory.new(limits: Limits, capacity: Int) -> Memory<P> {
@@ -54,20 +63,23 @@ pub fn Memory.clear(edit self) { self = Memory.new(@limits, @capacity) }
 pub Memory<P: Position + Key> is Store<P> {
   remembers = true
 
-  fn recall(self, position: P, depth: Size, window: Window) -> Verdict<P.Move>? {
-    outlook = try @entries.get(Place { position, depth })
-    if window.miss(outlook.value) is some(miss) { :outside(miss) } else { :inside(outlook) }
+  fn recall(self, position: P, depth: Size, window: Window) -> Recalled<P.Move> {
+    entry = @entries.get(Place { position, depth }) else return :nothing
+    if entry.outlook is some(outlook) { return :enough(outlook.verdict(window)) }
+    bound = entry.bound else return :nothing
+    if bound.is_outside(window) { :enough(:outside(bound.miss)) } else { :too_little }
   }
 
-  fn learn(edit self, position: P, depth: Size, verdict: Verdict<P.Move>) {
-    if verdict is :inside(outlook) { @keep(Place { position, depth }, outlook) }
+  fn learn(edit self, position: P, depth: Size, window: Window, verdict: Verdict<P.Move>) {
+    if @capacity == 0 { return }
+    place = Place { position, depth }
+    if @entries.size == @capacity and not @entries.has(place) { @forget_oldest() }
+    edit entry = @entries.get_or_insert(place, Entry {})
+    match verdict {
+      :inside(outlook) => entry.outlook = outlook
+      :outside(miss) => entry.bound = window.bound(miss)
+    }
   }
-}
-
-fn Memory.keep(edit self, take place: Place<P>, take outlook: Outlook<P.Move>) {
-  if @capacity == 0 { return }
-  if @entries.size == @capacity and not @entries.has(place) { @forget_oldest() }
-  @entries.put(place, outlook)
 }
 
 // A removal moves the newest entry into the gap. So all but the last of the entries form a ring, in

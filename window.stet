@@ -27,6 +27,22 @@ pub fn Window.miss(self, value: Fraction) -> Miss? {
   none
 }
 
+// What a miss shows: a value is at most `edge` if it was too low, and at least that if too high.
+pub data Bound { miss: Miss, edge: Fraction }
+
+// This is none if the window is open on that side, where nothing can miss it.
+pub fn Window.bound(self, miss: Miss) -> Bound? {
+  Bound { miss, edge: try if miss is :too_low { @floor } else { @ceiling } }
+}
+
+// Whether every value that the bound allows misses the window, on the bound's side.
+pub fn Bound.is_outside(self, window: Window) -> Bool {
+  match @miss {
+    :too_low => window.floor is some(floor) and @edge.compare(floor) <= 0
+    :too_high => window.ceiling is some(ceiling) and @edge.compare(ceiling) >= 0
+  }
+}
+
 // A chance event that's partly searched. `sum` adds up weight times value over the draws that are
 // done. `weight` is the current draw's, and `weight_after` is that of all the draws after it.
 pub data Progress {

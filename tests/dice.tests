@@ -58,3 +58,47 @@ pub Pot is Position {
 
   fn score(self) -> Int { @pot }
 }
+
+// Two sides race to bank 100.
+pub data Pig {
+  players_bank: Int = 0,
+  opponents_bank: Int = 0,
+  pot: Int = 0,
+  is_players_turn: Bool = true,
+  is_rolling: Bool = false,
+}
+
+pub const pig_limits = Limits { lowest: -200, highest: 200 }
+
+fn Pig.passed(self) -> Pig {
+  Pig { ..self, pot: 0, is_players_turn: not @is_players_turn, is_rolling: false }
+}
+
+pub Pig is Position {
+  Move = Choice
+  Draw = Int
+
+  fn turn(self) -> Turn<Choice, Int> {
+    if max(@players_bank, @opponents_bank) >= 100 { return :over }
+    if @is_rolling { return die() }
+    moves: List<Choice> = if @pot > 0 { [:roll, :hold] } else { [:roll] }
+    if @is_players_turn { :player(moves) } else { :opponent(moves) }
+  }
+
+  fn after_move(self, move: Choice) -> Pig {
+    if move is :roll { return Pig { ..self, is_rolling: true } }
+    var next = @passed()
+    if @is_players_turn { next.players_bank += @pot } else { next.opponents_bank += @pot }
+    next
+  }
+
+  fn after_draw(self, face: Int) -> Pig {
+    if face == 1 { @passed() } else { Pig { ..self, pot: @pot + face, is_rolling: false } }
+  }
+
+  fn score(self) -> Int {
+    if @players_bank >= 100 { return 200 }
+    if @opponents_bank >= 100 { return -200 }
+    @players_bank - @opponents_bank + if @is_players_turn { @pot } else { -@pot }
+  }
+}

@@ -1,5 +1,6 @@
 import lookahead { Fraction, GameError, Limits, Memory, search, search_with }
-import ./dice { Coins, Pot, pot_limits }
+import ./dice { Coins, Pig, Pot, pig_limits, pot_limits }
+import ./trees { Tree, die, leaf, opponent, player }
 
 const plenty = 1_000_000
 
@@ -11,6 +12,69 @@ test "each position of 100 coin tosses is worked out once" {
   expect "{answer.spread[0]}" == "0: 1/1267650600228229401496703205376"
   expect answer.positions_examined == 10_101
   expect memory.size() == 5151 and answer.answered_from_memory == 10_101 - 5151
+}
+
+test "Pot at depth 60, and then at lesser depths" {
+  var memory = Memory<Pot>(pot_limits, plenty)
+  answer = search_with(Pot {}, 60, edit memory)
+  expect answer.best_move == :roll and answer.expected_score == Fraction(492_303_203, 60_466_176)
+  expect answer.positions_examined <= 50_000
+  expect answer.spread.map(outcome => "{outcome}") == [
+    "0: 9440899/15116544",
+    "20: 6029263/60466176",
+    "21: 717965/7558272",
+    "22: 1121479/15116544",
+    "23: 1638515/30233088",
+    "24: 1064147/30233088",
+    "25: 115373/6718464",
+  ]
+
+  one_step = search_with(Pot {}, 1, edit memory)
+  expect one_step.best_move == :stop and one_step.expected_score == Fraction(0)
+  four_steps = search_with(Pot {}, 4, edit memory)
+  expect four_steps.best_move == :roll and four_steps.expected_score == Fraction(50, 9)
+}
+
+test "Pig at depth 20" {
+  set_time_limit(120s)
+  var memory = Memory<Pig>(pig_limits, plenty)
+  answer = search_with(Pig { players_bank: 40, opponents_bank: 45, pot: 12 }, 20, edit memory)
+  expect answer.best_move == :roll and answer.expected_score == Fraction(281_405_093, 60_466_176)
+  expect answer.spread.size == 103
+  expect answer.positions_examined <= 3_000_000 and memory.size() <= 303_845
+}
+
+const tree_limits = Limits { lowest: 0, highest: 10 }
+
+test "with no repeated position, a memory skips just what a search without one does" {
+  tree = player([leaf(5), opponent([leaf(4), leaf(99)]), die([2, 3, 98])])
+  var memory = Memory<Tree>(tree_limits, plenty)
+  answer = search_with(tree, 2, edit memory)
+  expect answer.positions_examined == search(tree, 2, tree_limits).positions_examined
+  expect answer.answered_from_memory == 0
+}
+
+test "a move that was refuted stays refuted, until there's less for it to beat" {
+  reply = opponent([leaf(5), leaf(3)])
+  var memory = Memory<Tree>(tree_limits, plenty)
+  _ = search_with(player([leaf(5), reply]), 2, edit memory)
+  for rival in [5, 6] {
+    again = search_with(player([die([rival]), reply]), 2, edit memory)
+    expect again.best_move == 0 and again.positions_examined == 4
+  }
+
+  answer = search_with(player([leaf(2), reply]), 2, edit memory)
+  expect answer.best_move == 1 and answer.expected_score == Fraction(3)
+}
+
+test "a position that was cut short is searched in full the second time" {
+  reply = opponent([leaf(8), leaf(6), leaf(4), leaf(2)])
+  var memory = Memory<Tree>(tree_limits, plenty)
+  examined = [8, 6, 4, 1].map(rival => {
+    search_with(player([leaf(rival), reply]), 2, edit memory).positions_examined
+  })
+
+  expect examined == [4, 7, 3, 3]
 }
 
 test "a small memory gives the same answer, and holds no more than it may" {
