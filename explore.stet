@@ -3,6 +3,7 @@
 
 part proofs/choices, proofs/events, proofs/spreads
 
+import ./depths { Depths, Spare, spare_of }
 import ./fraction { Fraction }
 import ./full_search {
   Mending, best_of, draw_chances, draw_values, first_best, full_chance, full_move, full_value,
@@ -31,6 +32,9 @@ pub data Search<P: Owned> {
   examined: Int = 0,
   answered_from_memory: Int = 0,
 
+  // The depth that's to spare below the position that's being worked out. Only a memory needs it.
+  spare: Spare = -1,
+
   // Each position that was examined, with the depth that was left there.
   visits: ProofOnly<List<(P, Size)>> = proof_only([]),
 }
@@ -57,8 +61,9 @@ pub fn Search.explore<P: Position, S: Store<P>>(
   @visits = proof_only(@visits + [(position, depth)])
   if not S.remembers { return @work_out(edit store, position, depth, window) }
   asked = match take store.recall(position, depth, window) {
-    :enough(verdict) => {
+    :enough(verdict, spare) => {
       game.count_position(edit @answered_from_memory)
+      @spare = min(@spare, spare)
       return verdict
     }
     :nothing => window
@@ -68,8 +73,10 @@ pub fn Search.explore<P: Position, S: Store<P>>(
     :too_little => Window {}
   }
 
+  spare_elsewhere = replace(edit @spare, depth)
   found = @work_out(edit store, position, depth, asked)
-  store.learn(position, depth, asked, found)
+  store.learn(position, Depths(depth, @spare), asked, found)
+  @spare = min(@spare, spare_elsewhere)
   match take found {
     :inside(outlook) => outlook.verdict(window)
     :outside(miss) => :outside(miss)
@@ -93,7 +100,9 @@ fn Search.work_out<P: Position, S: Store<P>>(
   claim if fails error { full_search.is_real(error, @limits) }
   claim if full_search.keeps_rules(position, depth, @limits) { succeeds }
 
-  match game.turn_within(position, depth) {
+  turn = game.turn_within(position, depth)
+  if S.remembers { @spare = min(@spare, spare_of(position, depth, turn)) }
+  match turn {
     :over => {
       score = game.checked_score(position, @limits)
       value = Fraction(score)

@@ -1,5 +1,6 @@
 // What earlier work has learned about positions, so that it needn't be done again.
 
+import ./depths { Depths, Spare }
 import ./explore { Outlook, Verdict }
 import ./game { Limits, Position }
 import ./window { Bound, Window }
@@ -10,11 +11,17 @@ internal trait Store<P: Position> {
   const remembers: Bool
 
   recall(self, position: P, depth: Size, window: Window) -> Recalled<P.Move> uses nothing
-  learn(edit self, position: P, depth: Size, window: Window, verdict: Verdict<P.Move>) uses nothing
+  learn(
+    edit self,
+    position: P,
+    depths: Depths,
+    window: Window,
+    verdict: Verdict<P.Move>,
+  ) uses nothing
 }
 
 pub type Recalled<Move: Owned> =
-  | enough(Verdict<Move>)
+  | enough(Verdict<Move>, Spare)
 
   // An earlier search of the position was cut short, and what it learned doesn't settle this one.
   | too_little
@@ -26,7 +33,7 @@ pub NoMemory<P: Position> is Store<P> {
   remembers = false
 
   fn recall(self, _position: P, _depth: Size, _window: Window) -> Recalled<P.Move> { :nothing }
-  fn learn(edit self, _position: P, _depth: Size, _window: Window, _verdict: Verdict<P.Move>) {}
+  fn learn(edit self, _position: P, _depths: Depths, _window: Window, _verdict: Verdict<P.Move>) {}
 }
 
 // Remembers positions, within a call and from one call to the next.
@@ -43,9 +50,12 @@ pub type Memory<P: Position + Key> {
   oldest: Int = 0,
 }
 
-data Place<P: Owned> { position: P, depth: Size }
+// A position has an entry for each depth at which a line below it ran out, and one with no depth
+// for what serves every greater depth too.
+data Place<P: Owned> { position: P, depth: Size? }
 
-data Entry<Move: Owned> { outlook: Outlook<Move>? = none, bound: Bound? = none }
+data Entry<Move: Owned> { outlook: Learned<Outlook<Move>>? = none, bound: Learned<Bound>? = none }
+data Learned<Fact: Owned> { fact: Fact, depths: Depths }
 
 // Makes an empty memory, which takes room only as it fills.
 pub fn Memory.new(limits: Limits, capacity: Int) -> Memory<P> {
@@ -64,22 +74,43 @@ pub Memory<P: Position + Key> is Store<P> {
   remembers = true
 
   fn recall(self, position: P, depth: Size, window: Window) -> Recalled<P.Move> {
-    entry = @entries.get(Place { position, depth }) else return :nothing
-    if entry.outlook is some(outlook) { return :enough(outlook.verdict(window)) }
-    bound = entry.bound else return :nothing
-    if bound.is_outside(window) { :enough(:outside(bound.miss)) } else { :too_little }
+    var place = Place { position, depth: none }, was_cut_short = false
+    for filed_under in [none, some(depth)] {
+      place.depth = filed_under
+      entry = @entries.get(place) else continue
+      if entry.outlook is some(outlook) and outlook.depths.spare_at(depth) is some(spare) {
+        return :enough(outlook.fact.verdict(window), spare)
+      }
+
+      bound = entry.bound else continue
+      if bound.depths.spare_at(depth) is some(spare) and bound.fact.is_outside(window) {
+        return :enough(:outside(bound.fact.miss), spare)
+      }
+
+      was_cut_short = true
+    }
+
+    if was_cut_short { :too_little } else { :nothing }
   }
 
-  fn learn(edit self, position: P, depth: Size, window: Window, verdict: Verdict<P.Move>) {
+  fn learn(edit self, position: P, depths: Depths, window: Window, verdict: Verdict<P.Move>) {
     if @capacity == 0 { return }
-    place = Place { position, depth }
+    place = Place { position, depth: if depths is :only(depth) { depth } else { none } }
     if @entries.size == @capacity and not @entries.has(place) { @forget_oldest() }
     edit entry = @entries.get_or_insert(place, Entry {})
     match verdict {
-      :inside(outlook) => entry.outlook = outlook
-      :outside(miss) => entry.bound = window.bound(miss)
+      :inside(outlook) => keep(edit entry.outlook, outlook, depths)
+      :outside(miss) => if window.bound(miss) is some(bound) {
+        keep(edit entry.bound, bound, depths)
+      }
     }
   }
+}
+
+// If a position comes again below itself, what was learned there may already serve more depths.
+fn keep<Fact: Owned>(edit known: Learned<Fact>?, take fact: Fact, depths: Depths) {
+  if known is some(earlier) and earlier.depths.least() <= depths.least() { return }
+  known = Learned { fact, depths }
 }
 
 // A removal moves the newest entry into the gap. So all but the last of the entries form a ring, in

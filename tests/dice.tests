@@ -59,6 +59,27 @@ pub Pot is Position {
   fn score(self) -> Int { @pot }
 }
 
+// Rolls a die until the player keeps its face, or no rolls are left. The face is 0 while it rolls.
+pub data Reroll { rolls_left: Int, face: Int = 0 }
+
+pub const reroll_limits = Limits { lowest: 0, highest: 6 }
+
+pub Reroll is Position {
+  Move = Choice
+  Draw = Int
+
+  fn turn(self) -> Turn<Choice, Int> {
+    if @face == 0 { die() } else if @rolls_left == 0 { :over } else { :player([:keep, :roll]) }
+  }
+
+  fn after_move(self, move: Choice) -> Reroll {
+    if move is :keep { Reroll { ..self, rolls_left: 0 } } else { Reroll { ..self, face: 0 } }
+  }
+
+  fn after_draw(self, face: Int) -> Reroll { Reroll { rolls_left: @rolls_left - 1, face } }
+  fn score(self) -> Int { @face }
+}
+
 // Two sides race to bank 100.
 pub data Pig {
   players_bank: Int = 0,

@@ -1,5 +1,5 @@
-import lookahead { Fraction, GameError, Limits, Memory, search, search_with }
-import ./dice { Coins, Pig, Pot, pig_limits, pot_limits }
+import lookahead { AnswerWithMemory, Fraction, GameError, Limits, Memory, search, search_with }
+import ./dice { Coins, Pig, Pot, Reroll, pig_limits, pot_limits, reroll_limits }
 import ./trees { Tree, die, leaf, opponent, player }
 
 const plenty = 1_000_000
@@ -44,6 +44,36 @@ test "Pig at depth 20" {
   expect answer.positions_examined <= 3_000_000 and memory.size() <= 303_845
 }
 
+test "a game that was searched to its end serves every depth that's enough, and no other" {
+  var memory = Memory<Reroll>(reroll_limits, plenty)
+  start = Reroll { rolls_left: 3 }
+  first = search_with(start, 10, edit memory)
+  expect first.expected_score == Fraction(14, 3)
+  expect "{first.spread}" == "[1: 1/18, 2: 1/18, 3: 1/18, 4: 1/6, 5: 1/3, 6: 1/3]"
+
+  later = search_with(Reroll { rolls_left: 2, face: 4 }, 10, edit memory)
+  expect later.best_move == :roll and later.expected_score == Fraction(17, 4)
+  expect later.positions_examined == 1 and later.answered_from_memory == 1
+
+  for depth in [50, 5] {
+    again = search_with(start, Size(depth), edit memory)
+    expect again == AnswerWithMemory { ..first, positions_examined: 1, answered_from_memory: 1 }
+  }
+
+  shallow = search_with(start, 2, edit memory)
+  expect shallow.expected_score == Fraction(7, 2)
+  expect "{shallow.spread}" == "[1: 1/6, 2: 1/6, 3: 1/6, 4: 1/6, 5: 1/6, 6: 1/6]"
+  expect search_with(start, 4, edit memory).expected_score == Fraction(17, 4)
+  expect search_with(start, 10, edit memory).positions_examined == 1
+}
+
+test "a game that ends on the last step hasn't run out of depth" {
+  var memory = Memory<Coins>(Limits { lowest: 0, highest: 10 }, plenty)
+  _ = search_with(Coins { tosses_left: 10 }, 9, edit memory)
+  expect search_with(Coins { tosses_left: 10 }, 10, edit memory).expected_score == Fraction(5)
+  expect search_with(Coins { tosses_left: 10 }, 11, edit memory).positions_examined == 1
+}
+
 const tree_limits = Limits { lowest: 0, highest: 10 }
 
 test "with no repeated position, a memory skips just what a search without one does" {
@@ -65,6 +95,14 @@ test "a move that was refuted stays refuted, until there's less for it to beat" 
 
   answer = search_with(player([leaf(2), reply]), 2, edit memory)
   expect answer.best_move == 1 and answer.expected_score == Fraction(3)
+}
+
+test "a line that was skipped didn't run out of depth" {
+  reply = opponent([leaf(4), player([player([leaf(1)])])])
+  var memory = Memory<Tree>(tree_limits, plenty)
+  _ = search_with(player([leaf(5), reply]), 2, edit memory)
+  expect search_with(player([leaf(5), reply]), 9, edit memory).positions_examined == 1
+  expect search_with(player([leaf(6), reply]), 9, edit memory).positions_examined == 3
 }
 
 test "a position that was cut short is searched in full the second time" {

@@ -1,6 +1,6 @@
 // Compares calls that share a memory with the same calls without one, in random games.
 
-import lookahead { Answer, AnswerWithMemory, Memory, search, search_with }
+import lookahead { Answer, AnswerWithMemory, Memory, Position, search, search_with }
 import random
 import ./mazes { Maze, limits, rooms }
 
@@ -39,4 +39,21 @@ test "no pair of position and depth left is searched more than twice" (seed: u64
   maze = Maze { seed, has_loops: true }
   var memory = Memory<Maze>(limits, plenty)
   expect search_with(maze, 24, edit memory).positions_examined <= 1 + 2 * count_steps(maze, 24)
+}
+
+test "a game that was solved once is played out without searching again" (seed: u64) {
+  var rng = random.new(seed), maze = Maze { seed, has_loops: false }
+  var memory = Memory<Maze>(limits, plenty)
+  var answer = search_with(maze, rooms, edit memory)
+  while maze.turn() is not :over {
+    next = maze.next()
+    maze = if answer.best_move is some(move) {
+      maze.after_move(move)
+    } else {
+      next[rng.below(next.size)]
+    }
+
+    answer = search_with(maze, rooms, edit memory)
+    expect answer.positions_examined == 1 and answer.answered_from_memory == 1
+  }
 }
