@@ -2,6 +2,7 @@
 
 pub module
 
+import ./depths { Depths, Spare, spare_of }
 import ./explore { Search }
 import ./fraction
 import ./full_search { Mending, full_chance, full_move, full_value, keeps_rules }
@@ -148,20 +149,37 @@ pub fn check<P: Position>(position: P, depth: Size, limits: Limits) -> Int fails
   claim if fails error { full_search.is_real(error, limits) }
   claim terminates
 
+  var examined = 0, store = NoMemory<P> {}
+  _ = check_from(position, depth, limits, edit store, edit examined)
+  examined
+}
+
+// Checks as `check` does, within the memory's limits, but doesn't look below a position that has
+// passed a check before. Returns how many positions it examined, counting each of those as one.
+pub fn check_with<P: Position + Key>(position: P, depth: Size, edit memory: Memory<P>) -> Int
+    fails GameError<P> {
   var examined = 0
-  check_from(position, depth, limits, edit examined)
+  _ = check_from(position, depth, memory.limits, edit memory, edit examined)
   examined
 }
 
 // allow(deep-input): The caller's `depth` limits the recursion.
-fn check_from<P: Position>(position: P, depth: Size, limits: Limits, edit examined: Int)
-    fails GameError<P> {
+fn check_from<P: Position, S: Store<P>>(
+  position: P,
+  depth: Size,
+  limits: Limits,
+  edit store: S,
+  edit examined: Int,
+) -> Spare fails GameError<P> {
   claim succeeds == keeps_rules(position, depth, limits)
   claim if fails error { full_search.is_real(error, limits) }
   claim terminates
 
   game.count_position(edit examined)
-  match game.turn_within(position, depth) {
+  if store.recall_check(position, depth) is some(spare) { return spare }
+  turn = game.turn_within(position, depth)
+  var spare = if S.remembers { spare_of(position, depth, turn) } else { -1 }
+  match turn {
     :over => _ = game.checked_score(position, limits)
     :player(moves) | :opponent(moves) => {
       game.check_moves(position, moves)
@@ -170,7 +188,8 @@ fn check_from<P: Position>(position: P, depth: Size, limits: Limits, edit examin
           keeps_rules(position.after_move(moves[i]), depth - 1, limits)
         }
 
-        check_from(position.after_move(move), depth - 1, limits, edit examined)
+        moved = position.after_move(move)
+        spare = min(spare, check_from(moved, depth - 1, limits, edit store, edit examined))
       }
     }
     :chance(draws) => {
@@ -183,11 +202,15 @@ fn check_from<P: Position>(position: P, depth: Size, limits: Limits, edit examin
         }
 
         if each.weight > 0 {
-          check_from(position.after_draw(each.draw), depth - 1, limits, edit examined)
+          drawn = position.after_draw(each.draw)
+          spare = min(spare, check_from(drawn, depth - 1, limits, edit store, edit examined))
         }
       }
     }
   }
+
+  store.learn_check(position, Depths(depth, spare))
+  spare
 }
 
 // Whether an answer has the value and the move that a full search finds, and gives each score the

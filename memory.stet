@@ -5,12 +5,13 @@ import ./explore { Outlook, Verdict }
 import ./game { Limits, Position }
 import ./window { Bound, Window }
 
-// What a search asks of a memory. It's a trait so that a search without one pays nothing for it,
-// and doesn't have to compare positions.
+// What a search or a check asks of a memory. It's a trait so that a call without one pays nothing
+// for it, and doesn't have to compare positions.
 internal trait Store<P: Position> {
   const remembers: Bool
 
   recall(self, position: P, depth: Size, window: Window) -> Recalled<P.Move> uses nothing
+
   learn(
     edit self,
     position: P,
@@ -18,6 +19,10 @@ internal trait Store<P: Position> {
     window: Window,
     verdict: Verdict<P.Move>,
   ) uses nothing
+
+  // A search skips positions, so only what an earlier check learned can save a check any work.
+  recall_check(self, position: P, depth: Size) -> Spare? uses nothing
+  learn_check(edit self, position: P, depths: Depths) uses nothing
 }
 
 pub type Recalled<Move: Owned> =
@@ -34,6 +39,8 @@ pub NoMemory<P: Position> is Store<P> {
 
   fn recall(self, _position: P, _depth: Size, _window: Window) -> Recalled<P.Move> { :nothing }
   fn learn(edit self, _position: P, _depths: Depths, _window: Window, _verdict: Verdict<P.Move>) {}
+  fn recall_check(self, _position: P, _depth: Size) -> Spare? { none }
+  fn learn_check(edit self, _position: P, _depths: Depths) {}
 }
 
 // Remembers positions, within a call and from one call to the next.
@@ -54,7 +61,12 @@ pub type Memory<P: Position + Key> {
 // for what serves every greater depth too.
 data Place<P: Owned> { position: P, depth: Size? }
 
-data Entry<Move: Owned> { outlook: Learned<Outlook<Move>>? = none, bound: Learned<Bound>? = none }
+data Entry<Move: Owned> {
+  outlook: Learned<Outlook<Move>>? = none,
+  bound: Learned<Bound>? = none,
+  passed_check: Learned<()>? = none,
+}
+
 data Learned<Fact: Owned> { fact: Fact, depths: Depths }
 
 // Makes an empty memory, which takes room only as it fills.
@@ -94,10 +106,7 @@ pub Memory<P: Position + Key> is Store<P> {
   }
 
   fn learn(edit self, position: P, depths: Depths, window: Window, verdict: Verdict<P.Move>) {
-    if @capacity == 0 { return }
-    place = Place { position, depth: if depths is :only(depth) { depth } else { none } }
-    if @entries.size == @capacity and not @entries.has(place) { @forget_oldest() }
-    edit entry = @entries.get_or_insert(place, Entry {})
+    edit entry = @entry_for(position, depths) else return
     match verdict {
       :inside(outlook) => keep(edit entry.outlook, outlook, depths)
       :outside(miss) => if window.bound(miss) is some(bound) {
@@ -105,6 +114,32 @@ pub Memory<P: Position + Key> is Store<P> {
       }
     }
   }
+
+  fn recall_check(self, position: P, depth: Size) -> Spare? {
+    var place = Place { position, depth: none }
+    for filed_under in [none, some(depth)] {
+      place.depth = filed_under
+      entry = @entries.get(place) else continue
+      if entry.passed_check is some(passed) and passed.depths.spare_at(depth) is some(spare) {
+        return spare
+      }
+    }
+
+    none
+  }
+
+  fn learn_check(edit self, position: P, depths: Depths) {
+    edit entry = @entry_for(position, depths) else return
+    keep(edit entry.passed_check, (), depths)
+  }
+}
+
+// Finds an entry, or makes room for a new one. It's none only if the memory may hold nothing.
+fn Memory.entry_for(edit self, position: P, depths: Depths) -> edit Entry<P.Move>? {
+  if @capacity == 0 { return none }
+  place = Place { position, depth: if depths is :only(depth) { depth } else { none } }
+  if @entries.size == @capacity and not @entries.has(place) { @forget_oldest() }
+  @entries.get_or_insert(place, Entry {})
 }
 
 // If a position comes again below itself, what was learned there may already serve more depths.

@@ -1,4 +1,6 @@
-import lookahead { AnswerWithMemory, Fraction, GameError, Limits, Memory, search, search_with }
+import lookahead {
+  AnswerWithMemory, Fraction, GameError, Limits, Memory, check_with, search, search_with,
+}
 import ./dice { Coins, Pig, Pot, Reroll, pig_limits, pot_limits, reroll_limits }
 import ./trees { Tree, die, leaf, opponent, player }
 
@@ -33,6 +35,7 @@ test "Pot at depth 60, and then at lesser depths" {
   expect one_step.best_move == :stop and one_step.expected_score == Fraction(0)
   four_steps = search_with(Pot {}, 4, edit memory)
   expect four_steps.best_move == :roll and four_steps.expected_score == Fraction(50, 9)
+  expect check_with(Pot {}, 60, edit memory) <= 14_161
 }
 
 test "Pig at depth 20" {
@@ -173,4 +176,45 @@ test "a memory is still good to use after a failure" {
   }
 
   expect search_with(Coins { tosses_left: 9 }, 9, edit memory).expected_score == Fraction(9, 2)
+}
+
+test "a check finds a fault that a search with the same memory skipped" {
+  tree = player([leaf(10), leaf(99)])
+  var memory = Memory<Tree>(tree_limits, plenty)
+  answer = search_with(tree, 1, edit memory)
+  expect answer.best_move == 0 and answer.expected_score == Fraction(10)
+  expect answer.positions_examined == 2
+  expect check_with(tree, 1, edit memory) fails GameError {
+    problem: :score_outside_limits(99, tree_limits),
+    ..,
+  }
+}
+
+test "a check examines what follows each position once, and a later one can start from there" {
+  var memory = Memory<Coins>(Limits { lowest: 0, highest: 100 }, plenty)
+  expect check_with(Coins { tosses_left: 100 }, 100, edit memory) == 10_101
+  expect check_with(Coins { tosses_left: 100 }, 500, edit memory) == 1
+  expect check_with(Coins { tosses_left: 101, heads: -1 }, 100, edit memory) fails GameError {
+    problem: :score_outside_limits(-1, memory.limits),
+    ..,
+  }
+}
+
+test "passing a check says nothing of a depth that ends on a bad estimate, or goes further" {
+  tree = player([Tree { ..player([player([leaf(11)])]), score: 99 }])
+  var memory = Memory<Tree>(tree_limits, plenty)
+  expect check_with(tree, 2, edit memory) == 3
+  expect check_with(tree, each(1, 3), edit memory) fails GameError { .. }
+
+  ended = Tree { ..player([leaf(1)]), score: 99 }
+  expect check_with(ended, 1, edit memory) == 2
+  expect check_with(ended, 0, edit memory) fails GameError { .. }
+}
+
+test "a search and a check share their entries, and neither forgets what the other learned" {
+  var memory = Memory<Coins>(Limits { lowest: 0, highest: 10 }, 66)
+  _ = search_with(Coins { tosses_left: 10 }, 10, edit memory)
+  _ = check_with(Coins { tosses_left: 10 }, 10, edit memory)
+  expect search_with(Coins { tosses_left: 10 }, 10, edit memory).positions_examined == 1
+  expect check_with(Coins { tosses_left: 10 }, 10, edit memory) == 1
 }

@@ -1,6 +1,8 @@
 // Compares calls that share a memory with the same calls without one, in random games.
 
-import lookahead { Answer, AnswerWithMemory, Memory, Position, search, search_with }
+import lookahead {
+  Answer, AnswerWithMemory, GameError, Memory, Position, check, check_with, search, search_with,
+}
 import random
 import ./mazes { Maze, limits, rooms }
 
@@ -12,13 +14,49 @@ fn expect_same(answer: AnswerWithMemory<Int>, plain: Answer<Int>) {
   expect answer.spread == plain.spread
 }
 
-test "any calls in any order get the same answers" (seed: u64, has_loops: Bool) {
+fn fault_in(maze: Maze, depth: Size) -> GameError<Maze>? {
+  _ = check(maze, depth, limits) catch error { return error }
+  none
+}
+
+fn expect_same_check(maze: Maze, depth: Size, edit memory: Memory<Maze>) {
+  examined = check_with(maze, depth, edit memory) catch error {
+    expect fault_in(maze, depth) == error
+    return
+  }
+
+  expect examined <= check(maze, depth, limits)
+}
+
+fn expect_same_search(maze: Maze, depth: Size, edit memory: Memory<Maze>) {
+  answer = search_with(maze, depth, edit memory) catch error {
+    expect fault_in(maze, depth) is not none
+    expect [0, 1].any(steps => fault_in(error.position, Size(steps)) == error)
+    return
+  }
+
+  // If there are faults, the two may skip different ones. But no answer depends on any.
+  plain = search(maze, depth, limits) catch _ { return }
+  expect_same(answer, plain)
+}
+
+test "any calls in any order get the same answers and errors" (
+  seed: u64,
+  has_loops: Bool,
+  has_faults: Bool,
+) {
   var rng = random.new(seed)
   capacity = [0, 1, 2, 5, 20, plenty, plenty, plenty][rng.below(8)]
   var memory = Memory<Maze>(limits, capacity)
-  for _ in 0..20 {
-    (maze, depth) = (Maze { seed, has_loops, room: rng.below(rooms) }, Size(rng.below(8)))
-    expect_same(search_with(maze, depth, edit memory), search(maze, depth, limits))
+  for _ in 0..30 {
+    maze = Maze { seed, has_loops, has_faults, room: rng.below(rooms) }
+    depth = Size(rng.below(8))
+    if rng.below(3) == 0 {
+      expect_same_check(maze, depth, edit memory)
+    } else {
+      expect_same_search(maze, depth, edit memory)
+    }
+
     expect memory.size() <= capacity
   }
 }
@@ -35,10 +73,14 @@ fn count_steps(maze: Maze, depth: Size) -> Int {
   steps
 }
 
-test "no pair of position and depth left is searched more than twice" (seed: u64) {
+test "no pair of position and depth left is searched more than twice, or checked twice" (
+  seed: u64,
+) {
   maze = Maze { seed, has_loops: true }
   var memory = Memory<Maze>(limits, plenty)
-  expect search_with(maze, 24, edit memory).positions_examined <= 1 + 2 * count_steps(maze, 24)
+  steps = count_steps(maze, 24)
+  expect search_with(maze, 24, edit memory).positions_examined <= 1 + 2 * steps
+  expect check_with(maze, 24, edit memory) <= 1 + steps
 }
 
 test "a game that was solved once is played out without searching again" (seed: u64) {
