@@ -1,16 +1,15 @@
 // Which depths something that was learned at one depth holds for.
 
-import ./game { Position, Turn }
+import ./game { Position }
 
 // How many steps less the depth could have been, without cutting off any line that was examined.
 // It's -1 if one was cut off already.
 pub type Spare = Int where it >= -1
 
-// The depth that a position itself has to spare, where `turn` is what a search does there. Unless
-// the game is over, it needs one step. So a game that ends on the last step hasn't run out.
-pub fn spare_of<P: Position>(position: P, depth: Size, turn: Turn<P.Move, P.Draw>) -> Spare {
-  is_over = if depth == 0 { position.turn() is :over } else { turn is :over }
-  if is_over { depth } else { depth - 1 }
+// The depth that's to spare at a position, before anything below it is examined. A game that ends
+// on the last step hasn't run out.
+pub fn spare_of<P: Position>(position: P, depth: Size) -> Spare {
+  if depth == 0 and position.turn() is not :over { -1 } else { depth }
 }
 
 pub type Depths = only(Size) | at_least(Size)

@@ -39,8 +39,9 @@ pub data Search<P: Owned> {
   visits: ProofOnly<List<(P, Size)>> = proof_only([]),
 }
 
+// It's inline so that a search without a memory needs no more stack for it.
 // allow(deep-input): The caller's `depth` limits the recursion.
-pub fn Search.explore<P: Position, S: Store<P>>(
+pub inline fn Search.explore<P: Position, S: Store<P>>(
   edit self,
   edit store: S,
   position: P,
@@ -73,7 +74,7 @@ pub fn Search.explore<P: Position, S: Store<P>>(
     :too_little => Window {}
   }
 
-  spare_elsewhere = replace(edit @spare, depth)
+  spare_elsewhere = replace(edit @spare, spare_of(position, depth))
   found = @work_out(edit store, position, depth, asked)
   store.learn(position, Depths(depth, @spare), asked, found)
   @spare = min(@spare, spare_elsewhere)
@@ -100,9 +101,7 @@ fn Search.work_out<P: Position, S: Store<P>>(
   claim if fails error { full_search.is_real(error, @limits) }
   claim if full_search.keeps_rules(position, depth, @limits) { succeeds }
 
-  turn = game.turn_within(position, depth)
-  if S.remembers { @spare = min(@spare, spare_of(position, depth, turn)) }
-  match turn {
+  match game.turn_within(position, depth) {
     :over => {
       score = game.checked_score(position, @limits)
       value = Fraction(score)

@@ -177,9 +177,8 @@ fn check_from<P: Position, S: Store<P>>(
 
   game.count_position(edit examined)
   if store.recall_check(position, depth) is some(spare) { return spare }
-  turn = game.turn_within(position, depth)
-  var spare = if S.remembers { spare_of(position, depth, turn) } else { -1 }
-  match turn {
+  var spare = if S.remembers { spare_of(position, depth) } else { -1 }
+  match game.turn_within(position, depth) {
     :over => _ = game.checked_score(position, limits)
     :player(moves) | :opponent(moves) => {
       game.check_moves(position, moves)
