@@ -76,11 +76,17 @@ pub inline fn Search.explore<P: Position, S: Store<P>>(
 
   spare_elsewhere = replace(edit @spare, spare_of(position, depth))
   found = @work_out(edit store, position, depth, asked)
-  store.learn(position, Depths(depth, @spare), asked, found)
+  depths = Depths(depth, @spare)
   @spare = min(@spare, spare_elsewhere)
   match take found {
-    :inside(outlook) => outlook.verdict(window)
-    :outside(miss) => :outside(miss)
+    :inside(outlook) => {
+      store.learn(position, depths, :outlook(outlook))
+      outlook.verdict(window)
+    }
+    :outside(miss) => {
+      store.learn(position, depths, :bound(asked.bound(miss) else never))
+      :outside(miss)
+    }
   }
 }
 

@@ -208,7 +208,7 @@ fn check_from<P: Position, S: Store<P>>(
     }
   }
 
-  store.learn_check(position, Depths(depth, spare))
+  store.learn(position, Depths(depth, spare), :passed_check)
   spare
 }
 

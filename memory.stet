@@ -12,18 +12,14 @@ internal trait Store<P: Position> {
 
   recall(self, position: P, depth: Size, window: Window) -> Recalled<P.Move> uses nothing
 
-  learn(
-    edit self,
-    position: P,
-    depths: Depths,
-    window: Window,
-    verdict: Verdict<P.Move>,
-  ) uses nothing
-
-  // A search skips positions, so only what an earlier check learned can save a check any work.
+  // Returns the depth that was to spare, if the position has passed a check that serves this depth.
   recall_check(self, position: P, depth: Size) -> Spare? uses nothing
-  learn_check(edit self, position: P, depths: Depths) uses nothing
+
+  learn(edit self, position: P, depths: Depths, take fact: Fact<P.Move>) uses nothing
 }
+
+// A search skips positions, so nothing that it learns can stand in for a check.
+pub type Fact<Move: Owned> = outlook(Outlook<Move>) | bound(Bound) | passed_check
 
 pub type Recalled<Move: Owned> =
   | enough(Verdict<Move>, Spare)
@@ -38,9 +34,8 @@ pub NoMemory<P: Position> is Store<P> {
   remembers = false
 
   fn recall(self, _position: P, _depth: Size, _window: Window) -> Recalled<P.Move> { :nothing }
-  fn learn(edit self, _position: P, _depths: Depths, _window: Window, _verdict: Verdict<P.Move>) {}
   fn recall_check(self, _position: P, _depth: Size) -> Spare? { none }
-  fn learn_check(edit self, _position: P, _depths: Depths) {}
+  fn learn(edit self, _position: P, _depths: Depths, take _fact: Fact<P.Move>) {}
 }
 
 // Remembers positions, within a call and from one call to the next.
@@ -67,7 +62,7 @@ data Entry<Move: Owned> {
   passed_check: Learned<()>? = none,
 }
 
-data Learned<Fact: Owned> { fact: Fact, depths: Depths }
+data Learned<T: Owned> { fact: T, depths: Depths }
 
 // Makes an empty memory, which takes room only as it fills.
 pub fn Memory.new(limits: Limits, capacity: Int) -> Memory<P> {
@@ -105,16 +100,6 @@ pub Memory<P: Position + Key> is Store<P> {
     if was_cut_short { :too_little } else { :nothing }
   }
 
-  fn learn(edit self, position: P, depths: Depths, window: Window, verdict: Verdict<P.Move>) {
-    edit entry = @entry_for(position, depths) else return
-    match verdict {
-      :inside(outlook) => keep(edit entry.outlook, outlook, depths)
-      :outside(miss) => if window.bound(miss) is some(bound) {
-        keep(edit entry.bound, bound, depths)
-      }
-    }
-  }
-
   fn recall_check(self, position: P, depth: Size) -> Spare? {
     var place = Place { position, depth: none }
     for filed_under in [none, some(depth)] {
@@ -128,22 +113,21 @@ pub Memory<P: Position + Key> is Store<P> {
     none
   }
 
-  fn learn_check(edit self, position: P, depths: Depths) {
-    edit entry = @entry_for(position, depths) else return
-    keep(edit entry.passed_check, (), depths)
+  fn learn(edit self, position: P, depths: Depths, take fact: Fact<P.Move>) {
+    if @capacity == 0 { return }
+    place = Place { position, depth: if depths is :only(depth) { depth } else { none } }
+    if @entries.size == @capacity and not @entries.has(place) { @forget_oldest() }
+    edit entry = @entries.get_or_insert(place, Entry {})
+    match take fact {
+      :outlook(outlook) => keep(edit entry.outlook, outlook, depths)
+      :bound(bound) => keep(edit entry.bound, bound, depths)
+      :passed_check => keep(edit entry.passed_check, (), depths)
+    }
   }
 }
 
-// Finds an entry, or makes room for a new one. It's none only if the memory may hold nothing.
-fn Memory.entry_for(edit self, position: P, depths: Depths) -> edit Entry<P.Move>? {
-  if @capacity == 0 { return none }
-  place = Place { position, depth: if depths is :only(depth) { depth } else { none } }
-  if @entries.size == @capacity and not @entries.has(place) { @forget_oldest() }
-  @entries.get_or_insert(place, Entry {})
-}
-
 // If a position comes again below itself, what was learned there may already serve more depths.
-fn keep<Fact: Owned>(edit known: Learned<Fact>?, take fact: Fact, depths: Depths) {
+fn keep<T: Owned>(edit known: Learned<T>?, take fact: T, depths: Depths) {
   if known is some(earlier) and earlier.depths.least() <= depths.least() { return }
   known = Learned { fact, depths }
 }
