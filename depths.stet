@@ -17,12 +17,17 @@ pub type Depths = only(Size) | at_least(Size)
 // The depths that are served by a search of this depth, which had so much to spare.
 pub fn Depths.new(depth: Size, spare: Spare) -> Depths {
   proved require spare <= depth
+  claim every other: Int { result.has(other) == serves(depth, spare, other) }
 
   if spare < 0 { :only(depth) } else { :at_least(depth - spare) }
 }
 
 // This is none if the depth isn't one of these.
 pub fn Depths.spare_at(self, depth: Size) -> Spare? {
+  claim if result is some(spare) {
+    spare <= depth and every other: Int { @has(other) == serves(depth, spare, other) }
+  }
+
   match self {
     :only(served) => if depth == served { -1 } else { none }
     :at_least(least) => if depth >= least { depth - least } else { none }
@@ -32,5 +37,19 @@ pub fn Depths.spare_at(self, depth: Size) -> Spare? {
 pub fn Depths.least(self) -> Size {
   match self {
     :only(depth) | :at_least(depth) => depth
+  }
+}
+
+// The claims are written in terms of these definitions, which are never compiled.
+
+// Whether what was learned at `depth`, with so much to spare, has to hold at the other depth.
+pub spec fn serves(depth: Int, spare: Int, other: Int) -> Bool {
+  other == depth or (spare >= 0 and other >= depth - spare)
+}
+
+pub spec fn Depths.has(self, depth: Int) -> Bool {
+  match self {
+    :only(served) => depth == served
+    :at_least(least) => depth >= least
   }
 }

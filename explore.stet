@@ -1,9 +1,9 @@
 // The search itself. It carries the spread of outcomes up with the value, so that finding the
 // spread takes no second pass.
 
-part proofs/choices, proofs/events, proofs/spreads
+part proofs/choices, proofs/events, proofs/other_depths, proofs/spreads
 
-import ./depths { Depths, Spare, spare_of }
+import ./depths { Depths, Spare, serves, spare_of }
 import ./fraction { Fraction }
 import ./full_search {
   Mending, best_of, draw_chances, draw_values, first_best, full_chance, full_move, full_value,
@@ -49,11 +49,14 @@ pub inline fn Search.explore<P: Position, S: Store<P>>(
   window: Window,
 ) -> Verdict<P.Move> fails GameError<P> {
   spec task = Task { position, depth, limits: old @limits, window }
+  proved require @can_use(store)
   decreases (depth, 1)
   claim terminates
-  claim @limits == old @limits
-  claim if succeeds { task.is_answered_by(result) and task.is_tallied_by(result) }
-  claim if succeeds { result.has_right_tally(@limits) }
+  claim @limits == old @limits and store.settings() == (old store).settings()
+  claim if succeeds {
+    task.is_settled_by(result, @spare) and @spare <= min(old @spare, depth)
+  }
+
   claim if succeeds and (old self).has_met_no_fault() { @has_met_no_fault() }
   claim if fails error { full_search.is_real(error, @limits) }
   claim if full_search.keeps_rules(position, depth, @limits) { succeeds }
@@ -65,6 +68,8 @@ pub inline fn Search.explore<P: Position, S: Store<P>>(
     :enough(verdict, spare) => {
       game.count_position(edit @answered_from_memory)
       @spare = min(@spare, spare)
+      proof task.own_depth_is_served(verdict, spare)
+      proof task.less_spare_is_easier(verdict, spare, @spare)
       return verdict
     }
     :nothing => window
@@ -77,14 +82,23 @@ pub inline fn Search.explore<P: Position, S: Store<P>>(
   spare_elsewhere = replace(edit @spare, spare_of(position, depth))
   found = @work_out(edit store, position, depth, asked)
   depths = Depths(depth, @spare)
+  spec (spare, searched) = (@spare, Task { ..task, window: asked })
   @spare = min(@spare, spare_elsewhere)
   match take found {
     :inside(outlook) => {
+      proof memory.outlook_is_learned(searched, outlook, spare, depths)
+      proof memory.outlook_is_recalled(task, outlook, depths, spare)
+      proof task.less_spare_is_easier(outlook.verdict(window), spare, @spare)
       store.learn(position, depths, :outlook(outlook))
       outlook.verdict(window)
     }
     :outside(miss) => {
-      store.learn(position, depths, :bound(asked.bound(miss) else never))
+      proof searched.own_depth_is_served(:outside(miss), spare)
+      proof searched.miss_has_bound(miss)
+      bound = asked.bound(miss) else never
+      proof memory.bound_is_learned(searched, bound, spare, depths)
+      proof task.less_spare_is_easier(:outside(miss), spare, @spare)
+      store.learn(position, depths, :bound(bound))
       :outside(miss)
     }
   }
@@ -98,11 +112,13 @@ fn Search.work_out<P: Position, S: Store<P>>(
   window: Window,
 ) -> Verdict<P.Move> fails GameError<P> {
   spec task = Task { position, depth, limits: old @limits, window }
+  proved require @can_use(store)
+  proved require depth > 0 or @spare < 0 or position.turn() is :over
   decreases (depth, 0)
   claim terminates
-  claim @limits == old @limits
-  claim if succeeds { task.is_answered_by(result) and task.is_tallied_by(result) }
-  claim if succeeds { result.has_right_tally(@limits) }
+  claim @limits == old @limits and store.settings() == (old store).settings()
+  claim if succeeds { task.is_settled_by(result, @spare) and @spare <= old @spare }
+  claim if succeeds { is_sound(position, depth, @limits) }
   claim if succeeds and (old self).has_met_no_fault() { @has_met_no_fault() }
   claim if fails error { full_search.is_real(error, @limits) }
   claim if full_search.keeps_rules(position, depth, @limits) { succeeds }
@@ -111,6 +127,7 @@ fn Search.work_out<P: Position, S: Store<P>>(
     :over => {
       score = game.checked_score(position, @limits)
       value = Fraction(score)
+      proof task.ends_line(value, @spare)
       if window.miss(value) is some(miss) { return :outside(miss) }
       :inside(Outlook { best_move: none, value, tally: Tally.certain(score) })
     }
@@ -133,10 +150,10 @@ fn Search.choose<P: Position, S: Store<P>>(
 ) -> Verdict<P.Move> fails GameError<P> {
   spec task = Task { position, depth: depth_left + 1, limits: old @limits, window }
   proved require task.is_choice(side, moves)
+  proved require @can_use(store)
   decreases (depth_left, 2)
-  claim @limits == old @limits
-  claim if succeeds { task.is_answered_by(result) and task.is_tallied_by(result) }
-  claim if succeeds { result.has_right_tally(@limits) }
+  claim @limits == old @limits and store.settings() == (old store).settings()
+  claim if succeeds { task.is_settled_by(result, @spare) and @spare <= old @spare }
   claim if succeeds { moves.size > 0 }
   claim if succeeds and (old self).has_met_no_fault() { @has_met_no_fault() }
   claim if fails error { full_search.is_real(error, @limits) }
@@ -146,16 +163,19 @@ fn Search.choose<P: Position, S: Store<P>>(
   no_better: Miss = if side is :player { :too_low } else { :too_high }
   ideal = Fraction(if side is :player { @limits.highest } else { @limits.lowest })
   var verdict: Verdict<P.Move> = :outside(no_better), narrowed = copy window
+  proof task.starts_choosing(side, moves, no_better, @spare)
   for done, move in moves {
-    invariant @limits == old @limits
+    invariant @limits == old @limits and store.settings() == (old store).settings()
+    invariant @spare <= old @spare and (done == 0 or @spare <= depth_left)
     invariant if (old self).has_met_no_fault() { @has_met_no_fault() }
     invariant verdict.has_right_tally(@limits)
-    invariant task.is_chosen_so_far(side, moves, done, verdict, narrowed)
-    invariant task.is_tallied_after_move(verdict)
+    invariant task.is_choosing(side, moves, done, verdict, narrowed, @spare)
 
+    spec earlier = @spare
     moved = position.after_move(move)
     found = @explore(edit store, moved, depth_left, narrowed)
-    proof task.takes_move(side, moves, done, verdict, narrowed, moved, found)
+    proof task.below(moved, narrowed).own_depth_is_served(found, @spare)
+    proof task.goes_on_choosing(side, moves, done, verdict, narrowed, moved, found, earlier, @spare)
     match take found {
       // If the move is too good, the other side won't let the game come here.
       :outside(miss) => if miss != no_better { return :outside(miss) }
@@ -163,14 +183,12 @@ fn Search.choose<P: Position, S: Store<P>>(
         if side is :player { narrowed.floor = next.value } else { narrowed.ceiling = next.value }
         is_ideal = next.value.compare(ideal) == 0
         verdict = :inside(Outlook { ..next, best_move: move })
-        proof task.tally_follows_move(side, moves, verdict)
         if is_ideal { return verdict }
       }
     }
   }
 
-  proof task.ends_choice(side, moves, verdict, narrowed)
-  proof task.tally_follows_move(side, moves, verdict)
+  proof task.ends_choosing(side, moves, verdict, narrowed, @spare)
   verdict
 }
 
@@ -185,10 +203,10 @@ fn Search.average<P: Position, S: Store<P>>(
 ) -> Verdict<P.Move> fails GameError<P> {
   spec task = Task { position, depth: depth_left + 1, limits: old @limits, window }
   proved require task.is_event(draws)
+  proved require @can_use(store)
   decreases (depth_left, 2)
-  claim @limits == old @limits
-  claim if succeeds { task.is_answered_by(result) and task.is_tallied_by(result) }
-  claim if succeeds { result.has_right_tally(@limits) }
+  claim @limits == old @limits and store.settings() == (old store).settings()
+  claim if succeeds { task.is_settled_by(result, @spare) and @spare <= old @spare }
   claim if succeeds { full_search.are_weights_allowed(draws) }
   claim if succeeds and (old self).has_met_no_fault() { @has_met_no_fault() }
   claim if fails error { full_search.is_real(error, @limits) }
@@ -196,18 +214,20 @@ fn Search.average<P: Position, S: Store<P>>(
 
   total_weight = game.checked_total_weight(position, draws)
   var sum = Fraction(0), weight_after = copy total_weight, parts = List<Part>()
+  proof task.starts_averaging(draws, sum.value(), @spare)
   for at, each in draws {
+    invariant @limits == old @limits and store.settings() == (old store).settings()
+    invariant @spare <= old @spare and (parts.is_empty() or @spare <= depth_left)
+    invariant if (old self).has_met_no_fault() { @has_met_no_fault() }
     invariant every part in parts { part.tally.is_within(@limits) }
     invariant sum.value().equals(weighted_sum(means_of(parts)))
     invariant weight_of(means_of(parts)) + weight_after.value() == total_weight.value()
     invariant weight_after.value() == full_search.total_weight(draws[at..])
-    invariant task.is_summed_so_far(draws, at, sum.value())
-    invariant task.is_mixed_so_far(draws, at, parts)
+    invariant task.is_averaging(draws, at, sum.value(), parts, @spare)
 
     prove weight_after.value() == each.weight + full_search.total_weight(draws[at + 1..])
     proof if each.weight == 0 {
-      task.skips_draw(draws, at, sum.value())
-      task.mix_skips_draw(draws, at, parts)
+      task.averaging_skips_draw(draws, at, sum.value(), parts, @spare)
     }
 
     if each.weight <= 0 { continue }
@@ -215,9 +235,11 @@ fn Search.average<P: Position, S: Store<P>>(
     weight_after = weight_after.sub(weight)
     progress = Progress { total_weight, sum, weight, weight_after }
     needed = window.for_draw(progress, @limits)
+    spec earlier = @spare
     drawn = position.after_draw(each.draw)
     found = @explore(edit store, drawn, depth_left, needed)
-    proof task.takes_draw(draws, at, progress, needed, drawn, found)
+    proof task.below(drawn, needed).own_depth_is_served(found, @spare)
+    proof task.goes_on_averaging(draws, at, parts, progress, needed, drawn, found, earlier, @spare)
     match take found {
       :outside(miss) => return :outside(miss)
       :inside(next) => {
@@ -226,15 +248,16 @@ fn Search.average<P: Position, S: Store<P>>(
         sum = sum.add(added)
         part = Part { weight: each.weight, tally: next.tally }
         proof sum_takes_part(parts, part, before, value, added.value())
-        proof task.sum_may_be_reduced(
+        proof task.averaging_may_reduce(
           draws,
           at + 1,
+          parts + [part],
           before,
           value.times(each.weight),
           added.value(),
           sum.value(),
+          @spare,
         )
-        proof task.mix_takes_draw(draws, at, parts, drawn, part)
         parts.push(part)
       }
     }
@@ -247,8 +270,7 @@ fn Search.average<P: Position, S: Store<P>>(
   }
 
   proof ratio.scaling_equals(sum.value(), weighted_sum(means_of(parts)), total_weight.value())
-  proof task.ends_event(draws, sum.value(), outlook)
-  proof task.ends_mix(draws, parts, outlook.tally)
+  proof task.ends_averaging(draws, sum.value(), parts, outlook, @spare)
   :inside(outlook)
 }
 
@@ -259,8 +281,33 @@ pub spec fn Search.has_met_no_fault<P: Position>(self) -> Bool {
   @examined == @visits.size and every visit in @visits { is_sound(visit.0, visit.1, @limits) }
 }
 
+// Without a memory, no depth is ever to spare, so the claims are about the one that was asked for.
+pub spec fn Search.can_use<P: Position, S: Store<P>>(self, store: S) -> Bool {
+  store.settings().limits == @limits and (S.remembers or @spare == -1)
+}
+
 // What one call of `explore` is asked.
 pub spec data Task<P: Owned> { position: P, depth: Int, limits: Limits, window: Window }
+
+pub spec fn Task.at(self, depth: Int) -> Task<P> { Task { ..self, depth } }
+
+// Whether a verdict is right at the task's depth, and at each other that it's said to serve.
+pub spec fn Task.is_settled_by<P: Position>(self, verdict: Verdict<P.Move>, spare: Int) -> Bool {
+  opaque
+
+  every other: Int {
+    if serves(@depth, spare, other) { @at(other).is_done_by(verdict) }
+  }
+}
+
+pub spec fn Task.is_done_by<P: Position>(self, verdict: Verdict<P.Move>) -> Bool {
+  opaque
+
+  is_sound(@position, @depth, @limits)
+    and @is_answered_by(verdict)
+    and @is_tallied_by(verdict)
+    and verdict.has_right_tally(@limits)
+}
 
 // Whether a verdict agrees with a full search, however the positions that break a rule are mended.
 pub spec fn Task.is_answered_by<P: Position>(self, verdict: Verdict<P.Move>) -> Bool {

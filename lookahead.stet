@@ -2,12 +2,12 @@
 
 pub module
 
-import ./depths { Depths, Spare, spare_of }
-import ./explore { Search }
+import ./depths { Depths, Spare, serves, spare_of }
+import ./explore { Search, Task }
 import ./fraction
 import ./full_search { Mending, full_chance, full_move, full_value, keeps_rules }
 import ./game
-import ./memory as stores { NoMemory, Store }
+import ./memory as stores { NoMemory, Store, passes_check }
 import ./proofs/mending as unmended
 import ./ratio
 import ./tally
@@ -82,7 +82,7 @@ pub fn search<P: Position>(position: P, depth: Size, limits: Limits) -> Answer<P
 
   claim terminates
 
-  var state = Search<P> { limits }, store = NoMemory<P> {}
+  var state = Search<P> { limits }, store = NoMemory<P> { limits }
   answer_from(edit state, edit store, position, depth)
 }
 
@@ -93,6 +93,32 @@ pub fn search_with<P: Position + Key>(
   depth: Size,
   edit memory: Memory<P>,
 ) -> AnswerWithMemory<P.Move> fails GameError<P> {
+  spec limits = old memory.limits
+  claim memory.limits == limits and memory.capacity == old memory.capacity
+
+  // These are the claims of `search`, and they hold whatever is in the memory.
+  claim if keeps_rules(position, depth, limits) {
+    succeeds and is_full_answer(result.plain(), position, depth, none)
+  }
+
+  claim if succeeds {
+    every mending: Mending<P> {
+      if mending.limits == limits { is_full_answer(result.plain(), position, depth, mending) }
+    }
+  }
+
+  claim if fails error { full_search.is_real(error, limits) }
+  claim if succeeds {
+    every outcome in result.spread { limits.lowest <= outcome.score <= limits.highest }
+  }
+
+  claim if succeeds { tally.is_distribution(result.spread) }
+  claim if succeeds {
+    tally.mean_score(result.spread).equals(result.expected_score.value())
+  }
+
+  claim terminates
+
   var state = Search<P> { limits: memory.limits }
   answer = answer_from(edit state, edit memory, position, depth)
   AnswerWithMemory {
@@ -110,8 +136,36 @@ fn answer_from<P: Position, S: Store<P>>(
   position: P,
   depth: Size,
 ) -> Answer<P.Move> fails GameError<P> {
-  spec limits = state.limits
-  :inside(outlook) = state.explore(edit store, position, depth, Window {}) else never
+  spec limits = old state.limits
+  proved require state.can_use(store), state.has_met_no_fault()
+  claim store.settings() == (old store).settings()
+  claim if keeps_rules(position, depth, limits) {
+    succeeds and is_full_answer(result, position, depth, none)
+  }
+
+  claim if succeeds {
+    every mending: Mending<P> {
+      if mending.limits == limits { is_full_answer(result, position, depth, mending) }
+    }
+  }
+
+  claim if fails error { full_search.is_real(error, limits) }
+  claim if succeeds {
+    every outcome in result.spread { limits.lowest <= outcome.score <= limits.highest }
+  }
+
+  claim if succeeds { tally.is_distribution(result.spread) }
+  claim if succeeds {
+    tally.mean_score(result.spread).equals(result.expected_score.value())
+  }
+
+  claim terminates
+
+  spec task = Task { position, depth, limits, window: Window {} }
+  verdict = state.explore(edit store, position, depth, Window {})
+  proof task.own_depth_is_served(verdict, state.spare)
+  proof if verdict is :outside(miss) { task.miss_has_bound(miss) }
+  :inside(outlook) = take verdict else never
 
   // The search has failed by now, if any position that it examined breaks a rule. The README relies
   // on this, so it's more than a step.
@@ -149,7 +203,7 @@ pub fn check<P: Position>(position: P, depth: Size, limits: Limits) -> Int fails
   claim if fails error { full_search.is_real(error, limits) }
   claim terminates
 
-  var examined = 0, store = NoMemory<P> {}
+  var examined = 0, store = NoMemory<P> { limits }
   _ = check_from(position, depth, limits, edit store, edit examined)
   examined
 }
@@ -158,6 +212,12 @@ pub fn check<P: Position>(position: P, depth: Size, limits: Limits) -> Int fails
 // passed a check before. Returns how many positions it examined, counting each of those as one.
 pub fn check_with<P: Position + Key>(position: P, depth: Size, edit memory: Memory<P>) -> Int
     fails GameError<P> {
+  spec limits = old memory.limits
+  claim memory.limits == limits and memory.capacity == old memory.capacity
+  claim succeeds == keeps_rules(position, depth, limits)
+  claim if fails error { full_search.is_real(error, limits) }
+  claim terminates
+
   var examined = 0
   _ = check_from(position, depth, memory.limits, edit memory, edit examined)
   examined
@@ -171,6 +231,12 @@ fn check_from<P: Position, S: Store<P>>(
   edit store: S,
   edit examined: Int,
 ) -> Spare fails GameError<P> {
+  proved require store.settings().limits == limits
+  claim store.settings() == (old store).settings()
+  claim if succeeds {
+    result <= depth and passes_check(position, depth, result, limits)
+  }
+
   claim succeeds == keeps_rules(position, depth, limits)
   claim if fails error { full_search.is_real(error, limits) }
   claim terminates
@@ -183,8 +249,10 @@ fn check_from<P: Position, S: Store<P>>(
     :player(moves) | :opponent(moves) => {
       game.check_moves(position, moves)
       for at, move in moves {
+        invariant store.settings() == (old store).settings()
+        invariant spare <= depth - min(at, 1)
         invariant every i in 0..at {
-          keeps_rules(position.after_move(moves[i]), depth - 1, limits)
+          passes_check(position.after_move(moves[i]), depth - 1, spare, limits)
         }
 
         moved = position.after_move(move)
@@ -194,9 +262,11 @@ fn check_from<P: Position, S: Store<P>>(
     :chance(draws) => {
       _ = game.checked_total_weight(position, draws)
       for at, each in draws {
+        invariant store.settings() == (old store).settings()
+        invariant spare < depth or (spare == depth and full_search.total_weight(draws[..at]) == 0)
         invariant every i in 0..at {
           if draws[i].weight > 0 {
-            keeps_rules(position.after_draw(draws[i].draw), depth - 1, limits)
+            passes_check(position.after_draw(draws[i].draw), depth - 1, spare, limits)
           }
         }
 
@@ -208,8 +278,22 @@ fn check_from<P: Position, S: Store<P>>(
     }
   }
 
-  store.learn(position, Depths(depth, spare), :passed_check)
+  if S.remembers {
+    depths = Depths(depth, spare)
+    proof stores.check_is_learned(position, depth, spare, limits, depths)
+    store.learn(position, depths, :passed_check)
+  }
+
   spare
+}
+
+spec fn AnswerWithMemory.plain<Move: Owned + Copy>(self) -> Answer<Move> {
+  Answer {
+    best_move: @best_move,
+    expected_score: @expected_score,
+    spread: @spread,
+    positions_examined: @positions_examined,
+  }
 }
 
 // Whether an answer has the value and the move that a full search finds, and gives each score the

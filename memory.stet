@@ -1,21 +1,40 @@
 // What earlier work has learned about positions, so that it needn't be done again.
 
-import ./depths { Depths, Spare }
-import ./explore { Outlook, Verdict }
+part proofs/facts
+
+import ./depths { Depths, Spare, serves }
+import ./explore { Outlook, Task, Verdict }
+import ./full_search { keeps_rules }
 import ./game { Limits, Position }
-import ./window { Bound, Window }
+import ./window { Bound, Window, unbounded }
 
 // What a search or a check asks of a memory. It's a trait so that a call without one pays nothing
 // for it, and doesn't have to compare positions.
 internal trait Store<P: Position> {
   const remembers: Bool
 
+  spec settings(self) -> Settings
+
   recall(self, position: P, depth: Size, window: Window) -> Recalled<P.Move> uses nothing
+    claim terminates
+    claim if result is :enough(verdict, spare) {
+      spare <= depth
+        and Task { position, depth, limits: @settings().limits, window }.is_settled_by(
+          verdict, spare,
+        )
+    }
 
   // Returns the depth that was to spare, if the position has passed a check that serves this depth.
   recall_check(self, position: P, depth: Size) -> Spare? uses nothing
+    claim terminates
+    claim if result is some(spare) {
+      spare <= depth and passes_check(position, depth, spare, @settings().limits)
+    }
 
   learn(edit self, position: P, depths: Depths, take fact: Fact<P.Move>) uses nothing
+    proved require holds(fact, position, depths, @settings().limits)
+    claim terminates
+    claim @settings() == (old self).settings()
 }
 
 // A search skips positions, so nothing that it learns can stand in for a check.
@@ -28,11 +47,12 @@ pub type Recalled<Move: Owned> =
   | too_little
   | nothing
 
-pub data NoMemory<P: Position> {}
+pub data NoMemory<P: Position> { limits: Limits }
 
 pub NoMemory<P: Position> is Store<P> {
   remembers = false
 
+  spec fn settings(self) -> Settings { Settings { limits: @limits, capacity: 0 } }
   fn recall(self, _position: P, _depth: Size, _window: Window) -> Recalled<P.Move> { :nothing }
   fn recall_check(self, _position: P, _depth: Size) -> Spare? { none }
   fn learn(edit self, _position: P, _depths: Depths, take _fact: Fact<P.Move>) {}
@@ -51,6 +71,9 @@ pub type Memory<P: Position + Key> {
   // Where the oldest entry is, once the memory is full.
   oldest: Int = 0,
 }
+  claim @entries.size <= @capacity
+  claim @oldest == 0 or 0 < @oldest < @capacity - 1
+  claim every place, entry in @entries { is_true_of(entry, place.position, @limits) }
 
 // A position has an entry for each depth at which a line below it ran out, and one with no depth
 // for what serves every greater depth too.
@@ -67,30 +90,46 @@ data Learned<T: Owned> { fact: T, depths: Depths }
 // Makes an empty memory, which takes room only as it fills.
 pub fn Memory.new(limits: Limits, capacity: Int) -> Memory<P> {
   require capacity >= 0
+  claim result.limits == limits and result.capacity == capacity and result.size() == 0
 
   Memory { limits, capacity, entries: Map() }
 }
 
 // Returns how many entries it holds.
-pub fn Memory.size(self) -> Int { @entries.size }
+pub fn Memory.size(self) -> Int {
+  claim result <= @capacity
+
+  @entries.size
+}
 
 // Forgets everything, and gives back the room that it took.
-pub fn Memory.clear(edit self) { self = Memory.new(@limits, @capacity) }
+pub fn Memory.clear(edit self) {
+  claim @limits == old @limits and @capacity == old @capacity and @size() == 0
+
+  self = Memory.new(@limits, @capacity)
+}
 
 pub Memory<P: Position + Key> is Store<P> {
   remembers = true
 
+  spec fn settings(self) -> Settings { Settings { limits: @limits, capacity: @capacity } }
+
   fn recall(self, position: P, depth: Size, window: Window) -> Recalled<P.Move> {
+    spec task = Task { position, depth, limits: @limits, window }
     var place = Place { position, depth: none }, was_cut_short = false
     for filed_under in [none, some(depth)] {
+      invariant identical(place.position, position)
+
       place.depth = filed_under
       entry = @entries.get(place) else continue
       if entry.outlook is some(outlook) and outlook.depths.spare_at(depth) is some(spare) {
+        proof outlook_is_recalled(task, outlook.fact, outlook.depths, spare)
         return :enough(outlook.fact.verdict(window), spare)
       }
 
       bound = entry.bound else continue
       if bound.depths.spare_at(depth) is some(spare) and bound.fact.is_outside(window) {
+        proof bound_is_recalled(task, bound.fact, bound.depths, spare)
         return :enough(:outside(bound.fact.miss), spare)
       }
 
@@ -103,6 +142,8 @@ pub Memory<P: Position + Key> is Store<P> {
   fn recall_check(self, position: P, depth: Size) -> Spare? {
     var place = Place { position, depth: none }
     for filed_under in [none, some(depth)] {
+      invariant identical(place.position, position)
+
       place.depth = filed_under
       entry = @entries.get(place) else continue
       if entry.passed_check is some(passed) and passed.depths.spare_at(depth) is some(spare) {
@@ -135,6 +176,51 @@ fn keep<T: Owned>(edit known: Learned<T>?, take fact: T, depths: Depths) {
 // A removal moves the newest entry into the gap. So all but the last of the entries form a ring, in
 // order of age.
 fn Memory.forget_oldest(edit self) {
+  proved require @entries.size == @capacity > 0
+
   @entries.swap_remove(@entries.key_at(@oldest))
   @oldest = if @oldest + 1 < @entries.size { @oldest + 1 } else { 0 }
+}
+
+// The claims above are written in terms of these definitions, which are never compiled.
+
+pub spec data Settings { limits: Limits, capacity: Int }
+
+spec fn is_true_of<P: Position>(entry: Entry<P.Move>, position: P, limits: Limits) -> Bool {
+  (if entry.outlook is some(known) { holds(:outlook(known.fact), position, known.depths, limits) })
+    and (if entry.bound is some(known) {
+      holds(:bound(known.fact), position, known.depths, limits)
+    })
+    and (if entry.passed_check is some(known) {
+      holds(:passed_check, position, known.depths, limits)
+    })
+}
+
+// Whether a fact is true of a position at each of these depths.
+pub spec fn holds<P: Position>(
+  fact: Fact<P.Move>,
+  position: P,
+  depths: Depths,
+  limits: Limits,
+) -> Bool {
+  opaque
+
+  every depth: Int {
+    if depths.has(depth) {
+      match fact {
+        :outlook(outlook) =>
+          Task { position, depth, limits, window: unbounded() }.is_done_by(:inside(outlook))
+        :bound(bound) =>
+          Task { position, depth, limits, window: bound.window() }.is_done_by(:outside(bound.miss))
+        :passed_check => keeps_rules(position, depth, limits)
+      }
+    }
+  }
+}
+
+// Whether the game keeps the rules at every depth that a check with so much to spare serves.
+pub spec fn passes_check<P: Position>(position: P, depth: Int, spare: Int, limits: Limits) -> Bool {
+  every other: Int {
+    if serves(depth, spare, other) { keeps_rules(position, other, limits) }
+  }
 }

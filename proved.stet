@@ -6,7 +6,7 @@
 must only panic explicitly
 
 import ./game
-import ./lookahead { Answer, GameError, Limits, Position, Turn, Weighted }
+import ./lookahead { Answer, AnswerWithMemory, GameError, Limits, Memory, Position, Turn, Weighted }
 
 // Any game that has finitely many positions, whether or not it keeps the rules. A move or a draw is
 // the index of the state that it leads to, and one that leads to no state ends the game.
@@ -34,4 +34,21 @@ pub fn check_any_game(graph: Graph, depth: Size, limits: Limits) -> Int fails Ga
   claim never panics except ["deep recursion", game.count_position]
 
   lookahead.check(graph, depth, limits)
+}
+
+pub fn search_any_game_with(
+  graph: Graph,
+  depth: Size,
+  edit memory: Memory<Graph>,
+) -> AnswerWithMemory<Int> fails GameError<Graph> {
+  claim never panics except ["deep recursion", game.count_position]
+
+  lookahead.search_with(graph, depth, edit memory)
+}
+
+pub fn check_any_game_with(graph: Graph, depth: Size, edit memory: Memory<Graph>) -> Int
+    fails GameError<Graph> {
+  claim never panics except ["deep recursion", game.count_position]
+
+  lookahead.check_with(graph, depth, edit memory)
 }

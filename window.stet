@@ -109,6 +109,17 @@ pub spec fn Window.is_missed(self, value: Ratio, miss: Miss) -> Bool {
   }
 }
 
+pub spec fn unbounded() -> Window { Window { floor: none, ceiling: none } }
+
+// The window that's missed by just the values that a bound allows.
+pub spec fn Bound.window(self) -> Window {
+  if @miss is :too_low {
+    Window { floor: @edge, ceiling: none }
+  } else {
+    Window { floor: none, ceiling: @edge }
+  }
+}
+
 pub spec fn Window.contains(self, value: Ratio) -> Bool {
   not @is_missed(value, :too_low) and not @is_missed(value, :too_high)
 }
