@@ -189,6 +189,41 @@ pub spec fn draws_keep_rules<P: Position>(
   }
 }
 
+// The first position that breaks a rule, taking moves and draws in the order that they're listed.
+// It only means something if the game doesn't keep the rules.
+pub spec fn first_fault<P: Position>(position: P, depth: Int, limits: Limits) -> GameError<P> {
+  decreases max(depth, 0)
+
+  if depth <= 0 or position.turn() is :over {
+    return GameError { position, problem: :score_outside_limits(position.score(), limits) }
+  }
+
+  match position.turn() {
+    :over => never
+    :player(moves) | :opponent(moves) => {
+      at = moves.find_where(move => not keeps_rules(position.after_move(move), depth - 1, limits))
+        else return GameError { position, problem: :no_moves }
+      first_fault(position.after_move(moves[at]), depth - 1, limits)
+    }
+    :chance(draws) => {
+      faulty = draws.find_where(each => {
+        each.weight > 0 and not keeps_rules(position.after_draw(each.draw), depth - 1, limits)
+      })
+
+      if are_weights_allowed(draws) and faulty is some(at) {
+        first_fault(position.after_draw(draws[at].draw), depth - 1, limits)
+      } else {
+        GameError { position, problem: fault_in_weights(draws) }
+      }
+    }
+  }
+}
+
+pub spec fn fault_in_weights<Draw: Owned>(draws: [Weighted<Draw>]) -> Problem {
+  at = draws.find_where(each => each.weight < 0) else return :no_possible_draw
+  :negative_weight(draws[at].weight)
+}
+
 // Whether the error's position really has the problem that it's said to.
 pub spec fn is_real<P: Position>(error: GameError<P>, limits: Limits) -> Bool {
   turn = error.position.turn()

@@ -93,6 +93,8 @@ pub fn checked_total_weight<P: Position>(position: P, draws: [Weighted<P.Draw>])
     identical(error.position, position) and full_search.is_fault_of(error.problem, draws)
   }
 
+  claim if fails error { error.problem == full_search.fault_in_weights(draws) }
+
   var total = Whole(0)
   for at, each in draws {
     invariant total.value() == total_weight(draws[..at]) >= 0

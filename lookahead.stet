@@ -5,7 +5,7 @@ pub module
 import ./depths { Depths, Spare, serves, spare_of }
 import ./explore { Search, Task }
 import ./fraction
-import ./full_search { Mending, full_chance, full_move, full_value, keeps_rules }
+import ./full_search { Mending, first_fault, full_chance, full_move, full_value, keeps_rules }
 import ./game
 import ./memory as stores { NoMemory, Store, passes_check }
 import ./proofs/mending as unmended
@@ -200,6 +200,7 @@ fn answer_from<P: Position, S: Store<P>>(
 // score that it skips.
 pub fn check<P: Position>(position: P, depth: Size, limits: Limits) -> Int fails GameError<P> {
   claim succeeds == keeps_rules(position, depth, limits)
+  claim if fails error { identical(error, first_fault(position, depth, limits)) }
   claim if fails error { full_search.is_real(error, limits) }
   claim terminates
 
@@ -215,6 +216,7 @@ pub fn check_with<P: Position + Key>(position: P, depth: Size, edit memory: Memo
   spec limits = old memory.limits
   claim memory.limits == limits and memory.capacity == old memory.capacity
   claim succeeds == keeps_rules(position, depth, limits)
+  claim if fails error { identical(error, first_fault(position, depth, limits)) }
   claim if fails error { full_search.is_real(error, limits) }
   claim terminates
 
@@ -238,6 +240,7 @@ fn check_from<P: Position, S: Store<P>>(
   }
 
   claim succeeds == keeps_rules(position, depth, limits)
+  claim if fails error { identical(error, first_fault(position, depth, limits)) }
   claim if fails error { full_search.is_real(error, limits) }
   claim terminates
 
