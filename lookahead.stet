@@ -205,7 +205,7 @@ pub fn check<P: Position>(position: P, depth: Size, limits: Limits) -> Int fails
   claim terminates
 
   var examined = 0, store = NoMemory<P> { limits }
-  _ = check_from(position, depth, limits, edit store, edit examined)
+  _ = check_from(position, depth, edit store, edit examined)
   examined
 }
 
@@ -221,19 +221,19 @@ pub fn check_with<P: Position + Key>(position: P, depth: Size, edit memory: Memo
   claim terminates
 
   var examined = 0
-  _ = check_from(position, depth, memory.limits, edit memory, edit examined)
+  _ = check_from(position, depth, edit memory, edit examined)
   examined
 }
 
+// Returns the depth that was to spare, which only a memory needs.
 // allow(deep-input): The caller's `depth` limits the recursion.
 fn check_from<P: Position, S: Store<P>>(
   position: P,
   depth: Size,
-  limits: Limits,
   edit store: S,
   edit examined: Int,
 ) -> Spare fails GameError<P> {
-  proved require store.settings().limits == limits
+  spec limits = (old store).settings().limits
   claim store.settings() == (old store).settings()
   claim if succeeds {
     result <= depth and passes_check(position, depth, result, limits)
@@ -248,24 +248,24 @@ fn check_from<P: Position, S: Store<P>>(
   if store.recall_check(position, depth) is some(spare) { return spare }
   var spare = if S.remembers { spare_of(position, depth) } else { -1 }
   match game.turn_within(position, depth) {
-    :over => _ = game.checked_score(position, limits)
+    :over => _ = game.checked_score(position, store.settings().limits)
     :player(moves) | :opponent(moves) => {
       game.check_moves(position, moves)
       for at, move in moves {
-        invariant store.settings() == (old store).settings()
+        invariant store.settings() == (old store).settings() and (S.remembers or spare == -1)
         invariant spare <= depth - min(at, 1)
         invariant every i in 0..at {
           passes_check(position.after_move(moves[i]), depth - 1, spare, limits)
         }
 
-        moved = position.after_move(move)
-        spare = min(spare, check_from(moved, depth - 1, limits, edit store, edit examined))
+        below = check_from(position.after_move(move), depth - 1, edit store, edit examined)
+        if S.remembers { spare = min(spare, below) }
       }
     }
     :chance(draws) => {
       _ = game.checked_total_weight(position, draws)
       for at, each in draws {
-        invariant store.settings() == (old store).settings()
+        invariant store.settings() == (old store).settings() and (S.remembers or spare == -1)
         invariant spare < depth or (spare == depth and full_search.total_weight(draws[..at]) == 0)
         invariant every i in 0..at {
           if draws[i].weight > 0 {
@@ -274,8 +274,8 @@ fn check_from<P: Position, S: Store<P>>(
         }
 
         if each.weight > 0 {
-          drawn = position.after_draw(each.draw)
-          spare = min(spare, check_from(drawn, depth - 1, limits, edit store, edit examined))
+          below = check_from(position.after_draw(each.draw), depth - 1, edit store, edit examined)
+          if S.remembers { spare = min(spare, below) }
         }
       }
     }

@@ -13,7 +13,8 @@ import ./window { Bound, Window, unbounded }
 internal trait Store<P: Position> {
   const remembers: Bool
 
-  spec settings(self) -> Settings
+  settings(self) -> Settings uses nothing
+    claim terminates
 
   recall(self, position: P, depth: Size, window: Window) -> Recalled<P.Move> uses nothing
     claim terminates
@@ -37,6 +38,8 @@ internal trait Store<P: Position> {
     claim @settings() == (old self).settings()
 }
 
+pub data Settings { limits: Limits, capacity: Int }
+
 // A search skips positions, so nothing that it learns can stand in for a check.
 pub type Fact<Move: Owned> = outlook(Outlook<Move>) | bound(Bound) | passed_check
 
@@ -52,7 +55,7 @@ pub data NoMemory<P: Position> { limits: Limits }
 pub NoMemory<P: Position> is Store<P> {
   remembers = false
 
-  spec fn settings(self) -> Settings { Settings { limits: @limits, capacity: 0 } }
+  fn settings(self) -> Settings { Settings { limits: @limits, capacity: 0 } }
   fn recall(self, _position: P, _depth: Size, _window: Window) -> Recalled<P.Move> { :nothing }
   fn recall_check(self, _position: P, _depth: Size) -> Spare? { none }
   fn learn(edit self, _position: P, _depths: Depths, take _fact: Fact<P.Move>) {}
@@ -112,7 +115,7 @@ pub fn Memory.clear(edit self) {
 pub Memory<P: Position + Key> is Store<P> {
   remembers = true
 
-  spec fn settings(self) -> Settings { Settings { limits: @limits, capacity: @capacity } }
+  fn settings(self) -> Settings { Settings { limits: @limits, capacity: @capacity } }
 
   fn recall(self, position: P, depth: Size, window: Window) -> Recalled<P.Move> {
     spec task = Task { position, depth, limits: @limits, window }
@@ -183,8 +186,6 @@ fn Memory.forget_oldest(edit self) {
 }
 
 // The claims above are written in terms of these definitions, which are never compiled.
-
-pub spec data Settings { limits: Limits, capacity: Int }
 
 spec fn is_true_of<P: Position>(entry: Entry<P.Move>, position: P, limits: Limits) -> Bool {
   (if entry.outlook is some(known) { holds(:outlook(known.fact), position, known.depths, limits) })
