@@ -42,6 +42,12 @@ pub fn Depths.least(self) -> Size {
 
 // The claims are written in terms of these definitions, which are never compiled.
 
+pub spec fn is_finished<P: Position>(position: P) -> Bool {
+  opaque
+
+  position.turn() is :over
+}
+
 // Whether what was learned at `depth`, with so much to spare, has to hold at the other depth.
 pub spec fn serves(depth: Int, spare: Int, other: Int) -> Bool {
   other == depth or (spare >= 0 and other >= depth - spare)

@@ -3,7 +3,7 @@
 
 part proofs/choices, proofs/events, proofs/other_depths, proofs/spreads
 
-import ./depths { Depths, Spare, serves, spare_of }
+import ./depths { Spare, is_finished, serves, spare_of }
 import ./fraction { Fraction }
 import ./full_search {
   Mending, best_of, draw_chances, draw_values, first_best, full_chance, full_move, full_value,
@@ -26,6 +26,24 @@ pub type Verdict<Move: Owned> = inside(Outlook<Move>) | outside(Miss)
 pub fn Outlook.verdict(take self, window: Window) -> Verdict<Move> {
   if window.miss(@value) is some(miss) { :outside(miss) } else { :inside(self) }
 }
+
+// What a search has found out about a position. Only this module can make one, so a memory can
+// trust it.
+pub type Finding<P: Position> {
+  pub readonly position: read P,
+  pub readonly depth: Size,
+  pub readonly spare: Spare,
+  pub readonly limits: Limits,
+  pub readonly window: read Window,
+  pub readonly verdict: read Verdict<P.Move>,
+}
+  claim @spare <= @depth
+  claim Task<P> {
+    position: @position,
+    depth: @depth,
+    limits: @limits,
+    window: @window,
+  }.is_settled_by(@verdict, @spare)
 
 pub data Search<P: Owned> {
   limits: Limits,
@@ -81,24 +99,27 @@ pub inline fn Search.explore<P: Position, S: Store<P>>(
 
   spare_elsewhere = replace(edit @spare, spare_of(position, depth))
   found = @work_out(edit store, position, depth, asked)
-  depths = Depths(depth, @spare)
-  spec (spare, searched) = (@spare, Task { ..task, window: asked })
+  store.learn(Finding {
+    position,
+    depth,
+    spare: @spare,
+    limits: @limits,
+    window: asked,
+    verdict: found,
+  })
+
+  spec spare = @spare
   @spare = min(@spare, spare_elsewhere)
+  spec searched = Task { ..task, window: asked }
+  proof searched.less_spare_is_easier(found, spare, @spare)
   match take found {
     :inside(outlook) => {
-      proof memory.outlook_is_learned(searched, outlook, spare, depths)
-      proof memory.outlook_is_recalled(task, outlook, depths, spare)
-      proof task.less_spare_is_easier(outlook.verdict(window), spare, @spare)
-      store.learn(position, depths, :outlook(outlook))
+      proof searched.settles_any_window(outlook, window, @spare)
       outlook.verdict(window)
     }
     :outside(miss) => {
-      proof searched.own_depth_is_served(:outside(miss), spare)
+      proof searched.own_depth_is_served(:outside(miss), @spare)
       proof searched.miss_has_bound(miss)
-      bound = asked.bound(miss) else never
-      proof memory.bound_is_learned(searched, bound, spare, depths)
-      proof task.less_spare_is_easier(:outside(miss), spare, @spare)
-      store.learn(position, depths, :bound(bound))
       :outside(miss)
     }
   }
@@ -113,7 +134,7 @@ fn Search.work_out<P: Position, S: Store<P>>(
 ) -> Verdict<P.Move> fails GameError<P> {
   spec task = Task { position, depth, limits: old @limits, window }
   proved require @can_use(store)
-  proved require depth > 0 or @spare < 0 or position.turn() is :over
+  proved require depth > 0 or @spare < 0 or is_finished(position)
   decreases (depth, 0)
   claim terminates
   claim @limits == old @limits and store.settings() == (old store).settings()

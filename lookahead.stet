@@ -2,12 +2,12 @@
 
 pub module
 
-import ./depths { Depths, Spare, serves, spare_of }
+import ./checking { check_from }
 import ./explore { Search, Task }
 import ./fraction
 import ./full_search { Mending, first_fault, full_chance, full_move, full_value, keeps_rules }
 import ./game
-import ./memory as stores { NoMemory, Store, passes_check }
+import ./memory as stores { NoMemory, Store }
 import ./proofs/mending as unmended
 import ./ratio
 import ./tally
@@ -82,8 +82,9 @@ pub fn search<P: Position>(position: P, depth: Size, limits: Limits) -> Answer<P
 
   claim terminates
 
-  var state = Search<P> { limits }, store = NoMemory<P> { limits }
-  answer_from(edit state, edit store, position, depth)
+  var store = NoMemory<P> { limits }
+  (answer, _) = search_from(position, depth, edit store)
+  answer
 }
 
 // Searches as `search` does, within the memory's limits. It uses what the memory knows, and adds
@@ -119,48 +120,47 @@ pub fn search_with<P: Position + Key>(
 
   claim terminates
 
-  var state = Search<P> { limits: memory.limits }
-  answer = answer_from(edit state, edit memory, position, depth)
+  (answer, answered_from_memory) = search_from(position, depth, edit memory)
   AnswerWithMemory {
     best_move: answer.best_move,
     expected_score: answer.expected_score,
     spread: answer.spread,
     positions_examined: answer.positions_examined,
-    answered_from_memory: state.answered_from_memory,
+    answered_from_memory,
   }
 }
 
-fn answer_from<P: Position, S: Store<P>>(
-  edit state: Search<P>,
-  edit store: S,
+// Returns the answer, and how many positions were answered from memory.
+fn search_from<P: Position, S: Store<P>>(
   position: P,
   depth: Size,
-) -> Answer<P.Move> fails GameError<P> {
-  spec limits = old state.limits
-  proved require state.can_use(store), state.has_met_no_fault()
+  edit store: S,
+) -> (Answer<P.Move>, Int) fails GameError<P> {
+  spec limits = (old store).settings().limits
   claim store.settings() == (old store).settings()
   claim if keeps_rules(position, depth, limits) {
-    succeeds and is_full_answer(result, position, depth, none)
+    succeeds and is_full_answer(result.0, position, depth, none)
   }
 
   claim if succeeds {
     every mending: Mending<P> {
-      if mending.limits == limits { is_full_answer(result, position, depth, mending) }
+      if mending.limits == limits { is_full_answer(result.0, position, depth, mending) }
     }
   }
 
   claim if fails error { full_search.is_real(error, limits) }
   claim if succeeds {
-    every outcome in result.spread { limits.lowest <= outcome.score <= limits.highest }
+    every outcome in result.0.spread { limits.lowest <= outcome.score <= limits.highest }
   }
 
-  claim if succeeds { tally.is_distribution(result.spread) }
+  claim if succeeds { tally.is_distribution(result.0.spread) }
   claim if succeeds {
-    tally.mean_score(result.spread).equals(result.expected_score.value())
+    tally.mean_score(result.0.spread).equals(result.0.expected_score.value())
   }
 
   claim terminates
 
+  var state = Search<P> { limits: store.score_limits() }
   spec task = Task { position, depth, limits, window: Window {} }
   verdict = state.explore(edit store, position, depth, Window {})
   proof task.own_depth_is_served(verdict, state.spare)
@@ -192,7 +192,7 @@ fn answer_from<P: Position, S: Store<P>>(
     }
   }
 
-  answer
+  (answer, state.answered_from_memory)
 }
 
 // Examines every position that a search to this depth could, and fails at the first one that breaks
@@ -223,71 +223,6 @@ pub fn check_with<P: Position + Key>(position: P, depth: Size, edit memory: Memo
   var examined = 0
   _ = check_from(position, depth, edit memory, edit examined)
   examined
-}
-
-// Returns the depth that was to spare, which only a memory needs.
-// allow(deep-input): The caller's `depth` limits the recursion.
-fn check_from<P: Position, S: Store<P>>(
-  position: P,
-  depth: Size,
-  edit store: S,
-  edit examined: Int,
-) -> Spare fails GameError<P> {
-  spec limits = (old store).settings().limits
-  claim store.settings() == (old store).settings()
-  claim if succeeds {
-    result <= depth and passes_check(position, depth, result, limits)
-  }
-
-  claim succeeds == keeps_rules(position, depth, limits)
-  claim if fails error { identical(error, first_fault(position, depth, limits)) }
-  claim if fails error { full_search.is_real(error, limits) }
-  claim terminates
-
-  game.count_position(edit examined)
-  if store.recall_check(position, depth) is some(spare) { return spare }
-  var spare = if S.remembers { spare_of(position, depth) } else { -1 }
-  match game.turn_within(position, depth) {
-    :over => _ = game.checked_score(position, store.settings().limits)
-    :player(moves) | :opponent(moves) => {
-      game.check_moves(position, moves)
-      for at, move in moves {
-        invariant store.settings() == (old store).settings() and (S.remembers or spare == -1)
-        invariant spare <= depth - min(at, 1)
-        invariant every i in 0..at {
-          passes_check(position.after_move(moves[i]), depth - 1, spare, limits)
-        }
-
-        below = check_from(position.after_move(move), depth - 1, edit store, edit examined)
-        if S.remembers { spare = min(spare, below) }
-      }
-    }
-    :chance(draws) => {
-      _ = game.checked_total_weight(position, draws)
-      for at, each in draws {
-        invariant store.settings() == (old store).settings() and (S.remembers or spare == -1)
-        invariant spare < depth or (spare == depth and full_search.total_weight(draws[..at]) == 0)
-        invariant every i in 0..at {
-          if draws[i].weight > 0 {
-            passes_check(position.after_draw(draws[i].draw), depth - 1, spare, limits)
-          }
-        }
-
-        if each.weight > 0 {
-          below = check_from(position.after_draw(each.draw), depth - 1, edit store, edit examined)
-          if S.remembers { spare = min(spare, below) }
-        }
-      }
-    }
-  }
-
-  if S.remembers {
-    depths = Depths(depth, spare)
-    proof stores.check_is_learned(position, depth, spare, limits, depths)
-    store.learn(position, depths, :passed_check)
-  }
-
-  spare
 }
 
 spec fn AnswerWithMemory.plain<Move: Owned + Copy>(self) -> Answer<Move> {

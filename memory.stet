@@ -2,8 +2,9 @@
 
 part proofs/facts
 
+import ./checking { Pass, passes_check }
 import ./depths { Depths, Spare, serves }
-import ./explore { Outlook, Task, Verdict }
+import ./explore { Finding, Outlook, Task, Verdict }
 import ./full_search { keeps_rules }
 import ./game { Limits, Position }
 import ./window { Bound, Window, unbounded }
@@ -13,8 +14,11 @@ import ./window { Bound, Window, unbounded }
 internal trait Store<P: Position> {
   const remembers: Bool
 
-  settings(self) -> Settings uses nothing
+  spec settings(self) -> Settings
+
+  score_limits(self) -> Limits uses nothing
     claim terminates
+    claim result == @settings().limits
 
   recall(self, position: P, depth: Size, window: Window) -> Recalled<P.Move> uses nothing
     claim terminates
@@ -32,16 +36,17 @@ internal trait Store<P: Position> {
       spare <= depth and passes_check(position, depth, spare, @settings().limits)
     }
 
-  learn(edit self, position: P, depths: Depths, take fact: Fact<P.Move>) uses nothing
-    proved require holds(fact, position, depths, @settings().limits)
+  learn(edit self, finding: Finding<P>) uses nothing
+    proved require finding.limits == @settings().limits
+    claim terminates
+    claim @settings() == (old self).settings()
+
+  // A search skips positions, so nothing that it learns can stand in for a check.
+  learn_check(edit self, pass: Pass<P>) uses nothing
+    proved require pass.limits == @settings().limits
     claim terminates
     claim @settings() == (old self).settings()
 }
-
-pub data Settings { limits: Limits, capacity: Int }
-
-// A search skips positions, so nothing that it learns can stand in for a check.
-pub type Fact<Move: Owned> = outlook(Outlook<Move>) | bound(Bound) | passed_check
 
 pub type Recalled<Move: Owned> =
   | enough(Verdict<Move>, Spare)
@@ -55,10 +60,12 @@ pub data NoMemory<P: Position> { limits: Limits }
 pub NoMemory<P: Position> is Store<P> {
   remembers = false
 
-  fn settings(self) -> Settings { Settings { limits: @limits, capacity: 0 } }
+  fn score_limits(self) -> Limits { @limits }
+  spec fn settings(self) -> Settings { Settings { limits: @limits, capacity: 0 } }
   fn recall(self, _position: P, _depth: Size, _window: Window) -> Recalled<P.Move> { :nothing }
   fn recall_check(self, _position: P, _depth: Size) -> Spare? { none }
-  fn learn(edit self, _position: P, _depths: Depths, take _fact: Fact<P.Move>) {}
+  fn learn(edit self, _finding: Finding<P>) {}
+  fn learn_check(edit self, _pass: Pass<P>) {}
 }
 
 // Remembers positions, within a call and from one call to the next.
@@ -115,7 +122,8 @@ pub fn Memory.clear(edit self) {
 pub Memory<P: Position + Key> is Store<P> {
   remembers = true
 
-  fn settings(self) -> Settings { Settings { limits: @limits, capacity: @capacity } }
+  fn score_limits(self) -> Limits { @limits }
+  spec fn settings(self) -> Settings { Settings { limits: @limits, capacity: @capacity } }
 
   fn recall(self, position: P, depth: Size, window: Window) -> Recalled<P.Move> {
     spec task = Task { position, depth, limits: @limits, window }
@@ -157,17 +165,47 @@ pub Memory<P: Position + Key> is Store<P> {
     none
   }
 
-  fn learn(edit self, position: P, depths: Depths, take fact: Fact<P.Move>) {
-    if @capacity == 0 { return }
-    place = Place { position, depth: if depths is :only(depth) { depth } else { none } }
-    if @entries.size == @capacity and not @entries.has(place) { @forget_oldest() }
+  fn learn(edit self, finding: Finding<P>) {
+    spec task = Task<P> {
+      position: finding.position,
+      depth: finding.depth,
+      limits: @limits,
+      window: finding.window,
+    }
+
+    depths = Depths(finding.depth, finding.spare)
+    place = @make_room(finding.position, depths) else return
     edit entry = @entries.get_or_insert(place, Entry {})
-    match take fact {
-      :outlook(outlook) => keep(edit entry.outlook, outlook, depths)
-      :bound(bound) => keep(edit entry.bound, bound, depths)
-      :passed_check => keep(edit entry.passed_check, (), depths)
+    match finding.verdict {
+      :inside(outlook) => {
+        proof outlook_is_learned(task, outlook, finding.spare, depths)
+        keep(edit entry.outlook, outlook, depths)
+      }
+      :outside(miss) => {
+        proof task.own_depth_is_served(:outside(miss), finding.spare)
+        proof task.miss_has_bound(miss)
+        bound = finding.window.bound(miss) else never
+        proof bound_is_learned(task, bound, finding.spare, depths)
+        keep(edit entry.bound, bound, depths)
+      }
     }
   }
+
+  fn learn_check(edit self, pass: Pass<P>) {
+    depths = Depths(pass.depth, pass.spare)
+    place = @make_room(pass.position, depths) else return
+    proof check_is_learned(pass.position, pass.depth, pass.spare, @limits, depths)
+    edit entry = @entries.get_or_insert(place, Entry {})
+    keep(edit entry.passed_check, (), depths)
+  }
+}
+
+// Returns the place for what's been learned, or none if the memory may hold nothing.
+fn Memory.make_room(edit self, position: P, depths: Depths) -> Place<P>? {
+  if @capacity == 0 { return none }
+  place = Place { position, depth: if depths is :only(depth) { depth } else { none } }
+  if @entries.size == @capacity and not @entries.has(place) { @forget_oldest() }
+  place
 }
 
 // If a position comes again below itself, what was learned there may already serve more depths.
@@ -187,6 +225,9 @@ fn Memory.forget_oldest(edit self) {
 
 // The claims above are written in terms of these definitions, which are never compiled.
 
+// What a memory was made with, which nothing may change.
+pub spec data Settings { limits: Limits, capacity: Int }
+
 spec fn is_true_of<P: Position>(entry: Entry<P.Move>, position: P, limits: Limits) -> Bool {
   (if entry.outlook is some(known) { holds(:outlook(known.fact), position, known.depths, limits) })
     and (if entry.bound is some(known) {
@@ -197,8 +238,10 @@ spec fn is_true_of<P: Position>(entry: Entry<P.Move>, position: P, limits: Limit
     })
 }
 
+spec type Fact<Move: Owned> = outlook(Outlook<Move>) | bound(Bound) | passed_check
+
 // Whether a fact is true of a position at each of these depths.
-pub spec fn holds<P: Position>(
+spec fn holds<P: Position>(
   fact: Fact<P.Move>,
   position: P,
   depths: Depths,
@@ -216,12 +259,5 @@ pub spec fn holds<P: Position>(
         :passed_check => keeps_rules(position, depth, limits)
       }
     }
-  }
-}
-
-// Whether the game keeps the rules at every depth that a check with so much to spare serves.
-pub spec fn passes_check<P: Position>(position: P, depth: Int, spare: Int, limits: Limits) -> Bool {
-  every other: Int {
-    if serves(depth, spare, other) { keeps_rules(position, other, limits) }
   }
 }

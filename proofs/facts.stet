@@ -2,7 +2,7 @@
 
 part of memory
 
-pub proof fn outlook_is_learned<P: Position>(
+proof fn outlook_is_learned<P: Position>(
   task: Task<P>,
   outlook: Outlook<P.Move>,
   spare: Int,
@@ -21,12 +21,7 @@ pub proof fn outlook_is_learned<P: Position>(
   }
 }
 
-pub proof fn bound_is_learned<P: Position>(
-  task: Task<P>,
-  bound: Bound,
-  spare: Int,
-  depths: Depths,
-) {
+proof fn bound_is_learned<P: Position>(task: Task<P>, bound: Bound, spare: Int, depths: Depths) {
   require task.is_settled_by(:outside(bound.miss), spare), task.window.bound(bound.miss) == bound
   require every other: Int { depths.has(other) == serves(task.depth, spare, other) }
   claim holds(:bound(bound), task.position, depths, task.limits)
@@ -40,7 +35,7 @@ pub proof fn bound_is_learned<P: Position>(
   }
 }
 
-pub proof fn check_is_learned<P: Position>(
+proof fn check_is_learned<P: Position>(
   position: P,
   depth: Int,
   spare: Int,
@@ -52,7 +47,7 @@ pub proof fn check_is_learned<P: Position>(
   claim holds(:passed_check, position, depths, limits)
 }
 
-pub proof fn outlook_is_recalled<P: Position>(
+proof fn outlook_is_recalled<P: Position>(
   task: Task<P>,
   outlook: Outlook<P.Move>,
   depths: Depths,

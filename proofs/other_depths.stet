@@ -34,6 +34,24 @@ pub proof fn Task.outlook_fits_any_window<P: Position>(
   claim Task { ..self, window }.is_done_by(outlook.verdict(window))
 }
 
+proof fn Task.settles_any_window<P: Position>(
+  self,
+  outlook: Outlook<P.Move>,
+  window: Window,
+  spare: Int,
+) {
+  require @is_settled_by(:inside(outlook), spare)
+  claim Task { ..self, window }.is_settled_by(outlook.verdict(window), spare)
+
+  prove every other: Int {
+    if serves(@depth, spare, other) {
+      Task { ..self, depth: other, window }.is_done_by(outlook.verdict(window))
+    }
+  } by {
+    if serves(@depth, spare, other) { @at(other).outlook_fits_any_window(outlook, window) }
+  }
+}
+
 pub proof fn Task.miss_has_bound<P: Position>(self, miss: Miss) {
   require @is_done_by(:outside(miss))
   claim @window.bound(miss) is not none
@@ -43,7 +61,7 @@ pub proof fn Task.miss_has_bound<P: Position>(self, miss: Miss) {
 }
 
 proof fn Task.ends_line<P: Position>(self, value: Fraction, spare: Int) {
-  require (@depth == 0 and spare < 0) or @position.turn() is :over
+  require (@depth == 0 and spare < 0) or is_finished(@position)
   require @limits.lowest <= @position.score() <= @limits.highest,
     value.value().equals(exactly(@position.score()))
 
