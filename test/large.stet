@@ -1,7 +1,8 @@
-// Searches a very wide game and a very deep one, whose answers are known in closed form.
+// Searches a very wide game and very deep ones, whose answers are known in closed form, with a
+// memory and without.
 
 import big
-import lookahead { Fraction, Limits, Position, Turn, Weighted }
+import lookahead { Fraction, Limits, Memory, Position, Turn, Weighted }
 
 // Draws one of the tickets, which are numbered from 1. Each weighs and scores its own number.
 data Raffle { tickets: Size, drawn: Int = 0 }
@@ -37,12 +38,54 @@ Streak is Position {
   fn score(self) -> Int { Int(@is_alive) }
 }
 
+// Has one way to go on for ever, by a move or by a draw, and always scores 0.
+data Corridor { is_by_chance: Bool }
+
+Corridor is Position {
+  Move = Bool
+  Draw = Bool
+
+  fn turn(self) -> Turn<Bool, Bool> {
+    if @is_by_chance { :chance([Weighted { draw: true, weight: 1 }]) } else { :player([true]) }
+  }
+
+  fn after_move(self, _move: Bool) -> Corridor { self }
+  fn after_draw(self, _draw: Bool) -> Corridor { self }
+  fn score(self) -> Int { 0 }
+}
+
 fn solve<P: Position>(position: P, depth: Size, limits: Limits) -> lookahead.Answer<P.Move> {
   lookahead.search(position, depth, limits) catch error { panic("refused: {error}") }
 }
 
 fn count<P: Position>(position: P, depth: Size, limits: Limits) -> Int {
   lookahead.check(position, depth, limits) catch error { panic("refused: {error}") }
+}
+
+// Nothing can be skipped in these games, so a check examines as many positions as a search.
+fn compare_with_memory<P: Position + Key>(
+  position: P,
+  depth: Size,
+  limits: Limits,
+  plain: lookahead.Answer<P.Move>,
+) {
+  for capacity in [1000, 2_000_000] {
+    var memory = Memory<P>(limits, capacity)
+    answer = lookahead.search_with(position, depth, edit memory) catch error {
+      panic("refused: {error}")
+    }
+
+    checked = lookahead.check_with(position, depth, edit memory) catch error {
+      panic("refused: {error}")
+    }
+
+    if answer.expected_score != plain.expected_score or answer.spread != plain.spread {
+      panic("a memory changed the answer")
+    }
+
+    if checked != plain.positions_examined { panic("a memory changed the count") }
+    if memory.size() > capacity { panic("a memory holds too much") }
+  }
 }
 
 fn total_probability(answer: lookahead.Answer<Bool>) -> Fraction {
@@ -61,6 +104,8 @@ fn main() {
     panic("the raffle's positions are miscounted")
   }
 
+  compare_with_memory(Raffle { tickets }, 1, Limits { lowest: 1, highest: tickets }, wide)
+
   tosses = 10_000
   deep = solve(Streak {}, tosses, Limits { lowest: 0, highest: 1 })
   if deep.expected_score.numerator() != big.Integer.from_int(1)
@@ -71,5 +116,15 @@ fn main() {
   if total_probability(deep) != Fraction(1) { panic("the streak's spread doesn't add up") }
   if count(Streak {}, tosses, Limits { lowest: 0, highest: 1 }) != 2 * tosses + 1 {
     panic("the streak's positions are miscounted")
+  }
+
+  compare_with_memory(Streak {}, tosses, Limits { lowest: 0, highest: 1 }, deep)
+
+  // The README says that a line this long fits on the stack.
+  steps = 50_000
+  for is_by_chance in [false, true] {
+    long = solve(Corridor { is_by_chance }, steps, Limits { lowest: 0, highest: 1 })
+    if long.positions_examined != steps + 1 { panic("the corridor's positions are miscounted") }
+    compare_with_memory(Corridor { is_by_chance }, steps, Limits { lowest: 0, highest: 1 }, long)
   }
 }
