@@ -116,7 +116,8 @@ pub fn Memory.size(self) -> Int {
 pub fn Memory.clear(edit self) {
   claim @limits == old @limits and @capacity == old @capacity and @size() == 0
 
-  self = Memory.new(@limits, @capacity)
+  @entries = Map()
+  @oldest = 0
 }
 
 pub Memory<P: Position + Key> is Store<P> {
