@@ -1,7 +1,7 @@
 # Notes
 
 ## Open questions
-None.
+- **Is it enough for a memory to take positions that can be a Map's key?** It has to hash them, so one that holds a float, a Map or a Set, or has its own test for `==`, is refused when the program is built, though it can be compared. A sorted List can stand in for a Set. The alternative is a function from a position to its key, which the proofs would have to take on trust.
 
 ## Rules that must always hold
 1. Pruning never changes the value that a full search to the same depth would give.
@@ -22,8 +22,7 @@ None.
 - Of equally good moves, each side takes the first that's listed. That also decides the spread, since equal moves can have different spreads.
 - A draw that weighs 0 can't happen. It isn't followed, so nothing after it is checked, and it's never in a spread.
 - Only a score that's used has to be within the limits: that of a finished game, or of a position where the depth runs out.
-- With room enough in a memory, the work of a search or a check grows with the different pairs of position and depth left. With an empty memory and no repeated position, no more are examined than without one.
-- A position that's answered from memory counts as one examined.
-- If no line examined below a position ran out of depth, what was learned there serves every depth that's enough for those lines. A game that ends on the last step hasn't run out.
-- A memory forgets nothing until it's full. Then each new entry replaces the oldest. With room for 0 entries it remembers nothing.
-- After a failure a memory is still good to use.
+- With an empty memory and no repeated position, no more are examined than without one.
+- If a position's search was cut short, and what it learned doesn't settle a later visit, it's searched in full. So in a game that breaks the rules, a search with a memory may meet a fault that one without skips, or skip one that it meets.
+- If no line examined below a position ran out of depth, what was learned there serves every depth that's enough for those lines, even a lesser one. A game that ends on the last step hasn't run out, so with a memory `turn` is also asked where the depth ends.
+- A memory forgets nothing until it's full. A search and a check share its entries.

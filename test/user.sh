@@ -1,6 +1,7 @@
 #!/bin/sh
-# Adds the package to a new project, as a user would, and runs the README's example there. Then
-# releases the demo there, whose own arithmetic isn't proved safe, under `must terminate`.
+# Adds the package to a new project, as a user would, and runs the README's examples there. The
+# second one and the demo, whose own arithmetic isn't proved safe, are released under
+# `must terminate`.
 set -eu
 
 package=$PWD
@@ -11,9 +12,19 @@ stet new "$work/user" tool empty
 cd "$work/user"
 stet add "$package" games/lookahead
 
-sed -n '/^```stet$/,/^```$/p' "$package/README.md" | grep -v '^```' >src/main.stet
+example() {
+  awk -v wanted="$1" '/^```/ { inside = /stet/ && ++seen == wanted; next } inside' "$package/README.md"
+}
+
+example 1 >src/main.stet
 stet run src/main.stet >"$work/printed"
 { echo 'roll, for 7/2'; printf '%s: 1/6\n' 1 2 3 4 5 6; } | diff - "$work/printed"
+
+{ printf 'must terminate\n\n'; example 2; } >src/main.stet
+stet release
+out/main >"$work/printed"
+printf '%s\n' '4: roll, for 17/4, 26 examined' '2: roll, for 7/2, 1 examined' 'scored 5' |
+  diff - "$work/printed"
 
 {
   printf 'must terminate\n\n'
