@@ -130,8 +130,6 @@ pub Memory<P: Position + Key> is Store<P> {
     spec task = Task { position, depth, limits: @limits, window }
     var place = Place { position, depth: none }, was_cut_short = false
     for filed_under in [none, some(depth)] {
-      invariant identical(place.position, position)
-
       place.depth = filed_under
       entry = @entries.get(place) else continue
       if entry.outlook is some(outlook) and outlook.depths.spare_at(depth) is some(spare) {
@@ -154,8 +152,6 @@ pub Memory<P: Position + Key> is Store<P> {
   fn recall_check(self, position: P, depth: Size) -> Spare? {
     var place = Place { position, depth: none }
     for filed_under in [none, some(depth)] {
-      invariant identical(place.position, position)
-
       place.depth = filed_under
       entry = @entries.get(place) else continue
       if entry.passed_check is some(passed) and passed.depths.spare_at(depth) is some(spare) {

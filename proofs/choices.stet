@@ -115,15 +115,3 @@ proof fn Task.takes_move<P: Position>(
     bounds.value_is_within_limits(@position, @depth, mending)
   }
 }
-
-proof fn Task.ends_choice<P: Position>(
-  self,
-  side: Side,
-  moves: [P.Move],
-  verdict: Verdict<P.Move>,
-  narrowed: Window,
-) {
-  require @is_choice(side, moves), moves.size > 0
-  require @is_chosen_so_far(side, moves, moves.size, verdict, narrowed)
-  claim @is_answered_by(verdict)
-}

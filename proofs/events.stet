@@ -27,11 +27,6 @@ spec fn Task.is_summed_so_far<P: Position>(
   }
 }
 
-proof fn Task.skips_draw<P: Position>(self, draws: [Weighted<P.Draw>], at: Int, sum: Ratio) {
-  require 0 <= at < draws.size, draws[at].weight == 0, @is_summed_so_far(draws, at, sum)
-  claim @is_summed_so_far(draws, at + 1, sum)
-}
-
 // `found` is the verdict on the draw at `at`, which leads to `drawn`.
 proof fn Task.takes_draw<P: Position>(
   self,

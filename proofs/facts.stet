@@ -16,8 +16,6 @@ proof fn outlook_is_learned<P: Position>(
     if depths.has(other) {
       Task { ..task, depth: other, window: unbounded() }.is_done_by(:inside(outlook))
     }
-  } by {
-    if depths.has(other) { task.at(other).outlook_fits_any_window(outlook, unbounded()) }
   }
 }
 
@@ -25,14 +23,6 @@ proof fn bound_is_learned<P: Position>(task: Task<P>, bound: Bound, spare: Int, 
   require task.is_settled_by(:outside(bound.miss), spare), task.window.bound(bound.miss) == bound
   require every other: Int { depths.has(other) == serves(task.depth, spare, other) }
   claim holds(:bound(bound), task.position, depths, task.limits)
-
-  prove every other: Int {
-    if depths.has(other) {
-      Task { ..task, depth: other, window: bound.window() }.is_done_by(:outside(bound.miss))
-    }
-  } by {
-    if depths.has(other) { prove task.at(other).is_done_by(:outside(bound.miss)) }
-  }
 }
 
 proof fn check_is_learned<P: Position>(

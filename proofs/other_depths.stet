@@ -11,8 +11,6 @@ spec fn Task.below(self, position: P, window: Window) -> Task<P> {
 pub proof fn Task.own_depth_is_served<P: Position>(self, verdict: Verdict<P.Move>, spare: Int) {
   require @is_settled_by(verdict, spare), 0 <= @depth <= Int.max_value()
   claim @is_done_by(verdict)
-
-  prove @at(@depth).is_done_by(verdict)
 }
 
 proof fn Task.less_spare_is_easier<P: Position>(
@@ -101,10 +99,6 @@ proof fn Task.starts_choosing<P: Position>(
 ) {
   require moves.size > 0, (no_better is :too_low) == (side is :player)
   claim @is_choosing(side, moves, 0, :outside(no_better), @window, spare)
-
-  prove every other: Int {
-    @at(other).is_chosen_so_far(side, moves, 0, :outside(no_better), @window)
-  }
 }
 
 // `earlier` was to spare before the move was examined, and `spare` is after.
@@ -205,10 +199,7 @@ proof fn Task.ends_choosing<P: Position>(
   prove every other: Int {
     if serves(@depth, spare, other) { @at(other).is_done_by(verdict) }
   } by {
-    if serves(@depth, spare, other) {
-      @at(other).ends_choice(side, moves, verdict, narrowed)
-      @at(other).tally_follows_move(side, moves, verdict)
-    }
+    if serves(@depth, spare, other) { @at(other).tally_follows_move(side, moves, verdict) }
   }
 }
 
@@ -238,9 +229,6 @@ proof fn Task.starts_averaging<P: Position>(
 ) {
   require full_search.are_weights_allowed(draws), sum.equals(exactly(0))
   claim @is_averaging(draws, 0, sum, [], spare)
-
-  prove every other: Int { @at(other).is_summed_so_far(draws, 0, sum) }
-  prove every other: Int { @at(other).is_mixed_so_far(draws, 0, []) }
 }
 
 proof fn Task.averaging_skips_draw<P: Position>(
@@ -253,18 +241,6 @@ proof fn Task.averaging_skips_draw<P: Position>(
 ) {
   require 0 <= at < draws.size, draws[at].weight == 0, @is_averaging(draws, at, sum, parts, spare)
   claim @is_averaging(draws, at + 1, sum, parts, spare)
-
-  prove every other: Int {
-    if serves(@depth, spare, other) {
-      @at(other).is_summed_so_far(draws, at + 1, sum)
-        and @at(other).is_mixed_so_far(draws, at + 1, parts)
-    }
-  } by {
-    if serves(@depth, spare, other) {
-      @at(other).skips_draw(draws, at, sum)
-      @at(other).mix_skips_draw(draws, at, parts)
-    }
-  }
 }
 
 // `earlier` was to spare before the draw was examined, and `spare` is after.

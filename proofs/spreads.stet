@@ -39,11 +39,6 @@ spec fn Task.is_mixed_so_far<P: Position>(
   }
 }
 
-proof fn Task.mix_skips_draw<P: Position>(self, draws: [Weighted<P.Draw>], at: Int, parts: [Part]) {
-  require 0 <= at < draws.size, draws[at].weight == 0, @is_mixed_so_far(draws, at, parts)
-  claim @is_mixed_so_far(draws, at + 1, parts)
-}
-
 proof fn Task.mix_takes_draw<P: Position>(
   self,
   draws: [Weighted<P.Draw>],
