@@ -71,7 +71,13 @@ pub fn check_from<P: Position, S: Store<P>>(
         if each.weight > 0 {
           drawn = position.after_draw(each.draw)
 
-          // All that's listed earlier has passed, so a fault here is the first.
+          // The depth that was asked for is one of those that each earlier draw has passed at.
+          prove every i in 0..at {
+            draws[i].weight <= 0
+              or keeps_rules(position.after_draw(draws[i].draw), depth - 1, limits)
+          }
+
+          // So a fault here is the first.
           prove keeps_rules(drawn, depth - 1, limits)
             or identical(
               first_fault(position, depth, limits),
