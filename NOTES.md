@@ -1,7 +1,7 @@
 # Notes
 
 ## Open questions
-- **Is it enough for a memory to take positions that can be a Map's key?** It has to hash them, so one that holds a float, a Map or a Set, or has its own test for `==`, is refused when the program is built, though it can be compared. A sorted List can stand in for a Set. The alternative is a function from a position to its key, which the proofs would have to take on trust.
+None.
 
 ## Rules that must always hold
 1. Pruning never changes the value that a full search to the same depth would give.
@@ -14,6 +14,8 @@
 8. In a game that keeps the rules, a memory never changes the move, the expected score or the spread, whatever its size and whatever it was used for before.
 9. A memory never hides a fault from the check, which fails with the same error as it would without one.
 10. A memory never holds more entries than I allowed.
+11. Once a memory is widened, a score within its new limits is never reported as outside them.
+12. A refused widening leaves the memory just as it was.
 
 ## Other rules
 - The search reports only the faults that it meets, and trusts the limits where it skips. The check finds them all.
@@ -25,4 +27,8 @@
 - With an empty memory and no repeated position, no more are examined than without one.
 - If a position's search was cut short, and what it learned doesn't settle a later visit, it's searched in full. So in a game that breaks the rules, a search with a memory may meet a fault that one without skips, or skip one that it meets.
 - If no line examined below a position ran out of depth, what was learned there serves every depth that's enough for those lines, even a lesser one. A game that ends on the last step hasn't run out, so with a memory `turn` is also asked where the depth ends.
-- A memory forgets nothing until it's full. A search and a check share its entries.
+- A memory forgets nothing until it's full or widened. A search and a check share its entries.
+- A memory takes only positions that can be a Map's key. One that holds a float, a Map or a Set, or has its own test for `==`, is refused when the program is built.
+- A widening forgets what a search learned by trusting a limit that has now moved, since what it skipped could now change the answer (rule 8). That goes for the positions above it too. It forgets nothing else.
+- If such a position has passed a check, what was learned there is kept, but only for the depths that the check serves.
+- A widening frees the room of each entry that it empties, and the rest keep their order of age.
