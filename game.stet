@@ -39,6 +39,11 @@ pub data Weighted<Draw: Owned> { draw: Draw, weight: Int }
 // The lowest and the highest score that a position can have. Both are allowed.
 pub data Limits { lowest: Int, highest: Int } where lowest <= highest
 
+// Whether these allow every score that the others do.
+internal fn Limits.covers(self, other: Limits) -> Bool {
+  @lowest <= other.lowest and other.highest <= @highest
+}
+
 pub type Problem =
   | score_outside_limits(Int, Limits)
   | no_moves

@@ -22,6 +22,7 @@ pub type GameError<P: Owned> = game.GameError<P>
 pub type Outcome = tally.Outcome
 pub type Fraction = fraction.Fraction
 pub type Memory<P: Position + Key> = stores.Memory<P>
+pub type TighterLimits = stores.TighterLimits
 
 // A Fraction's value in a claim.
 pub type Ratio = ratio.Ratio

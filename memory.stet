@@ -1,6 +1,6 @@
 // What earlier work has learned about positions, so that it needn't be done again.
 
-part proofs/facts
+part widening, proofs/facts
 
 import ./checking { Pass, passes_check }
 import ./depths { Depths, Spare, serves }
@@ -222,7 +222,7 @@ fn Memory.forget_oldest(edit self) {
 
 // The claims above are written in terms of these definitions, which are never compiled.
 
-// What a memory was made with, which nothing may change.
+// What no search or check may change.
 pub spec data Settings { limits: Limits, capacity: Int }
 
 spec fn is_true_of<P: Position>(entry: Entry<P.Move>, position: P, limits: Limits) -> Bool {
