@@ -14,6 +14,7 @@ import ./memory { Store }
 import ./proofs/bounds
 import ./ratio { Ratio, Share, exactly, weight_of, weighted_mean, weighted_sum }
 import ./tally { Part, Tally, chances_of, means_of }
+import ./trust { Trust }
 import ./whole { Whole }
 import ./window { Miss, Progress, Window, window_follows_mean }
 
@@ -33,6 +34,7 @@ pub type Finding<P: Position> {
   pub readonly position: read P,
   pub readonly depth: Size,
   pub readonly spare: Spare,
+  pub readonly trust: Trust,
   pub readonly limits: Limits,
   pub readonly window: read Window,
   pub readonly verdict: read Verdict<P.Move>,
@@ -52,6 +54,9 @@ pub data Search<P: Owned> {
 
   // The depth that's to spare below the position that's being worked out. Only a memory needs it.
   spare: Spare = -1,
+
+  // The limits that have been trusted at or below that position, which a memory needs too.
+  trust: Trust = Trust {},
 
   // Each position that was examined, with the depth that was left there.
   visits: ProofOnly<List<(P, Size)>> = proof_only([]),
@@ -83,9 +88,10 @@ pub inline fn Search.explore<P: Position, S: Store<P>>(
   @visits = proof_only(@visits + [(position, depth)])
   if not S.remembers { return @work_out(edit store, position, depth, window) }
   asked = match take store.recall(position, depth, window) {
-    :enough(verdict, spare) => {
+    :enough(verdict, spare, trust) => {
       game.count_position(edit @answered_from_memory)
       @spare = min(@spare, spare)
+      @trust.add(trust)
       proof task.own_depth_is_served(verdict, spare)
       proof task.less_spare_is_easier(verdict, spare, @spare)
       return verdict
@@ -98,11 +104,13 @@ pub inline fn Search.explore<P: Position, S: Store<P>>(
   }
 
   spare_elsewhere = replace(edit @spare, spare_of(position, depth))
+  trust_elsewhere = replace(edit @trust, Trust {})
   found = @work_out(edit store, position, depth, asked)
   store.learn(Finding {
     position,
     depth,
     spare: @spare,
+    trust: @trust,
     limits: @limits,
     window: asked,
     verdict: found,
@@ -110,6 +118,7 @@ pub inline fn Search.explore<P: Position, S: Store<P>>(
 
   spec spare = @spare
   @spare = min(@spare, spare_elsewhere)
+  @trust.add(trust_elsewhere)
   spec searched = Task { ..task, window: asked }
   proof searched.less_spare_is_easier(found, spare, @spare)
   match take found {
@@ -204,7 +213,10 @@ fn Search.choose<P: Position, S: Store<P>>(
         if side is :player { narrowed.floor = next.value } else { narrowed.ceiling = next.value }
         is_ideal = next.value.compare(ideal) == 0
         verdict = :inside(Outlook { ..next, best_move: move })
-        if is_ideal { return verdict }
+        if is_ideal and done + 1 < moves.size {
+          @trust.add(Trust { in_lowest: side is :opponent, in_highest: side is :player })
+          return verdict
+        }
       }
     }
   }
@@ -262,7 +274,13 @@ fn Search.average<P: Position, S: Store<P>>(
     proof task.below(drawn, needed).own_depth_is_served(found, @spare)
     proof task.goes_on_averaging(draws, at, parts, progress, needed, drawn, found, earlier, @spare)
     match take found {
-      :outside(miss) => return :outside(miss)
+      :outside(miss) => {
+        if weight_after.is_positive() {
+          @trust.add(Trust { in_lowest: miss is :too_high, in_highest: miss is :too_low })
+        }
+
+        return :outside(miss)
+      }
       :inside(next) => {
         added = next.value.times(weight)
         spec (before, value) = (sum.value(), next.value.value())

@@ -7,6 +7,7 @@ import ./depths { Depths, Spare, serves }
 import ./explore { Finding, Outlook, Task, Verdict }
 import ./full_search { keeps_rules }
 import ./game { Limits, Position }
+import ./trust { Trust }
 import ./window { Bound, Window, unbounded }
 
 // What a search or a check asks of a memory. It's a trait so that a call without one pays nothing
@@ -22,7 +23,7 @@ internal trait Store<P: Position> {
 
   recall(self, position: P, depth: Size, window: Window) -> Recalled<P.Move> uses nothing
     claim terminates
-    claim if result is :enough(verdict, spare) {
+    claim if result is :enough(verdict, spare, _) {
       spare <= depth
         and Task { position, depth, limits: @settings().limits, window }.is_settled_by(
           verdict, spare,
@@ -49,7 +50,7 @@ internal trait Store<P: Position> {
 }
 
 pub type Recalled<Move: Owned> =
-  | enough(Verdict<Move>, Spare)
+  | enough(Verdict<Move>, Spare, Trust)
 
   // An earlier search of the position was cut short, and what it learned doesn't settle this one.
   | too_little
@@ -95,7 +96,7 @@ data Entry<Move: Owned> {
   passed_check: Learned<()>? = none,
 }
 
-data Learned<T: Owned> { fact: T, depths: Depths }
+data Learned<T: Owned> { fact: T, depths: Depths, trust: Trust }
 
 // Makes an empty memory, which takes room only as it fills.
 pub fn Memory.new(limits: Limits, capacity: Int) -> Memory<P> {
@@ -134,13 +135,13 @@ pub Memory<P: Position + Key> is Store<P> {
       entry = @entries.get(place) else continue
       if entry.outlook is some(outlook) and outlook.depths.spare_at(depth) is some(spare) {
         proof outlook_is_recalled(task, outlook.fact, outlook.depths, spare)
-        return :enough(outlook.fact.verdict(window), spare)
+        return :enough(outlook.fact.verdict(window), spare, outlook.trust)
       }
 
       bound = entry.bound else continue
       if bound.depths.spare_at(depth) is some(spare) and bound.fact.is_outside(window) {
         proof bound_is_recalled(task, bound.fact, bound.depths, spare)
-        return :enough(:outside(bound.fact.miss), spare)
+        return :enough(:outside(bound.fact.miss), spare, bound.trust)
       }
 
       was_cut_short = true
@@ -176,14 +177,14 @@ pub Memory<P: Position + Key> is Store<P> {
     match finding.verdict {
       :inside(outlook) => {
         proof outlook_is_learned(task, outlook, finding.spare, depths)
-        keep(edit entry.outlook, outlook, depths)
+        keep(edit entry.outlook, Learned { fact: outlook, depths, trust: finding.trust })
       }
       :outside(miss) => {
         proof task.own_depth_is_served(:outside(miss), finding.spare)
         proof task.miss_has_bound(miss)
         bound = finding.window.bound(miss) else never
         proof bound_is_learned(task, bound, finding.spare, depths)
-        keep(edit entry.bound, bound, depths)
+        keep(edit entry.bound, Learned { fact: bound, depths, trust: finding.trust })
       }
     }
   }
@@ -193,7 +194,7 @@ pub Memory<P: Position + Key> is Store<P> {
     place = @make_room(pass.position, depths) else return
     proof check_is_learned(pass.position, pass.depth, pass.spare, @limits, depths)
     edit entry = @entries.get_or_insert(place, Entry {})
-    keep(edit entry.passed_check, (), depths)
+    keep(edit entry.passed_check, Learned { fact: (), depths, trust: Trust {} })
   }
 }
 
@@ -206,9 +207,9 @@ fn Memory.make_room(edit self, position: P, depths: Depths) -> Place<P>? {
 }
 
 // If a position comes again below itself, what was learned there may already serve more depths.
-fn keep<T: Owned>(edit known: Learned<T>?, take fact: T, depths: Depths) {
-  if known is some(earlier) and earlier.depths.least() <= depths.least() { return }
-  known = Learned { fact, depths }
+fn keep<T: Owned>(edit known: Learned<T>?, take learned: Learned<T>) {
+  if known is some(earlier) and earlier.depths.least() <= learned.depths.least() { return }
+  known = learned
 }
 
 // A removal moves the newest entry into the gap. So all but the last of the entries form a ring, in

@@ -25,15 +25,20 @@ pub fn Memory.widen(edit self, limits: Limits) fails TighterLimits {
   if not limits.covers(@limits) { fail TighterLimits { asked: limits, current: @limits } }
   if limits == @limits { return }
 
-  // A search trusts the limits where it skips, but a check skips nothing.
+  // A check skips nothing, so one that passed always stands.
   for at in 0..@entries.size {
     edit entry = @entries.value_at(at)
-    entry.outlook = none
-    entry.bound = none
+    carry_over(edit entry.outlook, @limits, limits)
+    carry_over(edit entry.bound, @limits, limits)
   }
 
   @limits = limits
   @remove_empty_entries()
+}
+
+// If a limit that a search trusted has moved, what it skipped could now change its answer.
+fn carry_over<T: Owned>(edit known: Learned<T>?, limits: Limits, wider: Limits) {
+  if known is some(learned) and not learned.trust.survives(limits, wider) { known = none }
 }
 
 fn Memory.remove_empty_entries(edit self) {

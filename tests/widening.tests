@@ -1,10 +1,37 @@
-import lookahead { Fraction, GameError, Limits, Memory, TighterLimits, check_with, search_with }
+import lookahead {
+  AnswerWithMemory, Fraction, GameError, Limits, Memory, TighterLimits, check_with, search_with,
+}
 import ./dice { Coins, Pot, Reroll, pot_limits, reroll_limits }
-import ./trees { Tree, leaf, player }
+import ./trees { Tree, chance, die, leaf, opponent, player }
 
 const plenty = 1_000_000
 
 fn between(lowest: Int, highest: Int) -> Limits { Limits { lowest, highest } }
+
+test "a search that skipped nothing is still remembered" {
+  var memory = Memory<Coins>(between(0, 100), plenty)
+  first = search_with(Coins { tosses_left: 100 }, 100, edit memory)
+  expect first.expected_score == Fraction(50)
+  size = memory.size()
+  memory.widen(between(-10, 200))
+  expect memory.size() == size
+  again = search_with(Coins { tosses_left: 100 }, 100, edit memory)
+  expect again == AnswerWithMemory { ..first, positions_examined: 1, answered_from_memory: 1 }
+}
+
+test "once a score has outgrown the limits, only the new positions are worked out" {
+  var memory = Memory<Coins>(between(0, 100), plenty)
+  _ = search_with(Coins { tosses_left: 100 }, 100, edit memory)
+  expect search_with(Coins { tosses_left: 101 }, 101, edit memory) fails GameError {
+    problem: :score_outside_limits(101, between(0, 100)),
+    ..,
+  }
+
+  memory.widen(between(0, 101))
+  answer = search_with(Coins { tosses_left: 101 }, 101, edit memory)
+  expect answer.expected_score == Fraction(101, 2) and answer.spread.size == 102
+  expect answer.positions_examined == 203
+}
 
 test "later calls use the new limits, and their errors name them" {
   var memory = Memory<Coins>(between(0, 8), plenty)
@@ -69,4 +96,78 @@ test "a widening frees the room of what it forgets" {
   memory.widen(between(0, 11))
   expect memory.size() == 1
   expect search_with(tree, 1, edit memory).best_move == 1
+}
+
+test "what was skipped by trusting a limit is examined once that limit moves, and no sooner" {
+  (tree, is_highest_trusted, value) = each(
+    (player([leaf(10), leaf(20)]), true, 20),
+    (opponent([leaf(0), leaf(-10)]), false, -10),
+    (player([leaf(6), die([0, 20])]), true, 10),
+    (opponent([leaf(4), die([10, -10])]), false, 0),
+  )
+
+  var memory = Memory<Tree>(between(0, 10), plenty)
+  expect search_with(tree, 2, edit memory).best_move == 0
+  memory.widen(if is_highest_trusted { between(-10, 10) } else { between(0, 20) })
+  expect search_with(tree, 2, edit memory).positions_examined == 1
+  memory.widen(between(-10, 20))
+  answer = search_with(tree, 2, edit memory)
+  expect answer.best_move == 1 and answer.expected_score == Fraction(value)
+}
+
+test "an answer that used a remembered one trusts what that did, and its neighbors don't" {
+  (trusting, plain) = (player([leaf(10), leaf(20)]), die([1, 3]))
+  tree = chance([(1, trusting), (1, plain)])
+  var memory = Memory<Tree>(between(0, 10), plenty)
+  if each(false, true) { _ = search_with(trusting, 1, edit memory) }
+  expect search_with(tree, 2, edit memory).expected_score == Fraction(6)
+  memory.widen(between(0, 20))
+  expect search_with(plain, 1, edit memory).positions_examined == 1
+  expect search_with(tree, 2, edit memory).expected_score == Fraction(11)
+}
+
+test "no limit is trusted at the last move or draw, or where one side's choice rules a move out" {
+  tree = each(
+    player([leaf(3), leaf(10)]),
+    opponent([leaf(3), leaf(0)]),
+    player([leaf(6), die([10, 0])]),
+    player([leaf(6), chance([(1, leaf(0)), (0, leaf(20))])]),
+    player([leaf(5), opponent([leaf(4), leaf(20)])]),
+  )
+
+  var memory = Memory<Tree>(between(0, 10), plenty)
+  _ = search_with(tree, 2, edit memory)
+  size = memory.size()
+  memory.widen(between(-10, 20))
+  expect memory.size() == size and search_with(tree, 2, edit memory).positions_examined == 1
+}
+
+fn knows(tree: Tree, memory: Memory<Tree>) -> Bool {
+  var probed = copy memory
+  search_with(tree, 1, edit probed).answered_from_memory == 1
+}
+
+test "what a widening keeps is still forgotten oldest first, and only once the memory is full" {
+  capacity = 7
+  (before, after) = (each(0..15), each(0..capacity))
+  var memory = Memory<Tree>(between(-100, before), capacity)
+
+  // Each leaf is an entry, and one more among them is lost in the widening.
+  for score in 0..before { _ = search_with(leaf(-score - 1), 0, edit memory) }
+  _ = search_with(player([leaf(before), leaf(0)]), 1, edit memory)
+  for score in 0..after { _ = search_with(leaf(-score - 50), 0, edit memory) }
+  var scores =
+    List<Int>.filled_by(before, i => -i - 1) + [before] + List<Int>.filled_by(after, i => -i - 50)
+  memory.widen(between(-100, 100))
+  var held = min(scores.size, capacity - 1)
+  for newest in 50..65 {
+    expect memory.size() == held
+    for at, score in scores {
+      expect knows(leaf(score), memory) == (at >= scores.size - held)
+    }
+
+    _ = search_with(leaf(newest), 0, edit memory)
+    scores.push(newest)
+    held = min(held + 1, capacity)
+  }
 }
