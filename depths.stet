@@ -34,6 +34,19 @@ pub fn Depths.spare_at(self, depth: Size) -> Spare? {
   }
 }
 
+// Returns the depths that are in both, or none if there aren't any.
+pub fn Depths.shared_with(self, other: Depths) -> Depths? {
+  claim every depth: Int {
+    (result is some(both) and both.has(depth)) == (@has(depth) and other.has(depth))
+  }
+
+  match (self, other) {
+    (:at_least(a), :at_least(b)) => :at_least(max(a, b))
+    (:only(depth), _) => if other.spare_at(depth) is none { none } else { self }
+    (_, :only(depth)) => if @spare_at(depth) is none { none } else { other }
+  }
+}
+
 pub fn Depths.least(self) -> Size {
   match self {
     :only(depth) | :at_least(depth) => depth

@@ -25,20 +25,64 @@ pub fn Memory.widen(edit self, limits: Limits) fails TighterLimits {
   if not limits.covers(@limits) { fail TighterLimits { asked: limits, current: @limits } }
   if limits == @limits { return }
 
-  // A check skips nothing, so one that passed always stands.
+  @copy_to_checked_depths(limits)
   for at in 0..@entries.size {
     edit entry = @entries.value_at(at)
-    carry_over(edit entry.outlook, @limits, limits)
-    carry_over(edit entry.bound, @limits, limits)
+
+    // A check skips nothing, so one that passed always stands.
+    carry_over(edit entry.outlook, entry.passed_check, @limits, limits)
+    carry_over(edit entry.bound, entry.passed_check, @limits, limits)
   }
 
   @limits = limits
   @remove_empty_entries()
 }
 
-// If a limit that a search trusted has moved, what it skipped could now change its answer.
-fn carry_over<T: Owned>(edit known: Learned<T>?, limits: Limits, wider: Limits) {
-  if known is some(learned) and not learned.trust.survives(limits, wider) { known = none }
+// If a limit that a search trusted has moved, what it skipped could now change its answer. But
+// where a check has passed, all that it skipped is known to be within the limits that it trusted.
+fn carry_over<T: Owned>(
+  edit known: Learned<T>?,
+  passed_check: Learned<()>?,
+  limits: Limits,
+  wider: Limits,
+) {
+  edit learned = known else return
+  if learned.trust.survives(limits, wider) { return }
+  if passed_check is some(passed) and learned.depths.shared_with(passed.depths) is some(depths) {
+    learned.depths = depths
+    learned.trust = Trust {}
+  } else {
+    known = none
+  }
+}
+
+// A search may have skipped every line on which a check ran out of depth, and then the two are in
+// different entries. This copies what the widening would lose to the check's entry.
+fn Memory.copy_to_checked_depths(edit self, wider: Limits) {
+  for at in 0..@entries.size {
+    place = @entries.key_at(at)
+    depth = place.depth else continue
+    if @entries.value_at(at).passed_check is none { continue }
+    general = @entries.get(Place { ..place, depth: none }) else continue
+    outlook = at_risk(general.outlook, depth, @limits, wider)
+    bound = at_risk(general.bound, depth, @limits, wider)
+    edit entry = @entries.value_at(at)
+    if take outlook is some(learned) { keep(edit entry.outlook, learned) }
+    if take bound is some(learned) { keep(edit entry.bound, learned) }
+  }
+}
+
+// Returns a copy for just this depth, if the fact serves it and trusted a limit that's moving.
+fn at_risk<T: Owned + Copy>(
+  known: Learned<T>?,
+  depth: Size,
+  limits: Limits,
+  wider: Limits,
+) -> Learned<T>? {
+  learned = try known
+  if learned.trust.survives(limits, wider) { return none }
+  depths = try learned.depths.shared_with(:only(depth))
+  Learned { ..learned, depths }
 }
 
 fn Memory.remove_empty_entries(edit self) {

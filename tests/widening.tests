@@ -142,6 +142,45 @@ test "no limit is trusted at the last move or draw, or where one side's choice r
   expect memory.size() == size and search_with(tree, 2, edit memory).positions_examined == 1
 }
 
+test "a search of a game that has passed a check is still remembered" {
+  var memory = Memory<Pot>(pot_limits, plenty)
+  _ = search_with(Pot {}, 60, edit memory)
+  _ = check_with(Pot {}, 60, edit memory)
+  memory.widen(between(0, 400))
+  again = search_with(Pot {}, 60, edit memory)
+  expect again.best_move == :roll and again.expected_score == Fraction(492_303_203, 60_466_176)
+  expect again.positions_examined == 1 and check_with(Pot {}, 60, edit memory) == 1
+
+  _ = check_with(Pot { pot: 30 }, 60, edit memory)
+  answer = search_with(Pot { pot: 30 }, 60, edit memory)
+  expect answer.best_move == :stop and answer.expected_score == Fraction(30)
+}
+
+test "a check only saves a search's answer for the depths that the check serves" {
+  // The search skips the second move, so its answer serves every depth, until the limit moves.
+  (ending, checked) = each((20, 2), (5, 3))
+  later = Tree { ..player([player([leaf(ending)])]), score: 15 }
+  tree = player([leaf(10), later])
+  var memory = Memory<Tree>(between(0, 10), plenty)
+  expect search_with(tree, 1, edit memory).expected_score == Fraction(10)
+  _ = check_with(tree, Size(checked), edit memory)
+  memory.widen(between(0, 20))
+  expect search_with(tree, Size(checked), edit memory).positions_examined == 1
+  expect search_with(tree, 1, edit memory).expected_score == Fraction(15)
+  expect search_with(tree, 3, edit memory).expected_score == Fraction(max(ending, 10))
+}
+
+test "a move that was refuted stays refuted, if it has passed a check" {
+  gamble = chance([(1, leaf(0)), (1, player([leaf(10)]))])
+  depth = Size(each(2, 3))
+  var memory = Memory<Tree>(between(0, 10), plenty)
+  _ = search_with(player([leaf(6), gamble]), depth, edit memory)
+  _ = check_with(gamble, depth - 1, edit memory)
+  memory.widen(between(0, 20))
+  again = search_with(player([leaf(6), gamble]), depth, edit memory)
+  expect again.best_move == 0 and again.positions_examined == 3
+}
+
 fn knows(tree: Tree, memory: Memory<Tree>) -> Bool {
   var probed = copy memory
   search_with(tree, 1, edit probed).answered_from_memory == 1
