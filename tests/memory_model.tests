@@ -1,7 +1,8 @@
 // Compares calls that share a memory with the same calls without one, in random games.
 
 import lookahead {
-  Answer, AnswerWithMemory, GameError, Memory, Position, check, check_with, search, search_with,
+  Answer, AnswerWithMemory, GameError, Limits, Memory, Position, TighterLimits, check, check_with,
+  search, search_with,
 }
 import random
 import ./mazes { Maze, limits, rooms }
@@ -14,29 +15,29 @@ fn expect_same(answer: AnswerWithMemory<Int>, plain: Answer<Int>) {
   expect answer.spread == plain.spread
 }
 
-fn fault_in(maze: Maze, depth: Size) -> GameError<Maze>? {
-  _ = check(maze, depth, limits) catch error { return error }
+fn fault_in(maze: Maze, depth: Size, within: Limits) -> GameError<Maze>? {
+  _ = check(maze, depth, within) catch error { return error }
   none
 }
 
 fn expect_same_check(maze: Maze, depth: Size, edit memory: Memory<Maze>) {
   examined = check_with(maze, depth, edit memory) catch error {
-    expect fault_in(maze, depth) == error
+    expect fault_in(maze, depth, memory.limits) == error
     return
   }
 
-  expect examined <= check(maze, depth, limits)
+  expect examined <= check(maze, depth, memory.limits)
 }
 
 fn expect_same_search(maze: Maze, depth: Size, edit memory: Memory<Maze>) {
   answer = search_with(maze, depth, edit memory) catch error {
-    expect fault_in(maze, depth) is not none
-    expect [0, 1].any(steps => fault_in(error.position, Size(steps)) == error)
+    expect fault_in(maze, depth, memory.limits) is not none
+    expect [0, 1].any(steps => fault_in(error.position, Size(steps), memory.limits) == error)
     return
   }
 
   // If there are faults, the two may skip different ones. But no answer depends on any.
-  plain = search(maze, depth, limits) catch _ { return }
+  plain = search(maze, depth, memory.limits) catch _ { return }
   expect_same(answer, plain)
 }
 
@@ -58,6 +59,66 @@ test "any calls in any order get the same answers and errors" (
     }
 
     expect memory.size() <= capacity
+  }
+}
+
+// The limits start too tight for the maze, so searches skip scores that later come to count.
+test "widenings among the calls change no answer or error" (
+  seed: u64,
+  has_loops: Bool,
+  has_faults: Bool,
+) {
+  var rng = random.new(seed)
+  capacity = [0, 1, 2, 5, 20, plenty, plenty, plenty][rng.below(8)]
+  var current = Limits { lowest: -1 - rng.below(3), highest: 1 + rng.below(3) }
+  var memory = Memory<Maze>(current, capacity)
+  for _ in 0..6 {
+    for _ in 0..20 {
+      maze = Maze { seed, has_loops, has_faults, room: rng.below(rooms) }
+      depth = Size(rng.below(6))
+      if rng.below(4) == 0 {
+        expect_same_check(maze, depth, edit memory)
+      } else {
+        expect_same_search(maze, depth, edit memory)
+      }
+
+      expect memory.size() <= capacity
+    }
+
+    (down, up) = ([-1, 0, 0, 1, 1, 9][rng.below(6)], [-1, 0, 0, 1, 1, 9][rng.below(6)])
+    asked = Limits { lowest: current.lowest - down, highest: current.highest + up }
+    if down < 0 or up < 0 {
+      expect memory.widen(asked) fails TighterLimits { asked, current }
+    } else {
+      memory.widen(asked)
+      current = asked
+    }
+
+    expect memory.limits == current
+  }
+}
+
+test "whatever was searched and checked, in either order, outlasts any widening" (
+  seed: u64,
+  has_loops: Bool,
+) {
+  var rng = random.new(seed), memory = Memory<Maze>(limits, plenty)
+  var asked = List<(Maze, Size)>()
+  for step in 1..=5 {
+    maze = Maze { seed, has_loops, room: rng.below(rooms) }
+    depth = Size(rng.below(8))
+    is_checked_first = rng.below(2) == 0
+    if is_checked_first { expect_same_check(maze, depth, edit memory) }
+    expect_same_search(maze, depth, edit memory)
+    if not is_checked_first { expect_same_check(maze, depth, edit memory) }
+    asked.push((maze, depth))
+
+    memory.widen(Limits { lowest: -3 - step / 2, highest: 3 + (step + 1) / 2 })
+    for (earlier, steps) in asked {
+      answer = search_with(earlier, steps, edit memory)
+      expect_same(answer, search(earlier, steps, memory.limits))
+      expect answer.positions_examined == 1 and check_with(earlier, steps, edit memory) == 1
+    }
   }
 }
 
