@@ -1,7 +1,7 @@
 // The search itself. It carries the spread of outcomes up with the value, so that finding the
 // spread takes no second pass.
 
-part proofs/choices, proofs/events, proofs/other_depths, proofs/spreads
+part proofs/choices, proofs/events, proofs/other_terms, proofs/spreads
 
 import ./depths { Spare, is_finished, serves, spare_of }
 import ./fraction { Fraction }
@@ -45,7 +45,7 @@ pub type Finding<P: Position> {
     depth: @depth,
     limits: @limits,
     window: @window,
-  }.is_settled_by(@verdict, @spare)
+  }.is_settled_by(@verdict, Scope { spare: @spare, trust: @trust })
 
 pub data Search<P: Owned> {
   limits: Limits,
@@ -77,7 +77,9 @@ pub inline fn Search.explore<P: Position, S: Store<P>>(
   claim terminates
   claim @limits == old @limits and store.settings() == (old store).settings()
   claim if succeeds {
-    task.is_settled_by(result, @spare) and @spare <= min(old @spare, depth)
+    task.is_settled_by(result, @scope())
+      and @scope().is_within((old self).scope())
+      and @spare <= depth
   }
 
   claim if succeeds and (old self).has_met_no_fault() { @has_met_no_fault() }
@@ -92,8 +94,8 @@ pub inline fn Search.explore<P: Position, S: Store<P>>(
       game.count_position(edit @answered_from_memory)
       @spare = min(@spare, spare)
       @trust.add(trust)
-      proof task.own_depth_is_served(verdict, spare)
-      proof task.less_spare_is_easier(verdict, spare, @spare)
+      proof task.own_terms_are_served(verdict, Scope { spare, trust })
+      proof task.less_scope_is_easier(verdict, Scope { spare, trust }, @scope())
       return verdict
     }
     :nothing => window
@@ -116,18 +118,18 @@ pub inline fn Search.explore<P: Position, S: Store<P>>(
     verdict: found,
   })
 
-  spec spare = @spare
+  spec scope = @scope()
   @spare = min(@spare, spare_elsewhere)
   @trust.add(trust_elsewhere)
   spec searched = Task { ..task, window: asked }
-  proof searched.less_spare_is_easier(found, spare, @spare)
+  proof searched.less_scope_is_easier(found, scope, @scope())
   match take found {
     :inside(outlook) => {
-      proof searched.settles_any_window(outlook, window, @spare)
+      proof searched.settles_any_window(outlook, window, @scope())
       outlook.verdict(window)
     }
     :outside(miss) => {
-      proof searched.own_depth_is_served(:outside(miss), @spare)
+      proof searched.own_terms_are_served(:outside(miss), @scope())
       proof searched.miss_has_bound(miss)
       :outside(miss)
     }
@@ -147,7 +149,10 @@ fn Search.work_out<P: Position, S: Store<P>>(
   decreases (depth, 0)
   claim terminates
   claim @limits == old @limits and store.settings() == (old store).settings()
-  claim if succeeds { task.is_settled_by(result, @spare) and @spare <= old @spare }
+  claim if succeeds {
+    task.is_settled_by(result, @scope()) and @scope().is_within((old self).scope())
+  }
+
   claim if succeeds { is_sound(position, depth, @limits) }
   claim if succeeds and (old self).has_met_no_fault() { @has_met_no_fault() }
   claim if fails error { full_search.is_real(error, @limits) }
@@ -157,7 +162,7 @@ fn Search.work_out<P: Position, S: Store<P>>(
     :over => {
       score = game.checked_score(position, @limits)
       value = Fraction(score)
-      proof task.ends_line(value, @spare)
+      proof task.ends_line(value, @scope())
       if window.miss(value) is some(miss) { return :outside(miss) }
       :inside(Outlook { best_move: none, value, tally: Tally.certain(score) })
     }
@@ -183,7 +188,10 @@ fn Search.choose<P: Position, S: Store<P>>(
   proved require @can_use(store)
   decreases (depth_left, 2)
   claim @limits == old @limits and store.settings() == (old store).settings()
-  claim if succeeds { task.is_settled_by(result, @spare) and @spare <= old @spare }
+  claim if succeeds {
+    task.is_settled_by(result, @scope()) and @scope().is_within((old self).scope())
+  }
+
   claim if succeeds { moves.size > 0 }
   claim if succeeds and (old self).has_met_no_fault() { @has_met_no_fault() }
   claim if fails error { full_search.is_real(error, @limits) }
@@ -193,19 +201,29 @@ fn Search.choose<P: Position, S: Store<P>>(
   no_better: Miss = if side is :player { :too_low } else { :too_high }
   ideal = Fraction(if side is :player { @limits.highest } else { @limits.lowest })
   var verdict: Verdict<P.Move> = :outside(no_better), narrowed = copy window
-  proof task.starts_choosing(side, moves, no_better, @spare)
+  proof task.starts_choosing(side, moves, no_better, @scope())
   for done, move in moves {
     invariant @limits == old @limits and store.settings() == (old store).settings()
-    invariant @spare <= old @spare and (done == 0 or @spare <= depth_left)
+    invariant @scope().is_within((old self).scope()) and (done == 0 or @spare <= depth_left)
     invariant if (old self).has_met_no_fault() { @has_met_no_fault() }
     invariant verdict.has_right_tally(@limits)
-    invariant task.is_choosing(side, moves, done, verdict, narrowed, @spare)
+    invariant task.is_choosing(side, moves, done, verdict, narrowed, @scope())
 
-    spec earlier = @spare
+    spec earlier = @scope()
     moved = position.after_move(move)
     found = @explore(edit store, moved, depth_left, narrowed)
-    proof task.below(moved, narrowed).own_depth_is_served(found, @spare)
-    proof task.goes_on_choosing(side, moves, done, verdict, narrowed, moved, found, earlier, @spare)
+    proof task.below(moved, narrowed).own_terms_are_served(found, @scope())
+    proof task.goes_on_choosing(
+      side,
+      moves,
+      done,
+      verdict,
+      narrowed,
+      moved,
+      found,
+      earlier,
+      @scope(),
+    )
     match take found {
       // If the move is too good, the other side won't let the game come here.
       :outside(miss) => if miss != no_better { return :outside(miss) }
@@ -221,7 +239,7 @@ fn Search.choose<P: Position, S: Store<P>>(
     }
   }
 
-  proof task.ends_choosing(side, moves, verdict, narrowed, @spare)
+  proof task.ends_choosing(side, moves, verdict, narrowed, @scope())
   verdict
 }
 
@@ -239,7 +257,10 @@ fn Search.average<P: Position, S: Store<P>>(
   proved require @can_use(store)
   decreases (depth_left, 2)
   claim @limits == old @limits and store.settings() == (old store).settings()
-  claim if succeeds { task.is_settled_by(result, @spare) and @spare <= old @spare }
+  claim if succeeds {
+    task.is_settled_by(result, @scope()) and @scope().is_within((old self).scope())
+  }
+
   claim if succeeds { full_search.are_weights_allowed(draws) }
   claim if succeeds and (old self).has_met_no_fault() { @has_met_no_fault() }
   claim if fails error { full_search.is_real(error, @limits) }
@@ -247,20 +268,20 @@ fn Search.average<P: Position, S: Store<P>>(
 
   total_weight = game.checked_total_weight(position, draws)
   var sum = Fraction(0), weight_after = copy total_weight, parts = List<Part>()
-  proof task.starts_averaging(draws, sum.value(), @spare)
+  proof task.starts_averaging(draws, sum.value(), @scope())
   for at, each in draws {
     invariant @limits == old @limits and store.settings() == (old store).settings()
-    invariant @spare <= old @spare and (parts.is_empty() or @spare <= depth_left)
+    invariant @scope().is_within((old self).scope()) and (parts.is_empty() or @spare <= depth_left)
     invariant if (old self).has_met_no_fault() { @has_met_no_fault() }
     invariant every part in parts { part.tally.is_within(@limits) }
     invariant sum.value().equals(weighted_sum(means_of(parts)))
     invariant weight_of(means_of(parts)) + weight_after.value() == total_weight.value()
     invariant weight_after.value() == full_search.total_weight(draws[at..])
-    invariant task.is_averaging(draws, at, sum.value(), parts, @spare)
+    invariant task.is_averaging(draws, at, sum.value(), parts, @scope())
 
     prove weight_after.value() == each.weight + full_search.total_weight(draws[at + 1..])
     proof if each.weight == 0 {
-      task.averaging_skips_draw(draws, at, sum.value(), parts, @spare)
+      task.averaging_skips_draw(draws, at, sum.value(), parts, @scope())
     }
 
     if each.weight <= 0 { continue }
@@ -268,11 +289,21 @@ fn Search.average<P: Position, S: Store<P>>(
     weight_after = weight_after.sub(weight)
     progress = Progress { total_weight, sum, weight, weight_after }
     needed = window.for_draw(progress, @limits)
-    spec earlier = @spare
+    spec earlier = @scope()
     drawn = position.after_draw(each.draw)
     found = @explore(edit store, drawn, depth_left, needed)
-    proof task.below(drawn, needed).own_depth_is_served(found, @spare)
-    proof task.goes_on_averaging(draws, at, parts, progress, needed, drawn, found, earlier, @spare)
+    proof task.below(drawn, needed).own_terms_are_served(found, @scope())
+    proof task.goes_on_averaging(
+      draws,
+      at,
+      parts,
+      progress,
+      needed,
+      drawn,
+      found,
+      earlier,
+      @scope(),
+    )
     match take found {
       :outside(miss) => {
         if weight_after.is_positive() {
@@ -295,7 +326,7 @@ fn Search.average<P: Position, S: Store<P>>(
           value.times(each.weight),
           added.value(),
           sum.value(),
-          @spare,
+          @scope(),
         )
         parts.push(part)
       }
@@ -309,7 +340,7 @@ fn Search.average<P: Position, S: Store<P>>(
   }
 
   proof ratio.scaling_equals(sum.value(), weighted_sum(means_of(parts)), total_weight.value())
-  proof task.ends_averaging(draws, sum.value(), parts, outlook, @spare)
+  proof task.ends_averaging(draws, sum.value(), parts, outlook, @scope())
   :inside(outlook)
 }
 
@@ -328,14 +359,32 @@ pub spec fn Search.can_use<P: Position, S: Store<P>>(self, store: S) -> Bool {
 // What one call of `explore` is asked.
 pub spec data Task<P: Owned> { position: P, depth: Int, limits: Limits, window: Window }
 
-pub spec fn Task.at(self, depth: Int) -> Task<P> { Task { ..self, depth } }
+// A depth and limits that a position could be searched with.
+pub spec data Terms { depth: Int, limits: Limits } where 0 <= depth <= Int.max_value()
 
-// Whether a verdict is right at the task's depth, and at each other that it's said to serve.
-pub spec fn Task.is_settled_by<P: Position>(self, verdict: Verdict<P.Move>, spare: Int) -> Bool {
+// Says which terms a verdict serves, besides its task's own.
+pub spec data Scope { spare: Int, trust: Trust }
+
+pub spec fn Search.scope(self) -> Scope { Scope { spare: @spare, trust: @trust } }
+
+spec fn Scope.is_within(self, other: Scope) -> Bool {
+  @spare <= other.spare and @trust.includes(other.trust)
+}
+
+pub spec fn Task.at(self, terms: Terms) -> Task<P> {
+  Task { ..self, depth: terms.depth, limits: terms.limits }
+}
+
+pub spec fn Task.serves(self, scope: Scope, other: Terms) -> Bool {
+  serves(@depth, scope.spare, other.depth) and scope.trust.survives(@limits, other.limits)
+}
+
+// Whether a verdict is right on the task's terms, and on all others that it's said to serve.
+pub spec fn Task.is_settled_by<P: Position>(self, verdict: Verdict<P.Move>, scope: Scope) -> Bool {
   opaque
 
-  every other: Int {
-    if serves(@depth, spare, other) { @at(other).is_done_by(verdict) }
+  every other: Terms {
+    if @serves(scope, other) { @at(other).is_done_by(verdict) }
   }
 }
 

@@ -164,7 +164,7 @@ fn search_from<P: Position, S: Store<P>>(
   var state = Search<P> { limits: store.score_limits() }
   spec task = Task { position, depth, limits, window: Window {} }
   verdict = state.explore(edit store, position, depth, Window {})
-  proof task.own_depth_is_served(verdict, state.spare)
+  proof task.own_terms_are_served(verdict, state.scope())
   proof if verdict is :outside(miss) { task.miss_has_bound(miss) }
   :inside(outlook) = take verdict else never
 

@@ -1,12 +1,13 @@
 // What earlier work has learned about positions, so that it needn't be done again.
 
-part widening, proofs/facts
+part widening, proofs/facts, proofs/wider_limits
 
 import ./checking { Pass, passes_check }
 import ./depths { Depths, Spare, serves }
-import ./explore { Finding, Outlook, Task, Verdict }
-import ./full_search { keeps_rules }
+import ./explore { Finding, Outlook, Scope, Task, Terms, Verdict }
+import ./full_search { Mending, full_chance, full_move, full_value, keeps_rules }
 import ./game { Limits, Position }
+import ./proofs/mending as unmended
 import ./trust { Trust }
 import ./window { Bound, Window, unbounded }
 
@@ -23,10 +24,11 @@ internal trait Store<P: Position> {
 
   recall(self, position: P, depth: Size, window: Window) -> Recalled<P.Move> uses nothing
     claim terminates
-    claim if result is :enough(verdict, spare, _) {
+    claim if result is :enough(verdict, spare, trust) {
       spare <= depth
         and Task { position, depth, limits: @settings().limits, window }.is_settled_by(
-          verdict, spare,
+          verdict,
+          Scope { spare, trust },
         )
     }
 
@@ -134,13 +136,17 @@ pub Memory<P: Position + Key> is Store<P> {
       place.depth = filed_under
       entry = @entries.get(place) else continue
       if entry.outlook is some(outlook) and outlook.depths.spare_at(depth) is some(spare) {
-        proof outlook_is_recalled(task, outlook.fact, outlook.depths, spare)
+        proof outlook_is_recalled(task, outlook.fact, outlook.depths, Scope {
+          spare,
+          trust: outlook.trust,
+        })
+
         return :enough(outlook.fact.verdict(window), spare, outlook.trust)
       }
 
       bound = entry.bound else continue
       if bound.depths.spare_at(depth) is some(spare) and bound.fact.is_outside(window) {
-        proof bound_is_recalled(task, bound.fact, bound.depths, spare)
+        proof bound_is_recalled(task, bound.fact, bound.depths, Scope { spare, trust: bound.trust })
         return :enough(:outside(bound.fact.miss), spare, bound.trust)
       }
 
@@ -171,19 +177,20 @@ pub Memory<P: Position + Key> is Store<P> {
       window: finding.window,
     }
 
+    spec scope = Scope { spare: finding.spare, trust: finding.trust }
     depths = Depths(finding.depth, finding.spare)
     place = @make_room(finding.position, depths) else return
     edit entry = @entries.get_or_insert(place, Entry {})
     match finding.verdict {
       :inside(outlook) => {
-        proof outlook_is_learned(task, outlook, finding.spare, depths)
+        proof outlook_is_learned(task, outlook, scope, depths)
         keep(edit entry.outlook, Learned { fact: outlook, depths, trust: finding.trust })
       }
       :outside(miss) => {
-        proof task.own_depth_is_served(:outside(miss), finding.spare)
+        proof task.own_terms_are_served(:outside(miss), scope)
         proof task.miss_has_bound(miss)
         bound = finding.window.bound(miss) else never
-        proof bound_is_learned(task, bound, finding.spare, depths)
+        proof bound_is_learned(task, bound, scope, depths)
         keep(edit entry.bound, Learned { fact: bound, depths, trust: finding.trust })
       }
     }
@@ -227,35 +234,44 @@ fn Memory.forget_oldest(edit self) {
 pub spec data Settings { limits: Limits, capacity: Int }
 
 spec fn is_true_of<P: Position>(entry: Entry<P.Move>, position: P, limits: Limits) -> Bool {
-  (if entry.outlook is some(known) { holds(:outlook(known.fact), position, known.depths, limits) })
+  (if entry.outlook is some(known) {
+    holds(:outlook(known.fact), position, known.depths, known.trust, limits)
+  })
     and (if entry.bound is some(known) {
-      holds(:bound(known.fact), position, known.depths, limits)
+      holds(:bound(known.fact), position, known.depths, known.trust, limits)
     })
     and (if entry.passed_check is some(known) {
-      holds(:passed_check, position, known.depths, limits)
+      holds(:passed_check, position, known.depths, Trust {}, limits)
     })
 }
 
 spec type Fact<Move: Owned> = outlook(Outlook<Move>) | bound(Bound) | passed_check
 
-// Whether a fact is true of a position at each of these depths.
+// Whether a fact is true of a position at each of these depths, under these limits and under all
+// wider ones that leave what it trusted in place.
 spec fn holds<P: Position>(
   fact: Fact<P.Move>,
   position: P,
   depths: Depths,
+  trust: Trust,
   limits: Limits,
 ) -> Bool {
   opaque
 
-  every depth: Int {
-    if depths.has(depth) {
-      match fact {
-        :outlook(outlook) =>
-          Task { position, depth, limits, window: unbounded() }.is_done_by(:inside(outlook))
-        :bound(bound) =>
-          Task { position, depth, limits, window: bound.window() }.is_done_by(:outside(bound.miss))
-        :passed_check => keeps_rules(position, depth, limits)
-      }
+  every terms: Terms {
+    if depths.has(terms.depth) and trust.survives(limits, terms.limits) {
+      is_true(fact, position, terms)
     }
+  }
+}
+
+spec fn is_true<P: Position>(fact: Fact<P.Move>, position: P, terms: Terms) -> Bool {
+  Terms { depth, limits } = terms
+  match fact {
+    :outlook(outlook) =>
+      Task { position, depth, limits, window: unbounded() }.is_done_by(:inside(outlook))
+    :bound(bound) =>
+      Task { position, depth, limits, window: bound.window() }.is_done_by(:outside(bound.miss))
+    :passed_check => keeps_rules(position, depth, limits)
   }
 }

@@ -6,7 +6,9 @@
 must only panic explicitly
 
 import ./game
-import ./lookahead { Answer, AnswerWithMemory, GameError, Limits, Memory, Position, Turn, Weighted }
+import ./lookahead {
+  Answer, AnswerWithMemory, GameError, Limits, Memory, Position, TighterLimits, Turn, Weighted,
+}
 
 // Any game that has finitely many positions, whether or not it keeps the rules. A move or a draw is
 // the index of the state that it leads to, and one that leads to no state ends the game.
@@ -51,4 +53,10 @@ pub fn check_any_game_with(graph: Graph, depth: Size, edit memory: Memory<Graph>
   claim never panics except ["deep recursion", game.count_position]
 
   lookahead.check_with(graph, depth, edit memory)
+}
+
+pub fn widen_for_any_game(edit memory: Memory<Graph>, limits: Limits) fails TighterLimits {
+  claim never panics
+
+  memory.widen(limits)
 }

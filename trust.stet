@@ -16,3 +16,9 @@ pub fn Trust.survives(self, limits: Limits, wider: Limits) -> Bool {
     and (not @in_lowest or wider.lowest == limits.lowest)
     and (not @in_highest or wider.highest == limits.highest)
 }
+
+// The claims are written in terms of this definition, which is never compiled.
+
+pub spec fn Trust.includes(self, other: Trust) -> Bool {
+  (@in_lowest or not other.in_lowest) and (@in_highest or not other.in_highest)
+}

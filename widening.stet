@@ -27,11 +27,22 @@ pub fn Memory.widen(edit self, limits: Limits) fails TighterLimits {
 
   @copy_to_checked_depths(limits)
   for at in 0..@entries.size {
+    invariant @entries.size == old @entries.size
+    invariant every i in 0..@entries.size {
+      is_true_of(
+        @entries.value_at(i),
+        @entries.key_at(i).position,
+        if i < at { limits } else { @limits },
+      )
+    }
+
+    spec (position, before) = (@entries.key_at(at).position, @entries.value_at(at))
     edit entry = @entries.value_at(at)
 
     // A check skips nothing, so one that passed always stands.
     carry_over(edit entry.outlook, entry.passed_check, @limits, limits)
     carry_over(edit entry.bound, entry.passed_check, @limits, limits)
+    proof entry_is_carried_over(before, entry, position, @limits, limits)
   }
 
   @limits = limits
@@ -46,6 +57,8 @@ fn carry_over<T: Owned>(
   limits: Limits,
   wider: Limits,
 ) {
+  claim is_carried_over(old known, known, passed_check, limits, wider)
+
   edit learned = known else return
   if learned.trust.survives(limits, wider) { return }
   if passed_check is some(passed) and learned.depths.shared_with(passed.depths) is some(depths) {
@@ -59,7 +72,12 @@ fn carry_over<T: Owned>(
 // A search may have skipped every line on which a check ran out of depth, and then the two are in
 // different entries. This copies what the widening would lose to the check's entry.
 fn Memory.copy_to_checked_depths(edit self, wider: Limits) {
+  claim @entries.size == old @entries.size
+
   for at in 0..@entries.size {
+    invariant @entries.size == old @entries.size
+    invariant every place, entry in @entries { is_true_of(entry, place.position, @limits) }
+
     place = @entries.key_at(at)
     depth = place.depth else continue
     if @entries.value_at(at).passed_check is none { continue }
@@ -94,10 +112,16 @@ fn Memory.remove_empty_entries(edit self) {
 // Undoes the ring that `forget_oldest` makes, which only lasts while the memory is full.
 fn Memory.put_oldest_first(edit self) {
   if @oldest == 0 { return }
-  var newer = replace(edit @entries, Map()).into_list()
-  newest = newer.split_off(newer.size - 1)
-  older = newer.split_off(@oldest)
-  @entries = Map.of_pairs(older + newer + newest)
+  last = @entries.size - 1
+  var older = List<(Place<P>, Entry<P.Move>)>(), newer = List<(Place<P>, Entry<P.Move>)>()
+  for at, pair in take replace(edit @entries, Map()).into_list() {
+    invariant older.size + newer.size == at
+    invariant every kept in older + newer { is_true_of(kept.1, kept.0.position, @limits) }
+
+    if @oldest <= at < last { older.push(pair) } else { newer.push(pair) }
+  }
+
+  @entries = Map.of_pairs(older + newer)
   @oldest = 0
 }
 

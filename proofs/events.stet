@@ -27,19 +27,21 @@ spec fn Task.is_summed_so_far<P: Position>(
   }
 }
 
-// `found` is the verdict on the draw at `at`, which leads to `drawn`.
+// `found` is the verdict on the draw at `at`, which leads to `drawn`. Its window was worked out
+// from the limits `trusted`, which may be tighter than the task's.
 proof fn Task.takes_draw<P: Position>(
   self,
   draws: [Weighted<P.Draw>],
   at: Int,
   progress: Progress,
   needed: Window,
+  trusted: Limits,
   drawn: P,
   found: Verdict<P.Move>,
 ) {
   require @is_event(draws), full_search.are_weights_allowed(draws), 0 <= at < draws.size
   require @is_summed_so_far(draws, at, progress.sum.value())
-  require progress.is_valid(), needed.is_for_draw(@window, progress, @limits)
+  require progress.is_valid(), needed.is_for_draw(@window, progress, trusted)
   require progress.total_weight.value() == full_search.total_weight(draws),
     progress.weight.value() == draws[at].weight,
     progress.weight_after.value() == full_search.total_weight(draws[at + 1..])
@@ -50,6 +52,11 @@ proof fn Task.takes_draw<P: Position>(
     limits: @limits,
     window: needed,
   }.is_answered_by(found)
+
+  require match found {
+    :outside(miss) => progress.can_rely_on(miss, trusted, @limits)
+    :inside(next) => full_search.is_within(next.value.value(), trusted)
+  }
 
   claim match found {
     :outside(miss) => @is_answered_by(:outside(miss))
@@ -76,7 +83,7 @@ proof fn Task.takes_draw<P: Position>(
     prove shares[at].value == full_value(drawn, @depth - 1, mending)
     prove full_value(@position, @depth, mending) == weighted_mean(shares)
     bounds.draws_are_within_limits(@position, draws, @depth - 1, mending)
-    draw_decides_event(@window, needed, progress, @limits, shares, at)
+    draw_decides_event(@window, needed, progress, trusted, @limits, shares, at)
     if found is :inside(next) {
       value = next.value.value()
       ratio.sum_takes_share(shares, at, progress.sum.value(), value, value.times(draws[at].weight))
@@ -144,12 +151,13 @@ proof fn draw_decides_event(
   event: Window,
   draw: Window,
   progress: Progress,
+  trusted: Limits,
   limits: Limits,
   shares: [Share],
   at: Int,
 ) {
   require 0 <= at < shares.size, bounds.are_within(shares, limits)
-  require progress.is_valid(), draw.is_for_draw(event, progress, limits)
+  require progress.is_valid(), draw.is_for_draw(event, progress, trusted)
   require progress.total_weight.value() == weight_of(shares),
     progress.weight.value() == shares[at].weight
   require progress.weight_after.value() == weight_of(shares[at + 1..]),
@@ -157,9 +165,19 @@ proof fn draw_decides_event(
 
   spec value = shares[at].value
   spec mean = weighted_mean(shares)
-  claim if draw.is_missed(value, :too_low) { event.is_missed(mean, :too_low) }
-  claim if draw.is_missed(value, :too_high) { event.is_missed(mean, :too_high) }
-  claim if draw.contains(value) and progress.weight_after.value() == 0 { event.contains(mean) }
+  claim if draw.is_missed(value, :too_low) and progress.can_rely_on(:too_low, trusted, limits) {
+    event.is_missed(mean, :too_low)
+  }
+
+  claim if draw.is_missed(value, :too_high) and progress.can_rely_on(:too_high, trusted, limits) {
+    event.is_missed(mean, :too_high)
+  }
+
+  claim if draw.contains(value)
+      and progress.weight_after.value() == 0
+      and full_search.is_within(value, trusted) {
+    event.contains(mean)
+  }
 
   bounds.later_shares_are_bounded(shares, at + 1, limits)
   prove weighted_sum(shares[..at + 1])
@@ -172,7 +190,7 @@ proof fn draw_decides_event(
     limits.highest,
     weighted_sum(shares),
   )
-  window_follows_mean(event, draw, progress, limits, value, mean)
+  window_follows_mean(event, draw, progress, trusted, limits, value, mean)
 }
 
 proof fn mean_if_is_exact(

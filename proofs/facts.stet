@@ -5,24 +5,24 @@ part of memory
 proof fn outlook_is_learned<P: Position>(
   task: Task<P>,
   outlook: Outlook<P.Move>,
-  spare: Int,
+  scope: Scope,
   depths: Depths,
 ) {
-  require task.is_settled_by(:inside(outlook), spare)
-  require every other: Int { depths.has(other) == serves(task.depth, spare, other) }
-  claim holds(:outlook(outlook), task.position, depths, task.limits)
+  require task.is_settled_by(:inside(outlook), scope)
+  require every other: Int { depths.has(other) == serves(task.depth, scope.spare, other) }
+  claim holds(:outlook(outlook), task.position, depths, scope.trust, task.limits)
 
-  prove every other: Int {
-    if depths.has(other) {
-      Task { ..task, depth: other, window: unbounded() }.is_done_by(:inside(outlook))
+  prove every other: Terms {
+    if task.serves(scope, other) {
+      Task { ..task.at(other), window: unbounded() }.is_done_by(:inside(outlook))
     }
   }
 }
 
-proof fn bound_is_learned<P: Position>(task: Task<P>, bound: Bound, spare: Int, depths: Depths) {
-  require task.is_settled_by(:outside(bound.miss), spare), task.window.bound(bound.miss) == bound
-  require every other: Int { depths.has(other) == serves(task.depth, spare, other) }
-  claim holds(:bound(bound), task.position, depths, task.limits)
+proof fn bound_is_learned<P: Position>(task: Task<P>, bound: Bound, scope: Scope, depths: Depths) {
+  require task.is_settled_by(:outside(bound.miss), scope), task.window.bound(bound.miss) == bound
+  require every other: Int { depths.has(other) == serves(task.depth, scope.spare, other) }
+  claim holds(:bound(bound), task.position, depths, scope.trust, task.limits)
 }
 
 proof fn check_is_learned<P: Position>(
@@ -34,40 +34,49 @@ proof fn check_is_learned<P: Position>(
 ) {
   require passes_check(position, depth, spare, limits)
   require every other: Int { depths.has(other) == serves(depth, spare, other) }
-  claim holds(:passed_check, position, depths, limits)
+  claim holds(:passed_check, position, depths, Trust {}, limits)
+
+  prove every other: Terms {
+    if depths.has(other.depth) and other.limits.covers(limits) {
+      keeps_rules(position, other.depth, other.limits)
+    }
+  } by {
+    if depths.has(other.depth) and other.limits.covers(limits) {
+      rules_are_still_kept(position, other.depth, limits, other.limits)
+    }
+  }
 }
 
 proof fn outlook_is_recalled<P: Position>(
   task: Task<P>,
   outlook: Outlook<P.Move>,
   depths: Depths,
-  spare: Int,
+  scope: Scope,
 ) {
-  require holds(:outlook(outlook), task.position, depths, task.limits)
-  require every other: Int { depths.has(other) == serves(task.depth, spare, other) }
-  claim task.is_settled_by(outlook.verdict(task.window), spare)
+  require holds(:outlook(outlook), task.position, depths, scope.trust, task.limits)
+  require every other: Int { depths.has(other) == serves(task.depth, scope.spare, other) }
+  claim task.is_settled_by(outlook.verdict(task.window), scope)
 
-  prove every other: Int {
-    if serves(task.depth, spare, other) { task.at(other).is_done_by(outlook.verdict(task.window)) }
+  prove every other: Terms {
+    if task.serves(scope, other) { task.at(other).is_done_by(outlook.verdict(task.window)) }
   } by {
-    if depths.has(other) {
-      Task { ..task, depth: other, window: unbounded() }.outlook_fits_any_window(
-        outlook, task.window,
-      )
+    if task.serves(scope, other) {
+      Task { ..task.at(other), window: unbounded() }.outlook_fits_any_window(outlook, task.window)
     }
   }
 }
 
-proof fn bound_is_recalled<P: Position>(task: Task<P>, bound: Bound, depths: Depths, spare: Int) {
-  require holds(:bound(bound), task.position, depths, task.limits), bound.is_outside(task.window)
-  require every other: Int { depths.has(other) == serves(task.depth, spare, other) }
-  claim task.is_settled_by(:outside(bound.miss), spare)
+proof fn bound_is_recalled<P: Position>(task: Task<P>, bound: Bound, depths: Depths, scope: Scope) {
+  require holds(:bound(bound), task.position, depths, scope.trust, task.limits),
+    bound.is_outside(task.window)
+  require every other: Int { depths.has(other) == serves(task.depth, scope.spare, other) }
+  claim task.is_settled_by(:outside(bound.miss), scope)
 
-  prove every other: Int {
-    if serves(task.depth, spare, other) { task.at(other).is_done_by(:outside(bound.miss)) }
+  prove every other: Terms {
+    if task.serves(scope, other) { task.at(other).is_done_by(:outside(bound.miss)) }
   } by {
-    if depths.has(other) {
-      prove Task { ..task, depth: other, window: bound.window() }.is_done_by(:outside(bound.miss))
+    if task.serves(scope, other) {
+      prove Task { ..task.at(other), window: bound.window() }.is_done_by(:outside(bound.miss))
     }
   }
 }

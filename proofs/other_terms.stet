@@ -1,5 +1,6 @@
-// Why a verdict is right at every depth that it serves. The other parts show that each step of the
-// search is right at one depth, and these lemmas apply them to each such depth in turn.
+// Why a verdict is right at every depth, and under all the limits, that it serves. The other parts
+// show that each step of the search is right on one set of terms, and these lemmas apply them to
+// each such set in turn.
 
 part of explore
 
@@ -8,18 +9,35 @@ spec fn Task.below(self, position: P, window: Window) -> Task<P> {
   Task { position, depth: @depth - 1, limits: @limits, window }
 }
 
-pub proof fn Task.own_depth_is_served<P: Position>(self, verdict: Verdict<P.Move>, spare: Int) {
-  require @is_settled_by(verdict, spare), 0 <= @depth <= Int.max_value()
-  claim @is_done_by(verdict)
+spec fn Terms.below(self) -> Terms {
+  require @depth > 0
+
+  Terms { ..self, depth: @depth - 1 }
 }
 
-proof fn Task.less_spare_is_easier<P: Position>(
+spec fn Scope.trusting(self, in_lowest: Bool, in_highest: Bool) -> Scope {
+  trust = Trust {
+    in_lowest: @trust.in_lowest or in_lowest,
+    in_highest: @trust.in_highest or in_highest,
+  }
+
+  Scope { ..self, trust }
+}
+
+pub proof fn Task.own_terms_are_served<P: Position>(self, verdict: Verdict<P.Move>, scope: Scope) {
+  require @is_settled_by(verdict, scope), 0 <= @depth <= Int.max_value()
+  claim @is_done_by(verdict)
+
+  prove @at(Terms { depth: @depth, limits: @limits }).is_done_by(verdict)
+}
+
+proof fn Task.less_scope_is_easier<P: Position>(
   self,
   verdict: Verdict<P.Move>,
-  spare: Int,
-  less: Int,
+  scope: Scope,
+  less: Scope,
 ) {
-  require @is_settled_by(verdict, spare), less <= spare
+  require @is_settled_by(verdict, scope), less.is_within(scope)
   claim @is_settled_by(verdict, less)
 }
 
@@ -36,17 +54,17 @@ proof fn Task.settles_any_window<P: Position>(
   self,
   outlook: Outlook<P.Move>,
   window: Window,
-  spare: Int,
+  scope: Scope,
 ) {
-  require @is_settled_by(:inside(outlook), spare)
-  claim Task { ..self, window }.is_settled_by(outlook.verdict(window), spare)
+  require @is_settled_by(:inside(outlook), scope)
+  claim Task { ..self, window }.is_settled_by(outlook.verdict(window), scope)
 
-  prove every other: Int {
-    if serves(@depth, spare, other) {
-      Task { ..self, depth: other, window }.is_done_by(outlook.verdict(window))
+  prove every other: Terms {
+    if @serves(scope, other) {
+      Task { ..self, window }.at(other).is_done_by(outlook.verdict(window))
     }
   } by {
-    if serves(@depth, spare, other) { @at(other).outlook_fits_any_window(outlook, window) }
+    if @serves(scope, other) { @at(other).outlook_fits_any_window(outlook, window) }
   }
 }
 
@@ -58,16 +76,26 @@ pub proof fn Task.miss_has_bound<P: Position>(self, miss: Miss) {
   prove @window.is_missed(full_value(@position, @depth, mending), miss)
 }
 
-proof fn Task.ends_line<P: Position>(self, value: Fraction, spare: Int) {
-  require (@depth == 0 and spare < 0) or is_finished(@position)
+proof fn Task.outlook_is_within_limits<P: Position>(self, outlook: Outlook<P.Move>, scope: Scope) {
+  require @is_settled_by(:inside(outlook), scope), 0 <= @depth <= Int.max_value()
+  claim full_search.is_within(outlook.value.value(), @limits)
+
+  @own_terms_are_served(:inside(outlook), scope)
+  mending = Mending<P> { limits: @limits, scores: [] }
+  bounds.value_is_within_limits(@position, @depth, mending)
+  prove outlook.value.value().equals(full_value(@position, @depth, mending))
+}
+
+proof fn Task.ends_line<P: Position>(self, value: Fraction, scope: Scope) {
+  require (@depth == 0 and scope.spare < 0) or is_finished(@position)
   require @limits.lowest <= @position.score() <= @limits.highest,
     value.value().equals(exactly(@position.score()))
 
   spec outlook = Outlook<P.Move> { best_move: none, value, tally: Tally.certain(@position.score()) }
-  claim @is_settled_by(outlook.verdict(@window), spare)
+  claim @is_settled_by(outlook.verdict(@window), scope)
 
-  prove every other: Int {
-    if serves(@depth, spare, other) { @at(other).is_done_by(outlook.verdict(@window)) }
+  prove every other: Terms {
+    if @serves(scope, other) { @at(other).is_done_by(outlook.verdict(@window)) }
   }
 }
 
@@ -78,12 +106,12 @@ spec fn Task.is_choosing<P: Position>(
   done: Int,
   verdict: Verdict<P.Move>,
   narrowed: Window,
-  spare: Int,
+  scope: Scope,
 ) -> Bool {
   opaque
 
-  every other: Int {
-    if serves(@depth, spare, other) {
+  every other: Terms {
+    if @serves(scope, other) {
       @at(other).is_chosen_so_far(side, moves, done, verdict, narrowed)
         and @at(other).is_tallied_after_move(verdict)
     }
@@ -95,13 +123,13 @@ proof fn Task.starts_choosing<P: Position>(
   side: Side,
   moves: [P.Move],
   no_better: Miss,
-  spare: Int,
+  scope: Scope,
 ) {
   require moves.size > 0, (no_better is :too_low) == (side is :player)
-  claim @is_choosing(side, moves, 0, :outside(no_better), @window, spare)
+  claim @is_choosing(side, moves, 0, :outside(no_better), @window, scope)
 }
 
-// `earlier` was to spare before the move was examined, and `spare` is after.
+// `earlier` was the scope before the move was examined, and `scope` is after.
 proof fn Task.goes_on_choosing<P: Position>(
   self,
   side: Side,
@@ -111,37 +139,41 @@ proof fn Task.goes_on_choosing<P: Position>(
   narrowed: Window,
   moved: P,
   found: Verdict<P.Move>,
-  earlier: Int,
-  spare: Int,
+  earlier: Scope,
+  scope: Scope,
 ) {
-  require @is_choice(side, moves), 0 <= done < moves.size, spare <= min(earlier, @depth - 1)
+  require @is_choice(side, moves),
+    0 <= done < moves.size,
+    scope.is_within(earlier),
+    scope.spare < @depth
   require @is_choosing(side, moves, done, verdict, narrowed, earlier)
   require identical(moved, @position.after_move(moves[done]))
 
   spec below = @below(moved, narrowed)
+  spec if_skipping = scope.trusting(side is :opponent, side is :player)
 
-  require below.is_settled_by(found, spare)
+  require below.is_settled_by(found, scope)
 
   claim if found is :outside(miss) {
     if (miss is :too_low) == (side is :player) {
-      @is_choosing(side, moves, done + 1, verdict, narrowed, spare)
+      @is_choosing(side, moves, done + 1, verdict, narrowed, scope)
     } else {
-      @is_settled_by(found, spare)
+      @is_settled_by(found, scope)
     }
   }
 
   claim if found is :inside(next) {
     best: Verdict<P.Move> = :inside(Outlook { ..next, best_move: moves[done] })
     ideal = exactly(if side is :player { @limits.highest } else { @limits.lowest })
-    @is_choosing(side, moves, done + 1, best, narrowed_to(narrowed, side, next.value), spare)
-      and if next.value.value().equals(ideal) { @is_settled_by(best, spare) }
+    @is_choosing(side, moves, done + 1, best, narrowed_to(narrowed, side, next.value), scope)
+      and if next.value.value().equals(ideal) { @is_settled_by(best, if_skipping) }
   }
 
   match found {
     :outside(miss) => {
-      prove every other: Int {
+      prove every other: Terms {
         task = @at(other)
-        if serves(@depth, spare, other) {
+        if @serves(scope, other) {
           if (miss is :too_low) == (side is :player) {
             task.is_chosen_so_far(side, moves, done + 1, verdict, narrowed)
               and task.is_tallied_after_move(verdict)
@@ -150,8 +182,8 @@ proof fn Task.goes_on_choosing<P: Position>(
           }
         }
       } by {
-        if serves(@depth, spare, other) {
-          prove below.at(other - 1).is_done_by(found)
+        if @serves(scope, other) {
+          prove below.at(other.below()).is_done_by(found)
           @at(other).takes_move(side, moves, done, verdict, narrowed, moved, found)
         }
       }
@@ -159,9 +191,9 @@ proof fn Task.goes_on_choosing<P: Position>(
     :inside(next) => {
       best: Verdict<P.Move> = :inside(Outlook { ..next, best_move: moves[done] })
       ideal = exactly(if side is :player { @limits.highest } else { @limits.lowest })
-      prove every other: Int {
+      prove every other: Terms {
         task = @at(other)
-        if serves(@depth, spare, other) {
+        if @serves(scope, other) {
           task.is_chosen_so_far(
             side,
             moves,
@@ -170,11 +202,13 @@ proof fn Task.goes_on_choosing<P: Position>(
             narrowed_to(narrowed, side, next.value),
           )
             and task.is_tallied_after_move(best)
-            and if next.value.value().equals(ideal) { task.is_done_by(best) }
+            and if next.value.value().equals(ideal) and @serves(if_skipping, other) {
+              task.is_done_by(best)
+            }
         }
       } by {
-        if serves(@depth, spare, other) {
-          prove below.at(other - 1).is_done_by(found)
+        if @serves(scope, other) {
+          prove below.at(other.below()).is_done_by(found)
           @at(other).takes_move(side, moves, done, verdict, narrowed, moved, found)
           @at(other).tally_follows_move(side, moves, best)
         }
@@ -189,17 +223,17 @@ proof fn Task.ends_choosing<P: Position>(
   moves: [P.Move],
   verdict: Verdict<P.Move>,
   narrowed: Window,
-  spare: Int,
+  scope: Scope,
 ) {
-  require @is_choice(side, moves), moves.size > 0, spare < @depth
-  require @is_choosing(side, moves, moves.size, verdict, narrowed, spare)
+  require @is_choice(side, moves), moves.size > 0, scope.spare < @depth
+  require @is_choosing(side, moves, moves.size, verdict, narrowed, scope)
   require verdict.has_right_tally(@limits)
-  claim @is_settled_by(verdict, spare)
+  claim @is_settled_by(verdict, scope)
 
-  prove every other: Int {
-    if serves(@depth, spare, other) { @at(other).is_done_by(verdict) }
+  prove every other: Terms {
+    if @serves(scope, other) { @at(other).is_done_by(verdict) }
   } by {
-    if serves(@depth, spare, other) { @at(other).tally_follows_move(side, moves, verdict) }
+    if @serves(scope, other) { @at(other).tally_follows_move(side, moves, verdict) }
   }
 }
 
@@ -209,12 +243,12 @@ spec fn Task.is_averaging<P: Position>(
   done: Int,
   sum: Ratio,
   parts: [Part],
-  spare: Int,
+  scope: Scope,
 ) -> Bool {
   opaque
 
-  every other: Int {
-    if serves(@depth, spare, other) {
+  every other: Terms {
+    if @serves(scope, other) {
       @at(other).is_summed_so_far(draws, done, sum)
         and @at(other).is_mixed_so_far(draws, done, parts)
     }
@@ -225,10 +259,10 @@ proof fn Task.starts_averaging<P: Position>(
   self,
   draws: [Weighted<P.Draw>],
   sum: Ratio,
-  spare: Int,
+  scope: Scope,
 ) {
   require full_search.are_weights_allowed(draws), sum.equals(exactly(0))
-  claim @is_averaging(draws, 0, sum, [], spare)
+  claim @is_averaging(draws, 0, sum, [], scope)
 }
 
 proof fn Task.averaging_skips_draw<P: Position>(
@@ -237,13 +271,13 @@ proof fn Task.averaging_skips_draw<P: Position>(
   at: Int,
   sum: Ratio,
   parts: [Part],
-  spare: Int,
+  scope: Scope,
 ) {
-  require 0 <= at < draws.size, draws[at].weight == 0, @is_averaging(draws, at, sum, parts, spare)
-  claim @is_averaging(draws, at + 1, sum, parts, spare)
+  require 0 <= at < draws.size, draws[at].weight == 0, @is_averaging(draws, at, sum, parts, scope)
+  claim @is_averaging(draws, at + 1, sum, parts, scope)
 }
 
-// `earlier` was to spare before the draw was examined, and `spare` is after.
+// `earlier` was the scope before the draw was examined, and `scope` is after.
 proof fn Task.goes_on_averaging<P: Position>(
   self,
   draws: [Weighted<P.Draw>],
@@ -253,12 +287,12 @@ proof fn Task.goes_on_averaging<P: Position>(
   needed: Window,
   drawn: P,
   found: Verdict<P.Move>,
-  earlier: Int,
-  spare: Int,
+  earlier: Scope,
+  scope: Scope,
 ) {
   require @is_event(draws), full_search.are_weights_allowed(draws), 0 <= at < draws.size
-  require @is_averaging(draws, at, progress.sum.value(), parts, earlier),
-    spare <= min(earlier, @depth - 1)
+  require @is_averaging(draws, at, progress.sum.value(), parts, earlier)
+  require scope.is_within(earlier), 0 < @depth <= Int.max_value(), scope.spare < @depth
   require progress.is_valid(), needed.is_for_draw(@window, progress, @limits)
   require progress.total_weight.value() == full_search.total_weight(draws),
     progress.weight.value() == draws[at].weight,
@@ -267,23 +301,27 @@ proof fn Task.goes_on_averaging<P: Position>(
 
   spec below = @below(drawn, needed)
   spec weight = draws[at].weight
+  spec skips = progress.weight_after.value() > 0
+  spec if_skipping =
+    scope.trusting(skips and found is :outside(:too_high), skips and found is :outside(:too_low))
 
-  require below.is_settled_by(found, spare)
+  require below.is_settled_by(found, scope)
 
   claim match found {
-    :outside(_) => @is_settled_by(found, spare)
+    :outside(_) => @is_settled_by(found, if_skipping)
     :inside(next) => @is_averaging(
       draws,
       at + 1,
       progress.sum.value().plus(next.value.value().times(weight)),
       parts + [Part { weight, tally: next.tally }],
-      spare,
+      scope,
     )
   }
 
-  prove every other: Int {
+  if found is :inside(next) { below.outlook_is_within_limits(next, scope) }
+  prove every other: Terms {
     task = @at(other)
-    if serves(@depth, spare, other) {
+    if @serves(if_skipping, other) {
       match found {
         :outside(_) => task.is_done_by(found)
         :inside(next) => task.is_summed_so_far(
@@ -294,9 +332,9 @@ proof fn Task.goes_on_averaging<P: Position>(
       }
     }
   } by {
-    if serves(@depth, spare, other) {
-      prove below.at(other - 1).is_done_by(found)
-      @at(other).takes_draw(draws, at, progress, needed, drawn, found)
+    if @serves(if_skipping, other) {
+      prove below.at(other.below()).is_done_by(found)
+      @at(other).takes_draw(draws, at, progress, needed, @limits, drawn, found)
       if found is :inside(next) {
         @at(other).mix_takes_draw(draws, at, parts, drawn, Part { weight, tally: next.tally })
       }
@@ -313,20 +351,20 @@ proof fn Task.averaging_may_reduce<P: Position>(
   share: Ratio,
   added: Ratio,
   sum: Ratio,
-  spare: Int,
+  scope: Scope,
 ) {
-  require @is_averaging(draws, done, before.plus(share), parts, spare),
+  require @is_averaging(draws, done, before.plus(share), parts, scope),
     added.equals(share),
     sum.equals(before.plus(added))
-  claim @is_averaging(draws, done, sum, parts, spare)
+  claim @is_averaging(draws, done, sum, parts, scope)
 
-  prove every other: Int {
-    if serves(@depth, spare, other) {
+  prove every other: Terms {
+    if @serves(scope, other) {
       @at(other).is_summed_so_far(draws, done, sum)
         and @at(other).is_mixed_so_far(draws, done, parts)
     }
   } by {
-    if serves(@depth, spare, other) {
+    if @serves(scope, other) {
       @at(other).sum_may_be_reduced(draws, done, before, share, added, sum)
     }
   }
@@ -338,10 +376,10 @@ proof fn Task.ends_averaging<P: Position>(
   sum: Ratio,
   parts: [Part],
   outlook: Outlook<P.Move>,
-  spare: Int,
+  scope: Scope,
 ) {
-  require @is_event(draws), full_search.are_weights_allowed(draws), spare < @depth
-  require @is_averaging(draws, draws.size, sum, parts, spare)
+  require @is_event(draws), full_search.are_weights_allowed(draws), scope.spare < @depth
+  require @is_averaging(draws, draws.size, sum, parts, scope)
   require outlook.best_move is none,
     outlook.value.value().equals(sum.over(full_search.total_weight(draws)))
   require outlook.tally.is_mix_of(parts),
@@ -351,12 +389,12 @@ proof fn Task.ends_averaging<P: Position>(
 
   require verdict.has_right_tally(@limits)
 
-  claim @is_settled_by(verdict, spare)
+  claim @is_settled_by(verdict, scope)
 
-  prove every other: Int {
-    if serves(@depth, spare, other) { @at(other).is_done_by(verdict) }
+  prove every other: Terms {
+    if @serves(scope, other) { @at(other).is_done_by(verdict) }
   } by {
-    if serves(@depth, spare, other) {
+    if @serves(scope, other) {
       @at(other).ends_event(draws, sum, outlook)
       @at(other).ends_mix(draws, parts, outlook.tally)
     }

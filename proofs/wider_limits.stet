@@ -1,0 +1,164 @@
+// Why what a widening keeps is still true under the wider limits.
+
+part of memory
+
+proof fn rules_are_still_kept<P: Position>(position: P, depth: Int, limits: Limits, wider: Limits) {
+  require keeps_rules(position, depth, limits), wider.covers(limits)
+  decreases max(depth, 0)
+  claim keeps_rules(position, depth, wider)
+
+  if depth > 0 and position.turn() is :player(moves) | :opponent(moves) {
+    prove every move in moves { keeps_rules(position.after_move(move), depth - 1, wider) } by {
+      rules_are_still_kept(position.after_move(move), depth - 1, limits, wider)
+    }
+  }
+
+  if depth > 0 and position.turn() is :chance(draws) {
+    prove every each in draws {
+      if each.weight > 0 {
+        keeps_rules(position.after_draw(each.draw), depth - 1, wider)
+      }
+    } by {
+      if each.weight > 0 {
+        rules_are_still_kept(position.after_draw(each.draw), depth - 1, limits, wider)
+      }
+    }
+  }
+}
+
+// A game that keeps the rules has nothing to mend, so the limits make no difference to its answer.
+proof fn verdict_needs_no_trust<P: Position>(
+  task: Task<P>,
+  verdict: Verdict<P.Move>,
+  wider: Limits,
+) {
+  require task.is_done_by(verdict), wider.covers(task.limits)
+  require keeps_rules(task.position, task.depth, task.limits)
+  claim Task { ..task, limits: wider }.is_done_by(verdict)
+
+  (position, depth) = (task.position, task.depth)
+  tight = Mending<P> { limits: task.limits, scores: [] }
+  rules_are_still_kept(position, depth, task.limits, wider)
+  unmended.changes_nothing(position, depth, tight)
+  prove every mending: Mending<P> {
+    if mending.limits == wider {
+      full_value(position, depth, mending) == full_value(position, depth, tight)
+        and identical(full_move(position, depth, mending), full_move(position, depth, tight))
+    }
+  } by {
+    if mending.limits == wider { unmended.changes_nothing(position, depth, mending) }
+  }
+
+  prove every mending: Mending<P> {
+    every score: Int {
+      if mending.limits == wider {
+        full_chance(position, depth, mending, score) == full_chance(position, depth, tight, score)
+      }
+    }
+  } by {
+    unmended.chance_is_unchanged(position, depth, tight, score)
+    if mending.limits == wider {
+      unmended.chance_is_unchanged(position, depth, mending, score)
+    }
+  }
+}
+
+// Whether what's known after a widening is nothing, or follows from what was known before it.
+spec fn is_carried_over<T: Owned>(
+  before: Learned<T>?,
+  after: Learned<T>?,
+  passed_check: Learned<()>?,
+  limits: Limits,
+  wider: Limits,
+) -> Bool {
+  kept = after else return true
+  earlier = before else return false
+  if earlier.trust.survives(limits, wider) { return identical(kept, earlier) }
+  passed = passed_check else return false
+  identical(kept.fact, earlier.fact) and every depth: Int {
+    if kept.depths.has(depth) { earlier.depths.has(depth) and passed.depths.has(depth) }
+  }
+}
+
+proof fn entry_is_carried_over<P: Position>(
+  before: Entry<P.Move>,
+  after: Entry<P.Move>,
+  position: P,
+  limits: Limits,
+  wider: Limits,
+) {
+  require is_true_of(before, position, limits), wider.covers(limits)
+  require identical(after.passed_check, before.passed_check)
+  require is_carried_over(before.outlook, after.outlook, before.passed_check, limits, wider)
+  require is_carried_over(before.bound, after.bound, before.passed_check, limits, wider)
+  claim is_true_of(after, position, wider)
+
+  if before.outlook is some(earlier) and after.outlook is some(kept) {
+    fact_is_carried_over(
+      :outlook(kept.fact),
+      position,
+      earlier,
+      kept,
+      before.passed_check,
+      limits,
+      wider,
+    )
+  }
+
+  if before.bound is some(earlier) and after.bound is some(kept) {
+    fact_is_carried_over(
+      :bound(kept.fact),
+      position,
+      earlier,
+      kept,
+      before.passed_check,
+      limits,
+      wider,
+    )
+  }
+}
+
+proof fn fact_is_carried_over<P: Position, T: Owned>(
+  fact: Fact<P.Move>,
+  position: P,
+  earlier: Learned<T>,
+  kept: Learned<T>,
+  passed_check: Learned<()>?,
+  limits: Limits,
+  wider: Limits,
+) {
+  require holds(fact, position, earlier.depths, earlier.trust, limits), wider.covers(limits)
+  require if passed_check is some(passed) {
+    holds(:passed_check, position, passed.depths, Trust {}, limits)
+  }
+
+  require is_carried_over(earlier, kept, passed_check, limits, wider)
+  claim holds(fact, position, kept.depths, kept.trust, wider)
+
+  prove every terms: Terms {
+    if kept.depths.has(terms.depth) and kept.trust.survives(wider, terms.limits) {
+      is_true(fact, position, terms)
+    }
+  } by {
+    if kept.depths.has(terms.depth)
+        and terms.limits.covers(wider)
+        and not earlier.trust.survives(limits, wider) {
+      depth = terms.depth
+      prove is_true(fact, position, Terms { depth, limits })
+      prove is_true(:passed_check, position, Terms { depth, limits })
+      match fact {
+        :outlook(outlook) => verdict_needs_no_trust(
+          Task { position, depth, limits, window: unbounded() },
+          :inside(outlook),
+          terms.limits,
+        )
+        :bound(bound) => verdict_needs_no_trust(
+          Task { position, depth, limits, window: bound.window() },
+          :outside(bound.miss),
+          terms.limits,
+        )
+        :passed_check => rules_are_still_kept(position, depth, limits, terms.limits)
+      }
+    }
+  }
+}
