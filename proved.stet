@@ -1,4 +1,4 @@
-// Shows that the package doesn't panic. Nothing imports this file.
+// Shows that the package doesn't panic, and what holds across calls. Nothing imports this file.
 //
 // These rules aren't in lookahead.stet, because there each user's release would have to prove them
 // again for its own game, and would be refused if that game's code might panic.
@@ -59,4 +59,26 @@ pub fn widen_for_any_game(edit memory: Memory<Graph>, limits: Limits) fails Tigh
   claim never panics
 
   memory.widen(limits)
+}
+
+// Once a memory is widened, no score within the new limits is reported as outside them.
+pub fn search_after_widening(graph: Graph, depth: Size, edit memory: Memory<Graph>, limits: Limits)
+    fails GameError<Graph> {
+  claim if fails error { blames_no_score_within(error, limits) }
+
+  memory.widen(limits) catch _ { return }
+  _ = lookahead.search_with(graph, depth, edit memory)
+}
+
+pub fn check_after_widening(graph: Graph, depth: Size, edit memory: Memory<Graph>, limits: Limits)
+    fails GameError<Graph> {
+  claim if fails error { blames_no_score_within(error, limits) }
+
+  memory.widen(limits) catch _ { return }
+  _ = lookahead.check_with(graph, depth, edit memory)
+}
+
+spec fn blames_no_score_within(error: GameError<Graph>, limits: Limits) -> Bool {
+  :score_outside_limits(score, named) = error.problem else return true
+  named == limits and (score < limits.lowest or score > limits.highest)
 }
