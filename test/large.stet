@@ -1,5 +1,5 @@
 // Searches a very wide game and very deep ones, whose answers are known in closed form, with a
-// memory and without.
+// memory and without, and once the memory is widened.
 
 import big
 import lookahead { Fraction, Limits, Memory, Position, Turn, Weighted }
@@ -75,6 +75,7 @@ fn compare_with_memory<P: Position + Key>(
       panic("refused: {error}")
     }
 
+    search_after_widening(position, depth, memory, plain)
     checked = lookahead.check_with(position, depth, edit memory) catch error {
       panic("refused: {error}")
     }
@@ -85,6 +86,28 @@ fn compare_with_memory<P: Position + Key>(
 
     if checked != plain.positions_examined { panic("a memory changed the count") }
     if memory.size() > capacity { panic("a memory holds too much") }
+  }
+}
+
+// The memory has just searched this position, without skipping anything.
+fn search_after_widening<P: Position + Key>(
+  position: P,
+  depth: Size,
+  memory: Memory<P>,
+  plain: lookahead.Answer<P.Move>,
+) {
+  var widened = copy memory
+  widened.widen(Limits { lowest: Int.min_value(), highest: Int.max_value() }) catch error {
+    panic("refused: {error}")
+  }
+
+  answer = lookahead.search_with(position, depth, edit widened) catch error {
+    panic("refused: {error}")
+  }
+
+  if answer.spread != plain.spread { panic("a widening changed the answer") }
+  if widened.size() != memory.size() or answer.positions_examined != 1 {
+    panic("a widening lost something")
   }
 }
 
