@@ -240,12 +240,20 @@ spec fn is_true_of<P: Position>(entry: Entry<P.Move>, position: P, limits: Limit
     and (if entry.bound is some(known) {
       holds(:bound(known.fact), position, known.depths, known.trust, limits)
     })
-    and (if entry.passed_check is some(known) {
-      holds(:passed_check, position, known.depths, Trust {}, limits)
-    })
+    and (if entry.passed_check is some(known) { has_passed(position, known.depths, limits) })
 }
 
-spec type Fact<Move: Owned> = outlook(Outlook<Move>) | bound(Bound) | passed_check
+// It follows for wider limits too, but only a program that widens a memory should have to show
+// that.
+spec fn has_passed<P: Position>(position: P, depths: Depths, limits: Limits) -> Bool {
+  opaque
+
+  every depth: Int {
+    if depths.has(depth) { keeps_rules(position, depth, limits) }
+  }
+}
+
+spec type Fact<Move: Owned> = outlook(Outlook<Move>) | bound(Bound)
 
 // Whether a fact is true of a position at each of these depths, under these limits and under all
 // wider ones that leave what it trusted in place.
@@ -272,6 +280,5 @@ spec fn is_true<P: Position>(fact: Fact<P.Move>, position: P, terms: Terms) -> B
       Task { position, depth, limits, window: unbounded() }.is_done_by(:inside(outlook))
     :bound(bound) =>
       Task { position, depth, limits, window: bound.window() }.is_done_by(:outside(bound.miss))
-    :passed_check => keeps_rules(position, depth, limits)
   }
 }

@@ -34,17 +34,7 @@ proof fn check_is_learned<P: Position>(
 ) {
   require passes_check(position, depth, spare, limits)
   require every other: Int { depths.has(other) == serves(depth, spare, other) }
-  claim holds(:passed_check, position, depths, Trust {}, limits)
-
-  prove every other: Terms {
-    if depths.has(other.depth) and other.limits.covers(limits) {
-      keeps_rules(position, other.depth, other.limits)
-    }
-  } by {
-    if depths.has(other.depth) and other.limits.covers(limits) {
-      rules_are_still_kept(position, other.depth, limits, other.limits)
-    }
-  }
+  claim has_passed(position, depths, limits)
 }
 
 proof fn outlook_is_recalled<P: Position>(

@@ -93,6 +93,14 @@ proof fn entry_is_carried_over<P: Position>(
   require is_carried_over(before.bound, after.bound, before.passed_check, limits, wider)
   claim is_true_of(after, position, wider)
 
+  if before.passed_check is some(passed) {
+    prove every depth: Int {
+      if passed.depths.has(depth) { keeps_rules(position, depth, wider) }
+    } by {
+      if passed.depths.has(depth) { rules_are_still_kept(position, depth, limits, wider) }
+    }
+  }
+
   if before.outlook is some(earlier) and after.outlook is some(kept) {
     fact_is_carried_over(
       :outlook(kept.fact),
@@ -128,9 +136,7 @@ proof fn fact_is_carried_over<P: Position, T: Owned>(
   wider: Limits,
 ) {
   require holds(fact, position, earlier.depths, earlier.trust, limits), wider.covers(limits)
-  require if passed_check is some(passed) {
-    holds(:passed_check, position, passed.depths, Trust {}, limits)
-  }
+  require if passed_check is some(passed) { has_passed(position, passed.depths, limits) }
 
   require is_carried_over(earlier, kept, passed_check, limits, wider)
   claim holds(fact, position, kept.depths, kept.trust, wider)
@@ -145,7 +151,7 @@ proof fn fact_is_carried_over<P: Position, T: Owned>(
         and not earlier.trust.survives(limits, wider) {
       depth = terms.depth
       prove is_true(fact, position, Terms { depth, limits })
-      prove is_true(:passed_check, position, Terms { depth, limits })
+      prove keeps_rules(position, depth, limits)
       match fact {
         :outlook(outlook) => verdict_needs_no_trust(
           Task { position, depth, limits, window: unbounded() },
@@ -157,7 +163,6 @@ proof fn fact_is_carried_over<P: Position, T: Owned>(
           :outside(bound.miss),
           terms.limits,
         )
-        :passed_check => rules_are_still_kept(position, depth, limits, terms.limits)
       }
     }
   }
