@@ -1,4 +1,8 @@
 // Why mending a game that keeps the rules changes nothing.
+//
+// Each induction takes every position of the depth below at once. A user's release proves these
+// again for its own game, and a step that named the next position would be refused unless that
+// game's `after_move` and `after_draw` were proved never to overflow.
 
 import ../full_search {
   Mending, draw_chances, draw_values, draws_keep_rules, full_chance, full_move, full_value,
@@ -21,6 +25,17 @@ pub proof fn changes_nothing<P: Position>(position: P, depth: Int, mending: Mend
   }
 }
 
+proof fn changes_no_value<P: Position>(depth: Int, mending: Mending<P>) {
+  decreases (max(depth, 0), 1)
+  claim every position: P {
+    if keeps_rules(position, depth, mending.limits) {
+      full_value(position, depth, mending) == full_value(position, depth, none)
+    }
+  } by {
+    changes_nothing(position, depth, mending)
+  }
+}
+
 proof fn moves_are_unchanged<P: Position>(
   position: P,
   moves: [P.Move],
@@ -28,15 +43,10 @@ proof fn moves_are_unchanged<P: Position>(
   mending: Mending<P>,
 ) {
   require moves_keep_rules(position, moves, depth, mending.limits)
-  decreases (max(depth, 0), 1)
+  decreases (max(depth, 0), 2)
   claim move_values(position, moves, depth, mending) == move_values(position, moves, depth, none)
 
-  prove every move in moves {
-    moved = position.after_move(move)
-    full_value(moved, depth, mending) == full_value(moved, depth, none)
-  } by {
-    changes_nothing(position.after_move(move), depth, mending)
-  }
+  changes_no_value(depth, mending)
 }
 
 proof fn draws_are_unchanged<P: Position>(
@@ -46,19 +56,10 @@ proof fn draws_are_unchanged<P: Position>(
   mending: Mending<P>,
 ) {
   require draws_keep_rules(position, draws, depth, mending.limits)
-  decreases (max(depth, 0), 1)
+  decreases (max(depth, 0), 2)
   claim draw_values(position, draws, depth, mending) == draw_values(position, draws, depth, none)
 
-  prove every each in draws {
-    if each.weight > 0 {
-      drawn = position.after_draw(each.draw)
-      full_value(drawn, depth, mending) == full_value(drawn, depth, none)
-    }
-  } by {
-    if each.weight > 0 {
-      changes_nothing(position.after_draw(each.draw), depth, mending)
-    }
-  }
+  changes_no_value(depth, mending)
 }
 
 pub proof fn chance_is_unchanged<P: Position>(
@@ -72,12 +73,20 @@ pub proof fn chance_is_unchanged<P: Position>(
   claim full_chance(position, depth, mending, score) == full_chance(position, depth, none, score)
 
   changes_nothing(position, depth, mending)
-  if full_move(position, depth, none) is some(move) {
-    chance_is_unchanged(position.after_move(move), depth - 1, mending, score)
-  }
-
+  if depth > 0 { changes_no_chance(depth - 1, mending, score) }
   if depth > 0 and position.turn() is :chance(draws) {
     draw_chances_are_unchanged(position, draws, depth - 1, mending, score)
+  }
+}
+
+proof fn changes_no_chance<P: Position>(depth: Int, mending: Mending<P>, score: Int) {
+  decreases (max(depth, 0), 1)
+  claim every position: P {
+    if keeps_rules(position, depth, mending.limits) {
+      full_chance(position, depth, mending, score) == full_chance(position, depth, none, score)
+    }
+  } by {
+    chance_is_unchanged(position, depth, mending, score)
   }
 }
 
@@ -89,18 +98,9 @@ proof fn draw_chances_are_unchanged<P: Position>(
   score: Int,
 ) {
   require draws_keep_rules(position, draws, depth, mending.limits)
-  decreases (max(depth, 0), 1)
+  decreases (max(depth, 0), 2)
   claim draw_chances(position, draws, depth, mending, score)
     == draw_chances(position, draws, depth, none, score)
 
-  prove every each in draws {
-    if each.weight > 0 {
-      drawn = position.after_draw(each.draw)
-      full_chance(drawn, depth, mending, score) == full_chance(drawn, depth, none, score)
-    }
-  } by {
-    if each.weight > 0 {
-      chance_is_unchanged(position.after_draw(each.draw), depth, mending, score)
-    }
-  }
+  changes_no_chance(depth, mending, score)
 }

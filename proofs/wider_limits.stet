@@ -2,28 +2,15 @@
 
 part of memory
 
-proof fn rules_are_still_kept<P: Position>(position: P, depth: Int, limits: Limits, wider: Limits) {
-  require keeps_rules(position, depth, limits), wider.covers(limits)
+// This is about every position at once, for the reason that's given in mending.stet.
+proof fn rules_are_still_kept<P: Position>(depth: Int, limits: Limits, wider: Limits) {
+  require wider.covers(limits)
   decreases max(depth, 0)
-  claim keeps_rules(position, depth, wider)
-
-  if depth > 0 and position.turn() is :player(moves) | :opponent(moves) {
-    prove every move in moves { keeps_rules(position.after_move(move), depth - 1, wider) } by {
-      rules_are_still_kept(position.after_move(move), depth - 1, limits, wider)
-    }
+  claim every position: P {
+    if keeps_rules(position, depth, limits) { keeps_rules(position, depth, wider) }
   }
 
-  if depth > 0 and position.turn() is :chance(draws) {
-    prove every each in draws {
-      if each.weight > 0 {
-        keeps_rules(position.after_draw(each.draw), depth - 1, wider)
-      }
-    } by {
-      if each.weight > 0 {
-        rules_are_still_kept(position.after_draw(each.draw), depth - 1, limits, wider)
-      }
-    }
-  }
+  if depth > 0 { rules_are_still_kept<P>(depth - 1, limits, wider) }
 }
 
 // A game that keeps the rules has nothing to mend, so the limits make no difference to its answer.
@@ -38,7 +25,7 @@ proof fn verdict_needs_no_trust<P: Position>(
 
   (position, depth) = (task.position, task.depth)
   tight = Mending<P> { limits: task.limits, scores: [] }
-  rules_are_still_kept(position, depth, task.limits, wider)
+  rules_are_still_kept<P>(depth, task.limits, wider)
   unmended.changes_nothing(position, depth, tight)
   prove every mending: Mending<P> {
     if mending.limits == wider {
@@ -97,7 +84,7 @@ proof fn entry_is_carried_over<P: Position>(
     prove every depth: Int {
       if passed.depths.has(depth) { keeps_rules(position, depth, wider) }
     } by {
-      if passed.depths.has(depth) { rules_are_still_kept(position, depth, limits, wider) }
+      if passed.depths.has(depth) { rules_are_still_kept<P>(depth, limits, wider) }
     }
   }
 
