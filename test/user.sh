@@ -1,6 +1,6 @@
 #!/bin/sh
 # Adds the package to a new project, as a user would, and runs the README's examples there. The
-# second one and the demo, whose own arithmetic isn't proved safe, are released under
+# later ones and the demo, whose own arithmetic isn't proved safe, are released under
 # `must terminate`.
 set -eu
 
@@ -25,6 +25,12 @@ stet release
 out/main >"$work/printed"
 printf '%s\n' '4: roll, for 17/4, 26 examined' '2: roll, for 7/2, 1 examined' 'scored 5' |
   diff - "$work/printed"
+
+{ printf 'must terminate\n\n'; example 3; } >src/main.stet
+stet release
+out/main >"$work/printed"
+printf '%s\n' '50, 10101 examined' 'the score 101 is outside the limits of 0 to 100' \
+  '101/2, 203 examined' | diff - "$work/printed"
 
 {
   printf 'must terminate\n\n'
