@@ -73,6 +73,8 @@ pub proof fn chance_is_unchanged<P: Position>(
   claim full_chance(position, depth, mending, score) == full_chance(position, depth, none, score)
 
   changes_nothing(position, depth, mending)
+
+  // After a move, the chance is that of the position that it leads to.
   if depth > 0 { changes_no_chance(depth - 1, mending, score) }
   if depth > 0 and position.turn() is :chance(draws) {
     draw_chances_are_unchanged(position, draws, depth - 1, mending, score)

@@ -83,7 +83,6 @@ proof fn Task.outlook_is_within_limits<P: Position>(self, outlook: Outlook<P.Mov
   @own_terms_are_served(:inside(outlook), scope)
   mending = Mending<P> { limits: @limits, scores: [] }
   bounds.value_is_within_limits(@position, @depth, mending)
-  prove outlook.value.value().equals(full_value(@position, @depth, mending))
 }
 
 proof fn Task.ends_line<P: Position>(self, value: Fraction, scope: Scope) {

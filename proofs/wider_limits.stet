@@ -23,6 +23,7 @@ proof fn verdict_needs_no_trust<P: Position>(
   require keeps_rules(task.position, task.depth, task.limits)
   claim Task { ..task, limits: wider }.is_done_by(verdict)
 
+  // Both mendings give what the game as it's written does, so they agree with each other.
   (position, depth) = (task.position, task.depth)
   tight = Mending<P> { limits: task.limits, scores: [] }
   rules_are_still_kept<P>(depth, task.limits, wider)
@@ -137,8 +138,6 @@ proof fn fact_is_carried_over<P: Position, T: Owned>(
         and terms.limits.covers(wider)
         and not earlier.trust.survives(limits, wider) {
       depth = terms.depth
-      prove is_true(fact, position, Terms { depth, limits })
-      prove keeps_rules(position, depth, limits)
       match fact {
         :outlook(outlook) => verdict_needs_no_trust(
           Task { position, depth, limits, window: unbounded() },
