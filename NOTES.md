@@ -29,6 +29,4 @@ None.
 - If no line examined below a position ran out of depth, what was learned there serves every depth that's enough for those lines, even a lesser one. A game that ends on the last step hasn't run out, so with a memory `turn` is also asked where the depth ends.
 - A memory forgets nothing until it's full or widened. A search and a check share its entries.
 - A memory takes only positions that can be a Map's key. One that holds a float, a Map or a Set, or has its own test for `==`, is refused when the program is built.
-- A widening forgets what a search learned by trusting a limit that has now moved, since what it skipped could now change the answer (rule 8). That goes for the positions above it too. It forgets nothing else.
-- If such a position has passed a check, what was learned there is kept, but only for the depths that the check serves.
 - A widening frees the room of each entry that it empties, and the rest keep their order of age.
