@@ -30,3 +30,33 @@ Each of these follows from a rule that's written down, but could hurt a user.
    - The opponent chooses between two turns of the player's. In the first the player can take 8 or go to R, and in the second take 6 or go to R. At R the opponent can end with 7, end with 5, or start rolling a die for ever, where each run of rolls is a different position. The limits are 0 to 10, and the depth is 13.
    - `search` examines 10 positions. `search_with`, with room for 1,000,000, examines 72,559,421 in 64 s, for the same answer. I built that game for the purpose. In Connect Four a memory examined fewer positions, though it took three to six times as long.
 3. **The list of positions that a memory refuses is incomplete,** in README.md and NOTES.md. One that holds a Deque, a Heap, a `random.Rng` or a function is refused too. It's a clear error when the program is built.
+
+## 2027-01-07, of 40445b7
+
+### What I tried
+I looked where the review above didn't, again from new projects. The code is the same, so I didn't run its two bugs again. I found no wrong move, value or spread.
+- **What a memory keeps.** I made 1,500,000 random searches, checks and widenings on 60,000 small games, and after each that succeeded, asked the earlier searches again. Nothing was forgotten before a widening, best play needed no more searching, and every answer that had passed a check outlasted a widening. One game showed bug 4.
+- **Awkward odds and wide spreads.** I timed the secretary problem, a red-and-black card game, raffles, lifetimes and large dice. I ran Pig with the widest limits, and with memories that are too small.
+- **Other callers.** I used tasks, parallel loops, a development build, `stet publish`, `stet prove deps` and a library for Python. The package's tests pass as JavaScript, and so do those that run as Wasm. I tried moves and draws that are texts, floats or `()`, and a position that holds a Fraction.
+
+### Bugs, worst first
+The times are for programs built by `stet build`. None of the first three uses a memory.
+1. **Choosing between two moves takes 4 minutes, though each alone takes 3 seconds.**
+   - Input: the player buys one raffle ticket or two. A chance event then sells 1 to 50,000 others, each count of weight 1. A second one wins, with the player's tickets as its weight, or loses, with the others as its weight. A win scores 1, and all else 0. `search` at depth 3, with limits 0 to 1.
+   - Right answer: two tickets, for about 0.000396, in seconds. Offered only one of the moves, the package takes 2.8 s for either. A full search of both with Python's exact fractions takes 9 s. SPEC.md has pruning there to save work.
+   - What it did: it gave that answer after 235 s, with the moves in either order, and examined 300,000 positions. With up to 10,000 others it took 3 s, and with 20,000 it took 18 s.
+2. **A search of 7,301 positions, none of them repeated, takes a minute.**
+   - Input: each day a machine lasts, with weight 999, or breaks and ends the game, with weight 1. The score is the days that it has lasted. `search` for ten years, at depth 3,650, with limits 0 to 3,650.
+   - Right answer: about 973.08, with 3,651 outcomes, in seconds. Python gets the exact mean and spread in 0.2 s. README.md warns that large fractions are slower, but this is about 110 positions a second.
+   - What it did: it gave that answer after 63 s. Depth 1,000 took 1.5 s, and 2,000 took 10 s. Rolling two dice until a double six (weights 35 and 1) took 85 s at depth 5,000. This may be akin to the coins above, but it needs no memory, and takes only 39 MB.
+3. **Two wide chance events in a row take gigabytes.**
+   - Input: draw a number from 1 to 5,000, each of weight 1, and then another. The score is their sum. `search` at depth 2, with limits 0 to 10,000.
+   - Right answer: 5,001, with 9,999 outcomes, in megabytes. README.md says that "a chance event with many draws takes memory in proportion to them". Python goes through all the pairs in 14 MB.
+   - What it did: it gave that answer, and took 3.4 GB. With 1,000 draws it took 115 MB, and with 3,000 it took 1.1 GB. So 5 times the draws take 29 times the room.
+4. **A widening can forget an answer that trusted no limit.** This only costs a little work.
+   - Input: with the trees of tests/trees.tests, let `p = player([chance([(1, leaf(0)), (1, player([player([leaf(4)])]))]), leaf(8)])`. In a memory with limits 0 to 10 and room for 1,000,000, search `p` at depth 4, which skips nothing. Then search `player([leaf(5), p])` at depth 3, widen to 0 to 20, and search `p` at depth 4 again.
+   - Right answer: 8, with one position examined, as it is without the second search. README.md says that a memory "keeps all that it has learned, except where a search trusted a limit that has moved", and the first search trusted none.
+   - What it did: it gave 8, with three examined.
+
+### For the owner to decide
+1. **README.md's "50,000 steps fit" holds for a native program, but not for the other things that Stet builds.** I searched a line of chance events with one draw each, and a position of two Ints. In a library called from Python, it ran out of stack at about 10,000 steps, or 7,700 with a memory. As JavaScript it did at 2,000. As Wasm it did at 2,000, or 1,000 with a memory. A plain `stet test` passes at those depths, so a user's tests won't warn them. Should README.md say so?
