@@ -1,9 +1,10 @@
 // Compares the search with a plain full search, which shares none of its code or its arithmetic.
 
 import big
-import lookahead { Answer, Fraction, GameError, Limits, check, search }
+import lookahead { Answer, AnswerWithMemory, Fraction, GameError, Limits, Memory, check, search }
 import random
 import ./trees { Branch, Kind, Tree, chance, leaf, opponent, player }
+import ./unknown_limits { search_with_unknown_limits }
 
 // A fraction that's never reduced.
 data Exact { top: big.Integer, bottom: big.Integer }
@@ -125,6 +126,25 @@ test "limits that allow only one score" (seed: u64, score: Int) {
   var rng = random.new(seed)
   tree = random_tree(edit rng, 4, [score], [1, 2])
   expect_same_as_full_search(tree, 4, Limits { lowest: score, highest: score })
+}
+
+test "limits that aren't known end in a full search's answer, wherever they start" (
+  seed: u64,
+  first_guess: Int,
+  far: Int,
+) {
+  var rng = random.new(seed)
+  guess = each(0, first_guess)
+  var memory = Memory<Tree>(Limits { lowest: guess, highest: guess }, each(0, 5, 1_000_000))
+  for scores in [[0, 1, 2, 3], [-9, -1, 4, 30], [Int.min_value(), far, 0, Int.max_value()]] {
+    tree = random_tree(edit rng, 3, scores, [1, 2])
+    AnswerWithMemory { best_move, expected_score, spread, positions_examined, .. } =
+      search_with_unknown_limits(tree, 3, edit memory)
+    expect_same(
+      Answer { best_move, expected_score, spread, positions_examined },
+      full_search(tree, 3),
+    )
+  }
 }
 
 // Gives each score outside the limits a new one inside them.
