@@ -16,6 +16,7 @@ None.
 10. A memory never holds more entries than I allowed.
 11. Once a memory is widened, a score within its new limits is never reported as outside them.
 12. A refused widening leaves the memory just as it was.
+13. The way that README.md shows for unknown limits ends with a full search's answer, in any game.
 
 ## Other rules
 - The search reports only the faults that it meets, and trusts the limits where it skips. The check finds them all.

@@ -226,6 +226,50 @@ pub fn check_with<P: Position + Key>(position: P, depth: Size, edit memory: Memo
   examined
 }
 
+// Widens the memory's limits until a check passes, so that a search of this position to this depth
+// gives a full search's answer. It fails as the check does at a fault that no limits would mend.
+pub fn widen_to_fit<P: Position + Key>(position: P, depth: Size, edit memory: Memory<P>)
+    fails GameError<P> {
+  spec first = old memory.limits
+  claim succeeds == keeps_rules(position, depth, memory.limits)
+  claim if fails error {
+    error.problem is not :score_outside_limits(_, _)
+      and identical(error, first_fault(position, depth, memory.limits))
+      and full_search.is_real(error, memory.limits)
+  }
+
+  claim memory.limits.covers(first) and memory.capacity == old memory.capacity
+  claim if keeps_rules(position, depth, first) { memory.limits == first }
+  claim terminates
+
+  var limits = copy memory.limits
+  loop {
+    invariant memory.limits == limits and limits.covers(first)
+    invariant memory.capacity == old memory.capacity
+    invariant if keeps_rules(position, depth, first) { limits == first }
+    decreases (limits.lowest - Int.min_value()) + (Int.max_value() - limits.highest)
+
+    _ = check_with(position, depth, edit memory) catch error {
+      :score_outside_limits(score, _) = error.problem else fail error
+
+      // Doubling the span keeps the checks few, even if each meets a score just beyond the last.
+      span = limits.highest.saturating_sub(limits.lowest)
+      if score < limits.lowest {
+        limits.lowest = min(score, limits.lowest.saturating_sub(span))
+      } else if score > limits.highest {
+        limits.highest = max(score, limits.highest.saturating_add(span))
+      } else {
+        never
+      }
+
+      memory.widen(limits) catch _ { never }
+      continue
+    }
+
+    return
+  }
+}
+
 spec fn AnswerWithMemory.plain<Move: Owned + Copy>(self) -> Answer<Move> {
   Answer {
     best_move: @best_move,

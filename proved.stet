@@ -5,10 +5,12 @@
 
 must only panic explicitly
 
+import ./full_search { full_chance, full_move, full_value }
 import ./game
 import ./lookahead {
   Answer, AnswerWithMemory, GameError, Limits, Memory, Position, TighterLimits, Turn, Weighted,
 }
+import ./tally
 
 // Any game that has finitely many positions, whether or not it keeps the rules. A move or a draw is
 // the index of the state that it leads to, and one that leads to no state ends the game.
@@ -59,6 +61,34 @@ pub fn widen_for_any_game(edit memory: Memory<Graph>, limits: Limits) fails Tigh
   claim never panics
 
   memory.widen(limits)
+}
+
+pub fn fit_any_game(graph: Graph, depth: Size, edit memory: Memory<Graph>) fails GameError<Graph> {
+  claim never panics except ["deep recursion", game.count_position]
+
+  lookahead.widen_to_fit(graph, depth, edit memory)
+}
+
+// The README's way with unknown limits gives the answer of a full search, which uses no limits.
+pub fn search_after_fitting(
+  graph: Graph,
+  depth: Size,
+  edit memory: Memory<Graph>,
+) -> AnswerWithMemory<Int> fails GameError<Graph> {
+  claim if succeeds {
+    result.expected_score.value().equals(full_value(graph, depth, none))
+      and result.best_move == full_move(graph, depth, none)
+      and every score: Int {
+        tally.probability_of(result.spread, score).equals(full_chance(graph, depth, none, score))
+      }
+  }
+
+  claim if fails error {
+    error.problem is not :score_outside_limits(_, _) and full_search.is_real(error, memory.limits)
+  }
+
+  lookahead.widen_to_fit(graph, depth, edit memory)
+  lookahead.search_with(graph, depth, edit memory)
 }
 
 // Once a memory is widened, no score within the new limits is reported as outside them.

@@ -29,8 +29,8 @@ printf '%s\n' '4: roll, for 17/4, 26 examined' '2: roll, for 7/2, 1 examined' 's
 { printf 'must terminate\n\n'; example 3; } >src/main.stet
 stet release
 out/main >"$work/printed"
-printf '%s\n' '50, 10101 examined' 'the score 101 is outside the limits of 0 to 100' \
-  '101/2, 203 examined' | diff - "$work/printed"
+printf '%s\n' '50, up to 100, 10101 examined' '101/2, up to 200, 203 examined' |
+  diff - "$work/printed"
 
 {
   printf 'must terminate\n\n'

@@ -1,5 +1,8 @@
-import lookahead { AnswerWithMemory, Fraction, Limits, Memory, Position, search_with }
+import lookahead {
+  AnswerWithMemory, Fraction, GameError, Limits, Memory, Position, search_with, widen_to_fit,
+}
 import ./dice { Choice, Pot }
+import ./trees { Tree, die, leaf, player }
 
 // The way that the README shows for a game whose limits aren't known.
 pub fn search_with_unknown_limits<P: Position + Key>(
@@ -7,17 +10,8 @@ pub fn search_with_unknown_limits<P: Position + Key>(
   depth: Size,
   edit memory: Memory<P>,
 ) -> AnswerWithMemory<P.Move> {
-  loop {
-    return search_with(position, depth, edit memory) catch error {
-      :score_outside_limits(score, limits) = error.problem else fail error
-      memory.widen(Limits {
-        lowest: min(limits.lowest, score),
-        highest: max(limits.highest, score),
-      })
-
-      continue
-    }
-  }
+  widen_to_fit(position, depth, edit memory)
+  search_with(position, depth, edit memory)
 }
 
 test "Pot is played rightly from limits of 0 to 1" {
@@ -31,4 +25,22 @@ test "Pot is played rightly from limits of 0 to 1" {
   var memory = Memory<Pot>(Limits { lowest: 0, highest: 1 }, 1_000_000)
   answer = search_with_unknown_limits(Pot { pot }, 12, edit memory)
   expect answer.best_move == move and answer.expected_score == value
+}
+
+fn fitted(tree: Tree) -> (Int, Int) {
+  var memory = Memory<Tree>(Limits { lowest: 0, highest: 10 }, 1_000_000)
+  widen_to_fit(tree, 2, edit memory)
+  (memory.limits.lowest, memory.limits.highest)
+}
+
+test "a limit moves only if a score is beyond it, and then at least doubles the span" {
+  expect fitted(die([0, 10])) == (0, 10)
+  expect fitted(player([leaf(10), leaf(11)])) == (0, 20)
+  expect fitted(die([50])) == (0, 50)
+  expect fitted(die([-1])) == (-10, 10)
+  expect fitted(die([Int.max_value(), -1])) == (-Int.max_value(), Int.max_value())
+}
+
+test "a fault that no limits would mend is reported" {
+  expect fitted(player([leaf(11), player([])])) fails GameError { problem: :no_moves, .. }
 }
