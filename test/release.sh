@@ -1,0 +1,72 @@
+#!/bin/sh
+# Releases programs for the tests' games in a new project, as a user would.
+set -eu
+
+package=$PWD
+work=$(mktemp -d)
+trap 'rm -rf "$work"' EXIT
+
+stet new "$work/user" tool empty
+cd "$work/user"
+stet add "$package" games/lookahead
+for game in dice connect_four; do
+  sed 's|^import lookahead|import games/lookahead|' "$package/tests/$game.tests" >"src/$game.stet"
+done
+
+# Releases the program on standard input, which has to print the argument.
+release() {
+  cat >src/main.stet
+  stet release
+  out/main >"$work/printed"
+  echo "$1" | diff - "$work/printed"
+}
+
+release 305/54 <<'END'
+import games/lookahead
+import ./dice { Pig, pig_limits }
+
+fn main() { Console.print("{lookahead.search(Pig {}, 6, pig_limits).expected_score}") }
+END
+
+release 0 <<'END'
+import games/lookahead
+import ./connect_four { ConnectFour, connect_four_limits }
+
+fn main() {
+  Console.print("{lookahead.search(ConnectFour {}, 6, connect_four_limits).expected_score}")
+}
+END
+
+release 305/54 <<'END'
+import games/lookahead { Memory }
+import ./dice { Pig, pig_limits }
+
+fn main() {
+  var memory = Memory<Pig>(pig_limits, 1_000_000)
+  Console.print("{lookahead.search_with(Pig {}, 6, edit memory).expected_score}")
+}
+END
+
+release passed <<'END'
+import games/lookahead { Memory }
+import ./dice { Pot, pot_limits }
+
+fn main() {
+  var memory = Memory<Pot>(pot_limits, 1_000_000)
+  _ = lookahead.check_with(Pot {}, 8, edit memory)
+  Console.print("passed")
+}
+END
+
+release passed <<'END'
+must terminate
+
+import games/lookahead { Memory }
+import ./dice { Reroll, reroll_limits }
+
+fn main() {
+  var memory = Memory<Reroll>(reroll_limits, 1_000_000)
+  _ = lookahead.check_with(Reroll { rolls_left: 3 }, 8, edit memory)
+  Console.print("passed")
+}
+END
