@@ -70,3 +70,30 @@ fn main() {
   Console.print("passed")
 }
 END
+
+# The package's proofs may not go through again for another game. So that no game can be refused
+# for them, a program that uses all of the package has to be released without proving any.
+for rule in '' 'must terminate'; do
+  release '305/54 305/54 true' <<END
+$rule
+
+import games/lookahead { Fraction, Limits, Memory }
+import ./dice { Pig, pig_limits }
+
+fn main() {
+  var memory = Memory<Pig>(Limits { lowest: 0, highest: 1 }, 1000)
+  lookahead.widen_to_fit(Pig {}, 6, edit memory)
+  memory.widen(Limits { lowest: -1000, highest: 1000 })
+  memory.clear()
+  _ = lookahead.check_with(Pig {}, 6, edit memory)
+  _ = lookahead.check(Pig {}, 6, pig_limits)
+  plain = lookahead.search(Pig {}, 6, pig_limits).expected_score
+  remembered = lookahead.search_with(Pig {}, 6, edit memory).expected_score
+  half = plain.add(Fraction(1, 2)).sub(remembered)
+  is_right = half.to_float() == 0.5 and half.compare(plain) < 0 and memory.size() > 0
+  Console.print("{plain} {remembered} {is_right}")
+}
+END
+  stet prove -v >"$work/proved"
+  if grep -E '^deps/|^Proved +[0-9]+ claim' "$work/proved"; then exit 1; fi
+done
