@@ -23,6 +23,7 @@ pub fn check_from<P: Position, S: Store<P>>(
   edit examined: Int,
 ) -> Spare fails GameError<P> {
   spec limits = (old store).settings().limits
+  decreases depth
   claim store.settings() == (old store).settings()
   claim if succeeds {
     result <= depth and passes_check(position, depth, result, limits)

@@ -15,7 +15,7 @@ pub fn spare_of<P: Position>(position: P, depth: Size) -> Spare {
 pub type Depths = only(Size) | at_least(Size)
 
 // The depths that are served by a search of this depth, which had so much to spare.
-pub fn Depths.new(depth: Size, spare: Spare) -> Depths {
+internal fn Depths.new(depth: Size, spare: Spare) -> Depths {
   proved require spare <= depth
   claim every other: Int { result.has(other) == serves(depth, spare, other) }
 

@@ -64,7 +64,7 @@ pub data Search<P: Owned> {
 
 // It's inline so that a search without a memory needs no more stack for it.
 // allow(deep-input): The caller's `depth` limits the recursion.
-pub inline fn Search.explore<P: Position, S: Store<P>>(
+internal inline fn Search.explore<P: Position, S: Store<P>>(
   edit self,
   edit store: S,
   position: P,

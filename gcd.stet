@@ -7,7 +7,7 @@ import big
 
 // Returns the greatest common divisor of a number and a positive one, by Lehmer's method. That's
 // Euclid's, but it works out a run of steps on the leading bits, and then takes them all at once.
-pub fn of_big(number: big.Integer, positive: big.Integer) -> big.Integer {
+internal fn of_big(number: big.Integer, positive: big.Integer) -> big.Integer {
   proved require positive.value() > 0
   claim result.value() == gcd_of(number.value(), positive.value())
 

@@ -33,7 +33,7 @@ pub fn Tally.certain(score: Int) -> Tally {
 }
 
 // Returns the tally of a chance event.
-pub fn Tally.mix(parts: [Part]) -> Tally {
+internal fn Tally.mix(parts: [Part]) -> Tally {
   proved require not parts.is_empty()
   claim result.mean().equals(weighted_mean(means_of(parts)))
   claim result.is_mix_of(parts)

@@ -92,7 +92,7 @@ pub fn Whole.is_positive(self) -> Bool {
 }
 
 // Returns the greatest common divisor of this number and a positive one.
-pub inline fn Whole.gcd(self, positive: Whole) -> Whole {
+internal inline fn Whole.gcd(self, positive: Whole) -> Whole {
   proved require positive.value() > 0
   claim result.value() == gcd_of(@value(), positive.value())
   claim result.value() > 0
@@ -107,7 +107,7 @@ pub inline fn Whole.gcd(self, positive: Whole) -> Whole {
 }
 
 // Divides by a positive number that goes exactly into this one.
-pub inline fn Whole.div_exact(self, divisor: Whole) -> Whole {
+internal inline fn Whole.div_exact(self, divisor: Whole) -> Whole {
   proved require divisor.value() > 0 and @value() % divisor.value() == 0
   claim result.value() * divisor.value() == @value()
 

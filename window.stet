@@ -54,7 +54,7 @@ pub data Progress {
 
 // Returns the window for a chance event's current draw. If the draw misses it, the event misses
 // this window on the same side, whatever the later draws turn out to be worth.
-pub fn Window.for_draw(self, progress: Progress, limits: Limits) -> Window {
+internal fn Window.for_draw(self, progress: Progress, limits: Limits) -> Window {
   proved require progress.is_valid()
   claim result.is_for_draw(self, progress, limits)
 
