@@ -1,0 +1,80 @@
+// Times searches whose fractions grow very large. It goes by CPU time, since scripts run side by
+// side.
+
+import lookahead { Answer, Limits, Position, Turn, Weighted }
+import unix { Process }
+
+fn draw_up_to(highest: Size) -> Turn<Int, Int> {
+  :chance(List.filled_by(highest, i => Weighted { draw: i + 1, weight: 1 }))
+}
+
+// A side takes one of the offers of tickets, and then from 1 to `most_others` more are sold. The
+// score is 1 if one of the side's tickets wins.
+data Raffle {
+  offers: List<Int>,
+  is_players_turn: Bool = true,
+  most_others: Size = 50_000,
+  tickets: Int = 0,
+  others: Int = 0,
+  has_won: Bool? = none,
+}
+
+Raffle is Position {
+  Move = Int
+  Draw = Int
+
+  fn turn(self) -> Turn<Int, Int> {
+    if @tickets == 0 {
+      return if @is_players_turn { :player(@offers) } else { :opponent(@offers) }
+    }
+
+    if @others == 0 { return draw_up_to(@most_others) }
+    if @has_won is not none { return :over }
+    :chance([Weighted { draw: 1, weight: @tickets }, Weighted { draw: 0, weight: @others }])
+  }
+
+  fn after_move(self, tickets: Int) -> Raffle { Raffle { ..self, tickets } }
+
+  fn after_draw(self, draw: Int) -> Raffle {
+    if @others == 0 { return Raffle { ..self, others: draw } }
+    Raffle { ..self, has_won: draw == 1 }
+  }
+
+  fn score(self) -> Int { Int(@has_won == true) }
+}
+
+fn cpu_time() -> Duration { Duration.from_ms(Process.read_clock(:thread) / 1_000_000) }
+
+fn solve<P: Position>(position: P, depth: Size, highest: Size) -> (Answer<P.Move>, Duration) {
+  start = cpu_time()
+  answer = lookahead.search(position, depth, Limits { lowest: 0, highest }) catch error {
+    panic("refused: {error}")
+  }
+
+  (answer, cpu_time() - start)
+}
+
+// A choice has to take at most twice as long as each of its moves alone, one after the other.
+fn time_choice(raffle: Raffle) -> Answer<Int> {
+  var alone = 0s
+  for offer in raffle.offers { alone += solve(Raffle { ..raffle, offers: [offer] }, 3, 1).1 }
+  (answer, took) = solve(raffle, 3, 1)
+  if took > alone * 2 {
+    Log.line("{raffle} took {took}, and its moves alone took {alone}")
+    panic("a choice is too slow")
+  }
+
+  answer
+}
+
+fn time_raffles() {
+  for offers in [[1, 2], [2, 1]] {
+    answer = time_choice(Raffle { offers })
+    value = answer.expected_score.to_float() else panic("the raffle's mean is too large")
+    if answer.best_move != 2 or value.to_fixed(9) != "0.000395882" {
+      panic("the raffle's answer is wrong")
+    }
+  }
+}
+
+fn main() { time_raffles() }
