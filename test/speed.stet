@@ -2,6 +2,7 @@
 // side.
 
 import lookahead { Answer, Limits, Position, Turn, Weighted }
+import random
 import unix { Process }
 
 fn draw_up_to(highest: Size) -> Turn<Int, Int> {
@@ -77,4 +78,21 @@ fn time_raffles() {
   }
 }
 
-fn main() { time_raffles() }
+// The second move may be better, worse or just as good, and its draws may or may not have bounds.
+fn time_random_choices() {
+  var rng = random.new(1)
+  for round in 0..12 {
+    offers: List<Int> = [1 + rng.below(3), 1 + rng.below(3)]
+    scale = rng.choice([1, 1000, 1_000_000]) else never
+    _ = time_choice(Raffle {
+      offers: offers.map(offer => offer * scale),
+      is_players_turn: round % 2 == 0,
+      most_others: 8000 + rng.below(4000),
+    })
+  }
+}
+
+fn main() {
+  time_random_choices()
+  time_raffles()
+}
