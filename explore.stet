@@ -16,7 +16,7 @@ import ./ratio { Ratio, Share, exactly, weight_of, weighted_mean, weighted_sum }
 import ./tally { Part, Tally, chances_of, means_of }
 import ./trust { Trust }
 import ./whole { Whole }
-import ./window { Miss, Progress, Window, window_follows_mean }
+import ./window { Miss, Progress, Window, rest_follows_sum, window_follows_mean }
 
 // What a position is worth, and how to get that.
 pub data Outlook<Move: Owned> { best_move: Move?, value: Fraction, tally: Tally }
@@ -268,6 +268,7 @@ fn Search.average<P: Position, S: Store<P>>(
 
   total_weight = game.checked_total_weight(position, draws)
   var sum = Fraction(0), weight_after = copy total_weight, parts = List<Part>()
+  var rest = window.for_sum(total_weight)
   proof task.starts_averaging(draws, sum.value(), @scope())
   for at, each in draws {
     invariant @limits == old @limits and store.settings() == (old store).settings()
@@ -277,6 +278,8 @@ fn Search.average<P: Position, S: Store<P>>(
     invariant sum.value().equals(weighted_sum(means_of(parts)))
     invariant weight_of(means_of(parts)) + weight_after.value() == total_weight.value()
     invariant weight_after.value() == full_search.total_weight(draws[at..])
+    invariant weight_after.value() == 0
+      or rest.is_for_rest(window, total_weight.value(), sum.value())
     invariant task.is_averaging(draws, at, sum.value(), parts, @scope())
 
     prove weight_after.value() == each.weight + full_search.total_weight(draws[at + 1..])
@@ -287,8 +290,14 @@ fn Search.average<P: Position, S: Store<P>>(
     if each.weight <= 0 { continue }
     weight = Whole(each.weight)
     weight_after = weight_after.sub(weight)
-    progress = Progress { total_weight, sum, weight, weight_after }
-    needed = window.for_draw(progress, @limits)
+    progress = Progress {
+      total_weight: proof_only(total_weight),
+      sum: proof_only(sum),
+      weight,
+      weight_after,
+    }
+
+    needed = rest.for_draw(proof_only(window), progress, @limits)
     spec earlier = @scope()
     drawn = position.after_draw(each.draw)
     found = @explore(edit store, drawn, depth_left, needed)
@@ -316,6 +325,20 @@ fn Search.average<P: Position, S: Store<P>>(
         added = next.value.times(weight)
         spec (before, value) = (sum.value(), next.value.value())
         sum = sum.add(added)
+        if weight_after.is_positive() {
+          spec higher = rest
+          rest.take_off(added)
+          proof rest_follows_sum(
+            window,
+            total_weight.value(),
+            higher,
+            before,
+            added.value(),
+            rest,
+            sum.value(),
+          )
+        }
+
         part = Part { weight: each.weight, tally: next.tally }
         proof sum_takes_part(parts, part, before, value, added.value())
         proof task.averaging_may_reduce(
