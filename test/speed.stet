@@ -1,7 +1,7 @@
-// Times searches whose fractions grow very large. It goes by CPU time, since scripts run side by
-// side.
+// Measures searches whose fractions or spreads grow very large. It goes by CPU time, since scripts
+// run side by side.
 
-import lookahead { Answer, Limits, Position, Turn, Weighted }
+import lookahead { Answer, Fraction, Limits, Outcome, Position, Turn, Weighted }
 import random
 import unix { Process }
 
@@ -42,6 +42,22 @@ Raffle is Position {
   }
 
   fn score(self) -> Int { Int(@has_won == true) }
+}
+
+// Draws a number from 1 to 5,000, and then another. The score is their sum.
+data Sums { draws_left: Int = 2, sum: Int = 0 }
+
+Sums is Position {
+  Move = Int
+  Draw = Int
+
+  fn turn(self) -> Turn<Int, Int> {
+    if @draws_left == 0 { :over } else { draw_up_to(5000) }
+  }
+
+  fn after_move(self, _move: Int) -> Sums { self }
+  fn after_draw(self, draw: Int) -> Sums { Sums { draws_left: @draws_left - 1, sum: @sum + draw } }
+  fn score(self) -> Int { @sum }
 }
 
 fn cpu_time() -> Duration { Duration.from_ms(Process.read_clock(:thread) / 1_000_000) }
@@ -92,7 +108,25 @@ fn time_random_choices() {
   }
 }
 
+// This goes by the most room that the process has taken, so it has to come first.
+fn measure_sums() {
+  (answer, _) = solve(Sums {}, 2, 10_000)
+  :ok(_, _, peak) = Process.resource_usage() else panic("the room that was taken is unknown")
+  if peak >= 100_000_000 {
+    Log.line("the sums took {peak} bytes")
+    panic("a search takes too much room")
+  }
+
+  if answer.expected_score != Fraction(5001)
+      or answer.spread.size != 9999
+      or answer.spread[0] != Outcome { score: 2, probability: Fraction(1, 25_000_000) }
+      or answer.spread[4999] != Outcome { score: 5001, probability: Fraction(1, 5000) } {
+    panic("the answer for the sums is wrong")
+  }
+}
+
 fn main() {
+  measure_sums()
   time_random_choices()
   time_raffles()
 }
