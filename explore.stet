@@ -13,7 +13,7 @@ import ./game { GameError, Limits, Position, Side, Weighted }
 import ./memory { Store }
 import ./proofs/bounds
 import ./ratio { Ratio, Share, exactly, weight_of, weighted_mean, weighted_sum }
-import ./tally { Part, Tally, chances_of, means_of }
+import ./tally { Mix, Part, Tally, chances_of, means_of }
 import ./trust { Trust }
 import ./whole { Whole }
 import ./window { Miss, Progress, Window, rest_follows_sum, window_follows_mean }
@@ -267,24 +267,25 @@ fn Search.average<P: Position, S: Store<P>>(
   claim if full_search.draws_keep_rules(position, draws, depth_left, @limits) { succeeds }
 
   total_weight = game.checked_total_weight(position, draws)
-  var sum = Fraction(0), weight_after = copy total_weight, parts = List<Part>()
+  var sum = Fraction(0), weight_after = copy total_weight, mix = Mix()
   var rest = window.for_sum(total_weight)
   proof task.starts_averaging(draws, sum.value(), @scope())
   for at, each in draws {
     invariant @limits == old @limits and store.settings() == (old store).settings()
-    invariant @scope().is_within((old self).scope()) and (parts.is_empty() or @spare <= depth_left)
+    invariant @scope().is_within((old self).scope())
+      and (mix.parts.is_empty() or @spare <= depth_left)
     invariant if (old self).has_met_no_fault() { @has_met_no_fault() }
-    invariant every part in parts { part.tally.is_within(@limits) }
-    invariant sum.value().equals(weighted_sum(means_of(parts)))
-    invariant weight_of(means_of(parts)) + weight_after.value() == total_weight.value()
+    invariant every part in mix.parts { part.tally.is_within(@limits) }
+    invariant sum.value().equals(weighted_sum(means_of(mix.parts)))
+    invariant weight_of(means_of(mix.parts)) + weight_after.value() == total_weight.value()
     invariant weight_after.value() == full_search.total_weight(draws[at..])
     invariant weight_after.value() == 0
       or rest.is_for_rest(window, total_weight.value(), sum.value())
-    invariant task.is_averaging(draws, at, sum.value(), parts, @scope())
+    invariant task.is_averaging(draws, at, sum.value(), mix.parts, @scope())
 
     prove weight_after.value() == each.weight + full_search.total_weight(draws[at + 1..])
     proof if each.weight == 0 {
-      task.averaging_skips_draw(draws, at, sum.value(), parts, @scope())
+      task.averaging_skips_draw(draws, at, sum.value(), mix.parts, @scope())
     }
 
     if each.weight <= 0 { continue }
@@ -305,7 +306,7 @@ fn Search.average<P: Position, S: Store<P>>(
     proof task.goes_on_averaging(
       draws,
       at,
-      parts,
+      mix.parts,
       progress,
       needed,
       drawn,
@@ -339,27 +340,28 @@ fn Search.average<P: Position, S: Store<P>>(
           )
         }
 
-        part = Part { weight: each.weight, tally: next.tally }
-        proof sum_takes_part(parts, part, before, value, added.value())
+        spec part = Part { weight: each.weight, tally: next.tally }
+        proof sum_takes_part(mix.parts, part, before, value, added.value())
         proof task.averaging_may_reduce(
           draws,
           at + 1,
-          parts + [part],
+          mix.parts + [part],
           before,
           value.times(each.weight),
           added.value(),
           sum.value(),
           @scope(),
         )
-        parts.push(part)
+        mix.add(each.weight, next.tally)
       }
     }
   }
 
+  spec parts = mix.parts
   outlook = Outlook<P.Move> {
     best_move: none,
     value: sum.over(total_weight),
-    tally: Tally.mix(parts),
+    tally: mix.finish(total_weight),
   }
 
   proof ratio.scaling_equals(sum.value(), weighted_sum(means_of(parts)), total_weight.value())

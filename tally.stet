@@ -20,7 +20,26 @@ pub type Tally { outcomes: List<Outcome> }
   claim all_possible(@outcomes) and each_score_once(@outcomes)
 
 // One draw of a chance event, and what follows it.
-pub data Part { weight: Int, tally: Tally } where weight > 0
+pub spec data Part { weight: Int, tally: Tally } where weight > 0
+
+// The tally of a chance event, as its draws come in.
+pub type Mix {
+  // Dividing by the total weight comes last, since whole numbers are the cheapest to add.
+  weighted: List<Outcome>,
+
+  // How many outcomes there were when equal scores were last merged.
+  merged_size: Size,
+
+  pub readonly parts: ProofOnly<List<Part>>,
+}
+  // Any bet on the outcomes so far pays the weighted sum of what it does on their parts.
+  claim all_possible(@weighted) and is_sum_of(@weighted, @parts)
+  claim every limits: Limits {
+    if @parts.all(part => part.tally.is_within(limits)) { are_within(@weighted, limits) }
+  }
+
+// So few outcomes aren't worth merging before the last draw.
+const few_outcomes = 64
 
 pub fn Tally.certain(score: Int) -> Tally {
   claim result.mean() == exactly(score)
@@ -32,64 +51,67 @@ pub fn Tally.certain(score: Int) -> Tally {
   Tally { outcomes: [Outcome { score, probability: fraction.from_whole(Whole(1)) }] }
 }
 
-// Returns the tally of a chance event.
-internal fn Tally.mix(parts: [Part]) -> Tally {
-  proved require not parts.is_empty()
+pub fn Mix.new() -> Mix {
+  claim result.parts.is_empty()
+
+  Mix { weighted: [], merged_size: 0, parts: proof_only([]) }
+}
+
+// Takes in a draw. Equal scores are merged whenever the list has doubled, so that its room goes by
+// the different outcomes, and not by the draws times the outcomes of each.
+internal fn Mix.add(edit self, weight: Int, tally: Tally) {
+  proved require weight > 0
+  claim identical(@parts, old @parts + [Part { weight, tally }])
+
+  spec (earlier, part) = (@weighted, Part { weight, tally })
+  push_weighted(edit @weighted, weight, tally)
+  proof sum_takes_part(earlier, @weighted, @parts, part)
+  @parts = proof_only(@parts + [part])
+  if @weighted.size > 2 * @merged_size + few_outcomes {
+    @weighted = merge_equal_scores(replace(edit @weighted, []))
+    @merged_size = @weighted.size
+  }
+}
+
+internal fn Mix.finish(take self, total: Whole) -> Tally {
+  spec parts = old @parts
+  proved require total.value() == weight_of(means_of(parts)) > 0
   claim result.mean().equals(weighted_mean(means_of(parts)))
   claim result.is_mix_of(parts)
   claim every limits: Limits {
     if parts.all(part => part.tally.is_within(limits)) { result.is_within(limits) }
   }
 
-  // Dividing by the total weight comes last, since whole numbers are the cheapest to add.
-  var weighted = List<Outcome>(), total = Whole(0)
-  for done, part in parts {
-    invariant total.value() >= done and total.value() == total_weight(parts[..done])
-
-    // Any bet on the outcomes so far pays the weighted sum of what it does on their parts.
-    invariant all_possible(weighted) and is_sum_of(weighted, parts, done)
-
-    spec earlier = weighted
-    push_weighted(edit weighted, part)
-    total = total.add(Whole(part.weight))
-    proof sum_takes_part(earlier, weighted, parts, done)
-  }
-
-  spec unmerged = weighted
-  var outcomes = merge_equal_scores(weighted)
+  spec unmerged = @weighted
+  var outcomes = merge_equal_scores(@weighted)
   spec merged = outcomes
   divide(edit outcomes, total)
   proof sum_gives_means(unmerged, merged, outcomes, parts)
   Tally { outcomes }
 }
 
-// Adds a part's outcomes to a list, with each probability multiplied by the part's weight.
-fn push_weighted(edit weighted: List<Outcome>, part: Part) {
-  proved require all_possible(weighted)
+// Adds a tally's outcomes to a list, with each probability multiplied by a weight.
+fn push_weighted(edit weighted: List<Outcome>, weight: Int, tally: Tally) {
+  proved require all_possible(weighted), weight > 0
   claim all_possible(weighted)
-  claim has_gained(weighted, old weighted, part.tally.outcomes, part.weight)
+  claim has_gained(weighted, old weighted, tally.outcomes, weight)
   claim every limits: Limits {
-    if are_within(old weighted, limits) and part.tally.is_within(limits) {
-      are_within(weighted, limits)
-    }
+    if are_within(old weighted, limits) and tally.is_within(limits) { are_within(weighted, limits) }
   }
 
-  proof gain_starts(weighted, part.tally.outcomes, part.weight)
-  for at, outcome in part.tally.outcomes {
+  proof gain_starts(weighted, tally.outcomes, weight)
+  for at, outcome in tally.outcomes {
     invariant all_possible(weighted)
-    invariant has_gained(weighted, old weighted, part.tally.outcomes[..at], part.weight)
+    invariant has_gained(weighted, old weighted, tally.outcomes[..at], weight)
     invariant every limits: Limits {
-      if are_within(old weighted, limits) and part.tally.is_within(limits) {
+      if are_within(old weighted, limits) and tally.is_within(limits) {
         are_within(weighted, limits)
       }
     }
 
-    next = Outcome {
-      score: outcome.score,
-      probability: outcome.probability.times(Whole(part.weight)),
-    }
+    next = Outcome { score: outcome.score, probability: outcome.probability.times(Whole(weight)) }
 
-    proof gain_takes_outcome(weighted, old weighted, part.tally.outcomes, at, part.weight, next)
+    proof gain_takes_outcome(weighted, old weighted, tally.outcomes, at, weight, next)
     weighted.push(next)
   }
 }

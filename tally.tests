@@ -1,9 +1,19 @@
 type Weight = Int where it > 0
 type Score = Int where 0 <= it <= 3
 
+fn mixed(draws: [(Weight, Tally)]) -> Tally {
+  var mix = Mix(), total = Whole(0)
+  for (weight, tally) in draws {
+    mix.add(weight, tally)
+    total = total.add(Whole(weight))
+  }
+
+  mix.finish(total)
+}
+
 fn event(draws: [(Weight, Score)]) -> Tally {
   if draws.is_empty() { return Tally.certain(0) }
-  Tally.mix(draws.map(((weight, score)) => Part { weight, tally: Tally.certain(score) }))
+  mixed(draws.map(((weight, score)) => (weight, Tally.certain(score))))
 }
 
 // Otherwise its numbers would grow with each event, even where the answer's don't.
@@ -13,5 +23,5 @@ test "a tally keeps no trace of weights that don't change its probabilities" (
 ) {
   if weights.is_empty() { return }
   before = event(draws)
-  expect Tally.mix(weights.map(weight => Part { weight, tally: before })) == before
+  expect mixed(weights.map(weight => (weight, before))) == before
 }

@@ -54,30 +54,30 @@ proof fn gain_takes_outcome(
   }
 }
 
-// Whether the outcomes pay the weighted sum of what the first `done` parts do.
-spec fn is_sum_of(outcomes: [Outcome], parts: [Part], done: Int) -> Bool {
+// Whether the outcomes pay the weighted sum of what the parts do.
+spec fn is_sum_of(outcomes: [Outcome], parts: [Part]) -> Bool {
   opaque
 
-  0 <= done <= parts.size and every payoff: Payoff {
-    expected(outcomes, payoff).equals(weighted_sum(shares_of(parts, payoff)[..done]))
+  every payoff: Payoff {
+    expected(outcomes, payoff).equals(weighted_sum(shares_of(parts, payoff)))
   }
 }
 
-proof fn sum_takes_part(before: [Outcome], after: [Outcome], parts: [Part], at: Int) {
-  require 0 <= at < parts.size, is_sum_of(before, parts, at)
-  require has_gained(after, before, parts[at].tally.outcomes, parts[at].weight)
-  claim is_sum_of(after, parts, at + 1)
+proof fn sum_takes_part(before: [Outcome], after: [Outcome], parts: [Part], part: Part) {
+  require is_sum_of(before, parts), has_gained(after, before, part.tally.outcomes, part.weight)
+  claim is_sum_of(after, parts + [part])
 
   prove every payoff: Payoff {
-    expected(after, payoff).equals(weighted_sum(shares_of(parts, payoff)[..at + 1]))
+    expected(after, payoff).equals(weighted_sum(shares_of(parts + [part], payoff)))
   } by {
-    value = expected(parts[at].tally.outcomes, payoff)
+    (shares, value) = (shares_of(parts + [part], payoff), expected(part.tally.outcomes, payoff))
+    prove shares[..parts.size] == shares_of(parts, payoff) and shares[..parts.size + 1] == shares
     ratio.sum_takes_share(
-      shares_of(parts, payoff),
-      at,
+      shares,
+      parts.size,
       expected(before, payoff),
       value,
-      value.times(parts[at].weight),
+      value.times(part.weight),
     )
   }
 }
@@ -205,7 +205,7 @@ proof fn payoff_is_divided(after: [Outcome], before: [Outcome], total: Int, payo
 proof fn sum_gives_means(weighted: [Outcome], merged: [Outcome], mixed: [Outcome], parts: [Part]) {
   spec total = total_weight(parts)
 
-  require is_sum_of(weighted, parts, parts.size), pay_the_same(merged, weighted)
+  require is_sum_of(weighted, parts), pay_the_same(merged, weighted)
   require total > 0, are_divided(mixed, merged, total), all_possible(merged)
 
   claim every payoff: Payoff {
