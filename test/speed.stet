@@ -1,7 +1,8 @@
 // Measures searches whose fractions or spreads grow very large. It goes by CPU time, since scripts
 // run side by side.
 
-import lookahead { Answer, Fraction, Limits, Outcome, Position, Turn, Weighted }
+import big
+import lookahead { Answer, Fraction, Limits, Memory, Outcome, Position, Turn, Weighted }
 import random
 import unix { Process }
 
@@ -60,6 +61,34 @@ Sums is Position {
   fn score(self) -> Int { @sum }
 }
 
+// A run of chance events that all have the same draws. Each adds to the score, or ends the game.
+data Run { draws: List<Weighted<Step>>, steps_left: Size, points: Int = 0 }
+type Step = gain(Int) | end
+
+Run is Position {
+  Move = Int
+  Draw = Step
+
+  fn turn(self) -> Turn<Int, Step> {
+    if @steps_left == 0 { :over } else { :chance(@draws) }
+  }
+
+  fn after_move(self, _move: Int) -> Run { self }
+
+  fn after_draw(self, step: Step) -> Run {
+    match step {
+      :gain(points) => Run { ..self, steps_left: max(@steps_left - 1, 0), points: @points + points }
+      :end => Run { ..self, steps_left: 0 }
+    }
+  }
+
+  fn score(self) -> Int { @points }
+}
+
+fn run(steps: Size, draws: [(Int, Step)]) -> Run {
+  Run { draws: draws.map(((weight, draw)) => Weighted { draw, weight }), steps_left: steps }
+}
+
 fn cpu_time() -> Duration { Duration.from_ms(Process.read_clock(:thread) / 1_000_000) }
 
 fn solve<P: Position>(position: P, depth: Size, highest: Size) -> (Answer<P.Move>, Duration) {
@@ -108,6 +137,55 @@ fn time_random_choices() {
   }
 }
 
+// Returns the expected score and the spread, which have to take at most 10 seconds.
+fn time_run(game: Run, highest: Size, has_memory: Bool) -> (Fraction, List<Outcome>) {
+  start = cpu_time()
+  found = if has_memory {
+    var memory = Memory<Run>(Limits { lowest: 0, highest }, 1_000_000)
+    answer = lookahead.search_with(game, game.steps_left, edit memory) catch error {
+      panic("refused: {error}")
+    }
+
+    (answer.expected_score, answer.spread)
+  } else {
+    (answer, _) = solve(game, game.steps_left, highest)
+    (answer.expected_score, answer.spread)
+  }
+
+  took = cpu_time() - start
+  if took > 10s {
+    Log.line("{game} took {took}")
+    panic("a run of chance events is too slow")
+  }
+
+  found
+}
+
+fn power(base: Int, exponent: Size) -> big.Integer { big.Integer.from_int(base).pow(exponent) }
+
+fn is_ratio(fraction: Fraction, top: big.Integer, bottom: big.Integer) -> Bool {
+  fraction.numerator().mul(bottom) == top.mul(fraction.denominator())
+}
+
+fn time_coins() {
+  (mean, spread) = time_run(run(600, [(1, :gain(1)), (1, :gain(0))]), 600, true)
+  if mean != Fraction(300)
+      or spread.size != 601
+      or not is_ratio(spread[0].probability, power(1, 1), power(2, 600)) {
+    panic("the answer for the coins is wrong")
+  }
+}
+
+fn time_machine() {
+  (mean, spread) = time_run(run(3650, [(999, :gain(1)), (1, :end)]), 3650, false)
+  (all, lasting) = (power(1000, 3650), power(999, 3650))
+  if not is_ratio(mean, all.sub(lasting).mul_int(999), all)
+      or spread.size != 3651
+      or spread[0] != Outcome { score: 0, probability: Fraction(1, 1000) } {
+    panic("the answer for the machine is wrong")
+  }
+}
+
 // This goes by the most room that the process has taken, so it has to come first.
 fn measure_sums() {
   (answer, _) = solve(Sums {}, 2, 10_000)
@@ -129,4 +207,6 @@ fn main() {
   measure_sums()
   time_random_choices()
   time_raffles()
+  time_machine()
+  time_coins()
 }
