@@ -186,6 +186,22 @@ fn time_machine() {
   }
 }
 
+// Without a memory, a run can only be long if one draw goes on. With one, any number may.
+fn time_random_runs() {
+  var rng = random.new(1)
+  for round in 0..8 {
+    has_memory = round % 2 == 0
+    var draws = List<(Int, Step)>()
+    for _ in 0..rng.below(3) + Int(not has_memory) { draws.push((1 + rng.below(9), :end)) }
+    draws.push((1 + rng.below(if has_memory { 9 } else { 2000 }), :gain(1)))
+    if has_memory { draws.push((1 + rng.below(9), :gain(0))) }
+    rng.shuffle(edit draws)
+    steps = if has_memory { 240 } else { 3000 }
+    (_, spread) = time_run(run(steps, draws), steps, has_memory)
+    if spread.size != steps + 1 { panic("a run's spread lacks a score") }
+  }
+}
+
 // This goes by the most room that the process has taken, so it has to come first.
 fn measure_sums() {
   (answer, _) = solve(Sums {}, 2, 10_000)
@@ -207,6 +223,7 @@ fn main() {
   measure_sums()
   time_random_choices()
   time_raffles()
+  time_random_runs()
   time_machine()
   time_coins()
 }
