@@ -6,8 +6,9 @@
 import big
 import ./gcd { gcd_of }
 
-// Each number has just one form, so `==` compares values.
-pub type Whole = small(Int) | large(Box<Large>)
+// Each number has just one form, so `==` compares values. The copies of a large one share its
+// digits.
+pub type Whole = small(Int) | large(Frozen<Large>)
 
 pub type Large = big.Integer where it.to_int() is none
 
@@ -34,7 +35,7 @@ pub fn Whole.new(n: Int) -> Whole {
 fn from_big(take n: big.Integer) -> Whole {
   claim result.value() == n.value()
 
-  if n.to_int() is some(small) { :small(small) } else { :large(Box.of(n)) }
+  if n.to_int() is some(small) { :small(small) } else { :large(Frozen.of(n)) }
 }
 
 pub fn Whole.to_big(self) -> big.Integer {
@@ -46,6 +47,14 @@ pub fn Whole.to_big(self) -> big.Integer {
   }
 }
 
+// Lends the number to `f`, without copying a large one.
+inline fn Whole.with_big<R: Owned>(self, f: fn(big.Integer) -> R) -> R {
+  match self {
+    :small(n) => f(big.Integer.from_int(n))
+    :large(n) => f(n.value)
+  }
+}
+
 pub inline fn Whole.add(self, other: Whole) -> Whole {
   claim result.value() == @value() + other.value()
 
@@ -53,7 +62,7 @@ pub inline fn Whole.add(self, other: Whole) -> Whole {
     return :small(sum)
   }
 
-  from_big(@to_big().add(other.to_big()))
+  @with_big(a => other.with_big(b => from_big(a.add(b))))
 }
 
 pub inline fn Whole.sub(self, other: Whole) -> Whole {
@@ -63,7 +72,7 @@ pub inline fn Whole.sub(self, other: Whole) -> Whole {
     return :small(difference)
   }
 
-  from_big(@to_big().sub(other.to_big()))
+  @with_big(a => other.with_big(b => from_big(a.sub(b))))
 }
 
 pub inline fn Whole.mul(self, other: Whole) -> Whole {
@@ -73,7 +82,8 @@ pub inline fn Whole.mul(self, other: Whole) -> Whole {
     return :small(product)
   }
 
-  from_big(@to_big().mul(other.to_big()))
+  if other is :small(1) { return self }
+  @with_big(a => other.with_big(b => from_big(a.mul(b))))
 }
 
 // Returns -1, 0 or 1, as this number is less than, equal to or greater than the other.
@@ -82,7 +92,7 @@ pub inline fn Whole.compare(self, other: Whole) -> Int {
 
   if self is :small(a) and other is :small(b) { return Int(a > b) - Int(a < b) }
 
-  @to_big().compare(other.to_big())
+  @with_big(a => other.with_big(b => a.compare(b)))
 }
 
 pub fn Whole.is_positive(self) -> Bool {
@@ -103,7 +113,8 @@ internal inline fn Whole.gcd(self, positive: Whole) -> Whole {
     return :small(gcd.of_small(a, b))
   }
 
-  from_big(gcd.of_big(@to_big(), positive.to_big()))
+  if self is :small(1) or positive is :small(1) { return :small(1) }
+  @with_big(a => positive.with_big(b => from_big(gcd.of_big(a, b))))
 }
 
 // Divides by a positive number that goes exactly into this one.
@@ -115,7 +126,8 @@ internal inline fn Whole.div_exact(self, divisor: Whole) -> Whole {
     return :small(if b == 1 { a } else { a / b })
   }
 
-  division = @to_big().div_rem_truncated(divisor.to_big()) else never
+  if divisor is :small(1) { return self }
+  division = @with_big(a => divisor.with_big(b => a.div_rem_truncated(b))) else never
   from_big(division.quotient)
 }
 
