@@ -66,9 +66,11 @@ pub fn Fraction.compare(self, other: Fraction) -> Int {
 
 pub fn Fraction.add(self, other: Fraction) -> Fraction {
   claim result.value().equals(@value().plus(other.value()))
+  claim if @value().top > 0 and other.value().top > 0 { result.value().top > 0 }
 
   // Scores are whole, so this is the usual case, and nothing can cancel.
   if other.bottom is :small(1) {
+    if @bottom is :small(1) { return from_whole(@top.add(other.top)) }
     proof gcd.multiples_are_ignored(@top.value(), @bottom.value(), other.top.value())
     return Fraction { top: @top.add(other.top.mul(@bottom)), bottom: copy @bottom }
   }
@@ -133,6 +135,33 @@ internal fn Fraction.over(self, n: Whole) -> Fraction {
     rest.value(),
   )
   Fraction { top, bottom: @bottom.mul(rest) }
+}
+
+internal inline fn Fraction.mul(self, other: Fraction) -> Fraction {
+  claim result.value().equals(@value().mul(other.value()))
+  claim if @value().top > 0 and other.value().top > 0 { result.value().top > 0 }
+
+  if other.bottom is not :small(1) { return @mul_across(other) }
+  if other.top is :small(1) { self } else { @times(other.top) }
+}
+
+// Cancelling each top against the other's bottom is far quicker than cancelling the products.
+fn Fraction.mul_across(self, other: Fraction) -> Fraction {
+  claim result.value().equals(@value().mul(other.value()))
+
+  (mine, theirs) = (@top.gcd(other.bottom), other.top.gcd(@bottom))
+  (a, d) = (@top.div_exact(mine), other.bottom.div_exact(mine))
+  (c, b) = (other.top.div_exact(theirs), @bottom.div_exact(theirs))
+  proof product_is_lowest(a.value(), b.value(), c.value(), d.value(), mine.value(), theirs.value())
+  Fraction { top: a.mul(c), bottom: b.mul(d) }
+}
+
+internal fn Fraction.div(self, positive: Fraction) -> Fraction {
+  proved require positive.value().top > 0
+  claim result.value().mul(positive.value()).equals(@value())
+
+  proof gcd.order_is_ignored(positive.top.value(), positive.bottom.value())
+  @mul(Fraction { top: positive.bottom, bottom: positive.top })
 }
 
 // A fraction prints as "-7/2", or as "3" if it's whole.

@@ -17,7 +17,15 @@ expect Fraction(-7, 2).to_float() == -3.5
 
 test "every result is in lowest terms" (a: Int, b: Positive, c: Int, d: Positive) {
   (x, y) = (Fraction(a, b), Fraction(c, d))
-  for result in [x, x.add(y), x.sub(y), x.times(Whole(c)), x.over(Whole(d))] {
+  for result in [
+    x,
+    x.add(y),
+    x.sub(y),
+    x.mul(y),
+    x.div(Fraction(b, d)),
+    x.times(Whole(c)),
+    x.over(Whole(d)),
+  ] {
     expect is_in_lowest_terms(result)
   }
 }
@@ -26,6 +34,8 @@ test "each operation can be undone exactly" (a: Int, b: Positive, c: Int, d: Pos
   (x, y) = (Fraction(a, b), Fraction(c, d))
   expect x.add(y).sub(y) == x
   expect x.over(Whole(d)).times(Whole(d)) == x
+  expect x.mul(y) == x.times(Whole(c)).over(Whole(d))
+  expect x.div(Fraction(b, d)).mul(Fraction(b, d)) == x
   expect x.add(y).compare(x) == c.sign()
 }
 

@@ -24,6 +24,10 @@ pub spec fn Ratio.minus(self, other: Ratio) -> Ratio { @plus(other.times(-1)) }
 
 pub spec fn Ratio.times(self, n: Int) -> Ratio { Ratio { top: @top * n, bottom: @bottom } }
 
+pub spec fn Ratio.mul(self, other: Ratio) -> Ratio {
+  Ratio { top: @top * other.top, bottom: @bottom * other.bottom }
+}
+
 pub spec fn Ratio.over(self, n: Int) -> Ratio {
   require n > 0
 

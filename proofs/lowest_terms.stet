@@ -45,6 +45,32 @@ proof fn sum_is_coprime(a: Int, b: Int, mine: Int, theirs: Int, shared: Int) {
   gcd.multiples_are_ignored(a * theirs, mine, b)
 }
 
+// The fractions are (a * mine) / (b * theirs) and (c * theirs) / (d * mine).
+proof fn product_is_lowest(a: Int, b: Int, c: Int, d: Int, mine: Int, theirs: Int) {
+  require are_coprime(a * mine, b * theirs), are_coprime(c * theirs, d * mine)
+  require mine > 0, mine == gcd_of(a * mine, d * mine)
+  require theirs > 0, theirs == gcd_of(c * theirs, b * theirs)
+  claim are_coprime(a * c, b * d)
+
+  top_is_coprime(a, b, d, mine, theirs)
+  top_is_coprime(c, d, b, theirs, mine)
+  gcd.coprime_to_product(b * d, a, c)
+  gcd.order_is_ignored(a * c, b * d)
+}
+
+proof fn top_is_coprime(a: Int, b: Int, d: Int, mine: Int, theirs: Int) {
+  require are_coprime(a * mine, b * theirs), mine > 0, mine == gcd_of(a * mine, d * mine)
+  claim are_coprime(b * d, a)
+
+  gcd.coprime_to_product(a * mine, b, theirs)
+  gcd.order_is_ignored(a * mine, b)
+  gcd.coprime_to_product(b, a, mine)
+  gcd.order_is_ignored(b, a)
+  gcd.cofactors_are_coprime(a, d, mine)
+  gcd.coprime_to_product(a, b, d)
+  gcd.order_is_ignored(a, b * d)
+}
+
 proof fn lowest_terms_are_unique(a: Ratio, b: Ratio) {
   require a.equals(b), are_coprime(a.top, a.bottom), are_coprime(b.top, b.bottom)
   claim a == b
