@@ -8,7 +8,7 @@ import ./ratio { Ratio, exactly }
 import ./whole { Whole }
 
 // A fraction is always in lowest terms, so `==` compares values.
-pub type Fraction { top: Whole, bottom: Whole }
+pub type Fraction { internal readonly top: Whole, internal readonly bottom: Whole }
   claim @bottom.value() > 0
   claim are_coprime(@top.value(), @bottom.value())
 

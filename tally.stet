@@ -1,6 +1,6 @@
 // The spread of the scores that a position can lead to.
 
-part proofs/payoffs
+part scaled, units, proofs/payoffs, proofs/scaling
 
 import ./fraction { Fraction }
 import ./game { Limits }
@@ -13,10 +13,16 @@ Outcome is Shown {
   fn text(self) -> Text { "{@score}: {@probability}" }
 }
 
-// Each score's probability, lowest score first. They don't share a denominator, since that could be
-// far larger than any of their own.
-pub type Tally { outcomes: List<Outcome> }
-  claim expected(@outcomes, :one).equals(exactly(1))
+// Each score's probability, which is the sum of what it has in two lists.
+pub type Tally {
+  // A few outcomes, lowest score first. They don't share a denominator, since that could be far
+  // larger than any of their own.
+  outcomes: List<Outcome>,
+
+  // The outcomes move here once there are more than a few.
+  scaled: Box<Scaled>?,
+}
+  claim expected(@outcomes, :one).plus(pays_if_any(@scaled, :one)).equals(exactly(1))
   claim all_possible(@outcomes) and each_score_once(@outcomes)
 
 // One draw of a chance event, and what follows it.
@@ -24,22 +30,28 @@ pub spec data Part { weight: Int, tally: Tally } where weight > 0
 
 // The tally of a chance event, as its draws come in.
 pub type Mix {
-  // Dividing by the total weight comes last, since whole numbers are the cheapest to add.
+  // The draws' short lists, times their weights. Dividing by the total weight comes last, since
+  // whole numbers are the cheapest to add.
   weighted: List<Outcome>,
 
   // How many outcomes there were when equal scores were last merged.
   merged_size: Size,
 
+  // The draws' long lists, which are added up in pairs as they come.
+  scaled: List<Scaled>,
+
   pub readonly parts: ProofOnly<List<Part>>,
 }
   // Any bet on the outcomes so far pays the weighted sum of what it does on their parts.
-  claim all_possible(@weighted) and is_sum_of(@weighted, @parts)
+  claim all_possible(@weighted) and is_sum_of(@weighted, @scaled, @parts)
   claim every limits: Limits {
-    if @parts.all(part => part.tally.is_within(limits)) { are_within(@weighted, limits) }
+    if @parts.all(part => part.tally.is_within(limits)) {
+      are_within(@weighted, limits) and all_within(@scaled, limits)
+    }
   }
 
-// So few outcomes aren't worth merging before the last draw.
-const few_outcomes = 64
+// So few outcomes aren't worth scaling, or merging before the last draw.
+const few_outcomes = 32
 
 pub fn Tally.certain(score: Int) -> Tally {
   claim result.mean() == exactly(score)
@@ -48,13 +60,13 @@ pub fn Tally.certain(score: Int) -> Tally {
     result.is_within(limits) == (limits.lowest <= score <= limits.highest)
   }
 
-  Tally { outcomes: [Outcome { score, probability: fraction.from_whole(Whole(1)) }] }
+  Tally { outcomes: [Outcome { score, probability: fraction.from_whole(Whole(1)) }], scaled: none }
 }
 
 pub fn Mix.new() -> Mix {
   claim result.parts.is_empty()
 
-  Mix { weighted: [], merged_size: 0, parts: proof_only([]) }
+  Mix { weighted: [], merged_size: 0, scaled: [], parts: proof_only([]) }
 }
 
 // Takes in a draw. Equal scores are merged whenever the list has doubled, so that its room goes by
@@ -63,12 +75,15 @@ internal fn Mix.add(edit self, weight: Int, tally: Tally) {
   proved require weight > 0
   claim identical(@parts, old @parts + [Part { weight, tally }])
 
-  spec (earlier, part) = (@weighted, Part { weight, tally })
+  spec part = Part { weight, tally }
   push_weighted(edit @weighted, weight, tally)
-  proof sum_takes_part(earlier, @weighted, @parts, part)
+  push_scaled(edit @scaled, weight, tally)
+  proof sum_takes_part(old @weighted, @weighted, old @scaled, @scaled, @parts, part)
   @parts = proof_only(@parts + [part])
-  if @weighted.size > 2 * @merged_size + few_outcomes {
+  if @weighted.size > 2 * (@merged_size + few_outcomes) {
+    spec unmerged = @weighted
     @weighted = merge_equal_scores(replace(edit @weighted, []))
+    proof sum_is_kept(unmerged, @weighted, @scaled, @parts)
     @merged_size = @weighted.size
   }
 }
@@ -83,11 +98,76 @@ internal fn Mix.finish(take self, total: Whole) -> Tally {
   }
 
   spec unmerged = @weighted
-  var outcomes = merge_equal_scores(@weighted)
+  var outcomes = merge_equal_scores(@weighted), lists = @scaled
+  proof sum_is_kept(unmerged, outcomes, lists, parts)
+  if lists.size > 1 or outcomes.size > few_outcomes {
+    spec (loose, earlier) = (outcomes, lists)
+    sum = add_all(replace(edit outcomes, []), replace(edit lists, [])).reduced(total)
+    proof sum_is_scaled(loose, earlier, sum, parts)
+    lists.push(sum)
+  }
+
+  prove total.value() == total_weight(parts)
   spec merged = outcomes
   divide(edit outcomes, total)
-  proof sum_gives_means(unmerged, merged, outcomes, parts)
-  Tally { outcomes }
+  scaled = if lists.first() is some(list) { some(Box.of(list.over(total))) } else { none }
+  proof sum_gives_means(merged, lists, outcomes, scaled, parts)
+  Tally { outcomes, scaled }
+}
+
+// Adds a tally's long list to the others, with its unit multiplied by a weight.
+fn push_scaled(edit lists: List<Scaled>, weight: Int, tally: Tally) {
+  proved require weight > 0
+  claim every payoff: Payoff {
+    all_pay(lists, payoff)
+      .equals(all_pay(old lists, payoff).plus(pays_if_any(tally.scaled, payoff).times(weight)))
+  }
+
+  claim every limits: Limits {
+    if all_within(old lists, limits) and tally.is_within(limits) { all_within(lists, limits) }
+  }
+
+  scaled = tally.scaled else return
+  add_up(edit lists, to_one: false)
+  added = scaled.times(Whole(weight))
+  prove every payoff: Payoff {
+    all_pay(lists + [added], payoff)
+      .equals(all_pay(old lists, payoff).plus(scaled.pays(payoff).times(weight)))
+  } by {
+    prove all_pay(lists + [added], payoff) == all_pay(lists, payoff).plus(added.pays(payoff))
+    ratio.sums_of_equals(
+      all_pay(lists, payoff),
+      all_pay(old lists, payoff),
+      added.pays(payoff),
+      scaled.pays(payoff).times(weight),
+    )
+  }
+
+  lists.push(added)
+}
+
+// Returns the sum of the outcomes and all the lists, as one list.
+fn add_all(take outcomes: List<Outcome>, take lists: List<Scaled>) -> Scaled {
+  proved require all_possible(outcomes) and each_score_once(outcomes)
+  proved require not outcomes.is_empty() or not lists.is_empty()
+  claim every payoff: Payoff {
+    result.pays(payoff).equals(expected(outcomes, payoff).plus(all_pay(lists, payoff)))
+  }
+
+  claim every limits: Limits {
+    if are_within(outcomes, limits) and all_within(lists, limits) { result.is_within(limits) }
+  }
+
+  spec (loose, earlier) = (outcomes, lists)
+  var all = lists
+  if not outcomes.is_empty() { all.push(Scaled(outcomes)) }
+  prove every payoff: Payoff {
+    all_pay(all, payoff) == expected(loose, payoff).plus(all_pay(earlier, payoff))
+  }
+
+  add_up(edit all, to_one: true)
+  prove every payoff: Payoff { all_pay(all, payoff) == all[0].pays(payoff) }
+  all.pop() else never
 }
 
 // Adds a tally's outcomes to a list, with each probability multiplied by a weight.
@@ -110,7 +190,6 @@ fn push_weighted(edit weighted: List<Outcome>, weight: Int, tally: Tally) {
     }
 
     next = Outcome { score: outcome.score, probability: outcome.probability.times(Whole(weight)) }
-
     proof gain_takes_outcome(weighted, old weighted, tally.outcomes, at, weight, next)
     weighted.push(next)
   }
@@ -161,14 +240,24 @@ fn divide(edit outcomes: List<Outcome>, total: Whole) {
 pub fn Tally.spread(take self) -> List<Outcome> {
   claim is_distribution(result) and mean_score(result).equals(@mean())
   claim every score: Int { probability_of(result, score).equals(@chance(score)) }
-  claim identical(result, @outcomes)
-
-  proof totals_are_payoffs(@outcomes)
-  prove every score: Int { probability_of(@outcomes, score).equals(@chance(score)) } by {
-    probability_is_payoff(@outcomes, score)
+  claim every limits: Limits {
+    if @is_within(limits) { are_within(result, limits) }
   }
 
-  @outcomes
+  spec tally = self
+  outcomes = if @scaled is some(scaled) {
+    merge(@outcomes, fraction.from_whole(Whole(1)), scaled.outcomes, scaled.unit)
+  } else {
+    @outcomes
+  }
+
+  prove every payoff: Payoff { expected(outcomes, payoff).equals(tally.pays(payoff)) }
+  proof totals_are_payoffs(outcomes)
+  prove every score: Int { probability_of(outcomes, score).equals(tally.chance(score)) } by {
+    probability_is_payoff(outcomes, score)
+  }
+
+  outcomes
 }
 
 // The claims above are written in terms of these definitions, which are never compiled.
@@ -221,7 +310,17 @@ spec fn expected(outcomes: [Outcome], payoff: Payoff) -> Ratio {
   expected(outcomes[..outcomes.size - 1], payoff).plus(last.worth(payoff))
 }
 
-pub spec fn Tally.chance(self, score: Int) -> Ratio { expected(@outcomes, :one_for(score)) }
+spec fn Tally.pays(self, payoff: Payoff) -> Ratio {
+  opaque
+
+  expected(@outcomes, payoff).plus(pays_if_any(@scaled, payoff))
+}
+
+spec fn pays_if_any(scaled: Box<Scaled>?, payoff: Payoff) -> Ratio {
+  if scaled is some(list) { list.pays(payoff) } else { exactly(0) }
+}
+
+pub spec fn Tally.chance(self, score: Int) -> Ratio { @pays(:one_for(score)) }
 
 pub spec fn Tally.is_mix_of(self, parts: [Part]) -> Bool {
   opaque
@@ -231,9 +330,11 @@ pub spec fn Tally.is_mix_of(self, parts: [Part]) -> Bool {
   }
 }
 
-pub spec fn Tally.mean(self) -> Ratio { expected(@outcomes, :score) }
+pub spec fn Tally.mean(self) -> Ratio { @pays(:score) }
 
-pub spec fn Tally.is_within(self, limits: Limits) -> Bool { are_within(@outcomes, limits) }
+pub spec fn Tally.is_within(self, limits: Limits) -> Bool {
+  are_within(@outcomes, limits) and if @scaled is some(list) { list.is_within(limits) }
+}
 
 spec fn are_within(outcomes: [Outcome], limits: Limits) -> Bool {
   every outcome in outcomes { limits.lowest <= outcome.score <= limits.highest }
@@ -244,7 +345,7 @@ pub spec fn means_of(parts: [Part]) -> [Share] { shares_of(parts, :score) }
 pub spec fn chances_of(parts: [Part], score: Int) -> [Share] { shares_of(parts, :one_for(score)) }
 
 spec fn shares_of(parts: [Part], payoff: Payoff) -> [Share] {
-  parts.map(part => Share { weight: part.weight, value: expected(part.tally.outcomes, payoff) })
+  parts.map(part => Share { weight: part.weight, value: part.tally.pays(payoff) })
 }
 
 spec fn total_weight(parts: [Part]) -> Int { parts.sum(part => part.weight) }

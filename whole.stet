@@ -65,7 +65,8 @@ pub inline fn Whole.add(self, other: Whole) -> Whole {
   @with_big(a => other.with_big(b => from_big(a.add(b))))
 }
 
-pub inline fn Whole.sub(self, other: Whole) -> Whole {
+// This isn't inline, so that a chance event needs less stack.
+pub fn Whole.sub(self, other: Whole) -> Whole {
   claim result.value() == @value() - other.value()
 
   if self is :small(a) and other is :small(b) and a.checked_sub(b) is some(difference) {
@@ -129,6 +130,19 @@ internal inline fn Whole.div_exact(self, divisor: Whole) -> Whole {
   if divisor is :small(1) { return self }
   division = @with_big(a => divisor.with_big(b => a.div_rem_truncated(b))) else never
   from_big(division.quotient)
+}
+
+// Returns the least common multiple of two positive numbers.
+internal fn Whole.lcm(self, other: Whole) -> Whole {
+  proved require @value() > 0 and other.value() > 0
+  claim result.value() > 0
+
+  @mul(other.div_exact(@gcd(other)))
+}
+
+// Returns how many 64-bit words it takes to hold the number's digits, or 0 if it fits in an Int.
+pub inline fn Whole.words(self) -> Size {
+  if self is :large(n) { n.magnitude.limbs.size } else { 0 }
 }
 
 Whole is Shown {

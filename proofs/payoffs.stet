@@ -54,31 +54,84 @@ proof fn gain_takes_outcome(
   }
 }
 
-// Whether the outcomes pay the weighted sum of what the parts do.
-spec fn is_sum_of(outcomes: [Outcome], parts: [Part]) -> Bool {
+// Whether the outcomes and the lists together pay the weighted sum of what the parts do.
+spec fn is_sum_of(outcomes: [Outcome], lists: [Scaled], parts: [Part]) -> Bool {
   opaque
 
   every payoff: Payoff {
-    expected(outcomes, payoff).equals(weighted_sum(shares_of(parts, payoff)))
+    expected(outcomes, payoff)
+      .plus(all_pay(lists, payoff))
+      .equals(weighted_sum(shares_of(parts, payoff)))
   }
 }
 
-proof fn sum_takes_part(before: [Outcome], after: [Outcome], parts: [Part], part: Part) {
-  require is_sum_of(before, parts), has_gained(after, before, part.tally.outcomes, part.weight)
-  claim is_sum_of(after, parts + [part])
+proof fn sum_takes_part(
+  before: [Outcome],
+  after: [Outcome],
+  lists_before: [Scaled],
+  lists: [Scaled],
+  parts: [Part],
+  part: Part,
+) {
+  require is_sum_of(before, lists_before, parts)
+  require has_gained(after, before, part.tally.outcomes, part.weight)
+  require every payoff: Payoff {
+    all_pay(lists, payoff).equals(
+      all_pay(lists_before, payoff).plus(pays_if_any(part.tally.scaled, payoff).times(part.weight))
+    )
+  }
+
+  claim is_sum_of(after, lists, parts + [part])
 
   prove every payoff: Payoff {
-    expected(after, payoff).equals(weighted_sum(shares_of(parts + [part], payoff)))
+    expected(after, payoff)
+      .plus(all_pay(lists, payoff))
+      .equals(weighted_sum(shares_of(parts + [part], payoff)))
   } by {
-    (shares, value) = (shares_of(parts + [part], payoff), expected(part.tally.outcomes, payoff))
+    (shares, value) = (shares_of(parts + [part], payoff), part.tally.pays(payoff))
+    (few, many) = (expected(before, payoff), all_pay(lists_before, payoff))
     prove shares[..parts.size] == shares_of(parts, payoff) and shares[..parts.size + 1] == shares
-    ratio.sum_takes_share(
-      shares,
-      parts.size,
-      expected(before, payoff),
-      value,
-      value.times(part.weight),
+    prove shares[parts.size] == Share { weight: part.weight, value }
+    prove value
+      == expected(part.tally.outcomes, payoff).plus(pays_if_any(part.tally.scaled, payoff))
+    prove few.plus(many).equals(weighted_sum(shares[..parts.size]))
+    both_gain(
+      expected(after, payoff),
+      few,
+      expected(part.tally.outcomes, payoff),
+      all_pay(lists, payoff),
+      many,
+      pays_if_any(part.tally.scaled, payoff),
+      part.weight,
     )
+    ratio.sum_takes_share(shares, parts.size, few.plus(many), value, value.times(part.weight))
+  }
+}
+
+proof fn sum_is_kept(before: [Outcome], after: [Outcome], lists: [Scaled], parts: [Part]) {
+  require is_sum_of(before, lists, parts), pay_the_same(after, before)
+  claim is_sum_of(after, lists, parts)
+
+  prove every payoff: Payoff {
+    expected(after, payoff)
+      .plus(all_pay(lists, payoff))
+      .equals(weighted_sum(shares_of(parts, payoff)))
+  } by {
+    many = all_pay(lists, payoff)
+    ratio.sums_of_equals(expected(after, payoff), expected(before, payoff), many, many)
+  }
+}
+
+proof fn sum_is_scaled(outcomes: [Outcome], lists: [Scaled], sum: Scaled, parts: [Part]) {
+  require is_sum_of(outcomes, lists, parts)
+  require every payoff: Payoff {
+    sum.pays(payoff).equals(expected(outcomes, payoff).plus(all_pay(lists, payoff)))
+  }
+
+  claim is_sum_of([], [sum], parts)
+
+  prove every payoff: Payoff {
+    expected([], payoff).plus(all_pay([sum], payoff)) == sum.pays(payoff)
   }
 }
 
@@ -202,27 +255,50 @@ proof fn payoff_is_divided(after: [Outcome], before: [Outcome], total: Int, payo
   }
 }
 
-proof fn sum_gives_means(weighted: [Outcome], merged: [Outcome], mixed: [Outcome], parts: [Part]) {
+// `mixed` and `scaled` are `merged` and `lists`, divided by the total weight.
+proof fn sum_gives_means(
+  merged: [Outcome],
+  lists: [Scaled],
+  mixed: [Outcome],
+  scaled: Box<Scaled>?,
+  parts: [Part],
+) {
   spec total = total_weight(parts)
 
-  require is_sum_of(weighted, parts), pay_the_same(merged, weighted)
+  require is_sum_of(merged, lists, parts)
   require total > 0, are_divided(mixed, merged, total), all_possible(merged)
-
-  claim every payoff: Payoff {
-    expected(mixed, payoff).equals(weighted_mean(shares_of(parts, payoff)))
+  require every payoff: Payoff {
+    pays_if_any(scaled, payoff).equals(all_pay(lists, payoff).over(total))
   }
 
-  claim expected(mixed, :one).equals(exactly(1))
+  claim every payoff: Payoff {
+    expected(mixed, payoff)
+      .plus(pays_if_any(scaled, payoff))
+      .equals(weighted_mean(shares_of(parts, payoff)))
+  }
+
+  claim expected(mixed, :one).plus(pays_if_any(scaled, :one)).equals(exactly(1))
   claim all_possible(mixed)
 
   prove every i in 0..mixed.size { mixed[i].probability.value().top > 0 }
 
   prove every payoff: Payoff {
-    expected(mixed, payoff).equals(weighted_mean(shares_of(parts, payoff)))
+    expected(mixed, payoff)
+      .plus(pays_if_any(scaled, payoff))
+      .equals(weighted_mean(shares_of(parts, payoff)))
   } by {
-    shares = shares_of(parts, payoff)
+    (shares, few, many) =
+      (shares_of(parts, payoff), expected(merged, payoff), all_pay(lists, payoff))
+    prove weight_of(shares) == total
     payoff_is_divided(mixed, merged, total, payoff)
-    ratio.scaling_equals(expected(merged, payoff), weighted_sum(shares), total)
+    ratio.sums_of_equals(
+      expected(mixed, payoff),
+      few.over(total),
+      pays_if_any(scaled, payoff),
+      many.over(total),
+    )
+    over_distributes(few, many, total)
+    ratio.scaling_equals(few.plus(many), weighted_sum(shares), total)
   }
 
   prove weight_of(shares_of(parts, :one)) == total
@@ -281,6 +357,23 @@ proof fn factors_commute(a: Ratio, b: Ratio, m: Int, n: Int) {
 
 proof fn times_distributes(base: Ratio, a: Ratio, b: Ratio, n: Int) {
   claim base.plus(a.times(n)).plus(b.times(n)) == base.plus(a.plus(b).times(n))
+}
+
+proof fn both_gain(
+  a: Ratio,
+  old_a: Ratio,
+  to_a: Ratio,
+  b: Ratio,
+  old_b: Ratio,
+  to_b: Ratio,
+  n: Int,
+) {
+  require a.equals(old_a.plus(to_a.times(n))), b.equals(old_b.plus(to_b.times(n)))
+  claim a.plus(b).equals(old_a.plus(old_b).plus(to_a.plus(to_b).times(n)))
+
+  ratio.sums_of_equals(a, old_a.plus(to_a.times(n)), b, old_b.plus(to_b.times(n)))
+  prove old_a.plus(to_a.times(n)).plus(old_b.plus(to_b.times(n)))
+    == old_a.plus(old_b).plus(to_a.plus(to_b).times(n))
 }
 
 proof fn over_distributes(a: Ratio, b: Ratio, n: Int) {

@@ -122,6 +122,28 @@ test "scores and weights at the ends of an Int" (seed: u64, score: Int) {
   expect_same_as_full_search(tree, 4, Limits { lowest: least, highest: most })
 }
 
+// Makes a chance event with up to hundreds of outcomes. Its draws lead to spreads of very different
+// sizes, or of much the same, which may or may not share their scores.
+fn random_event(edit rng: random.Rng, size: Int, scores: Int, weights: [Int]) -> Tree {
+  if size <= 1 { return leaf(rng.below(scores)) }
+  var draws = List<(Int, Tree)>(), left = size
+  while left > 0 {
+    part = min(left, rng.choice([1, (size + 7) / 8, size / 2, size - 1]) else never)
+    draws.push((weights[rng.below(weights.size)], random_event(edit rng, part, scores, weights)))
+    left -= part
+  }
+
+  chance(draws)
+}
+
+test "spreads of many outcomes, whatever their odds" (seed: u64) {
+  var rng = random.new(seed)
+  scores = rng.choice([40, 100, 10_000]) else never
+  weights: List<Int> = if rng.below(3) == 0 { [1, 7, Int.max_value()] } else { [1, 1, 2, 999] }
+  tree = random_event(edit rng, 200, scores, weights)
+  expect_same(search(tree, 200, Limits { lowest: 0, highest: scores }), full_search(tree, 200))
+}
+
 test "limits that allow only one score" (seed: u64, score: Int) {
   var rng = random.new(seed)
   tree = random_tree(edit rng, 4, [score], [1, 2])

@@ -1,0 +1,193 @@
+// Why a list of outcomes pays the same in any unit, and the sum of two pays what both do.
+
+part of tally
+
+// Merging two lists.
+
+// Whether `merged` pays `m` times what `a` does, and `n` times what `b` does.
+spec fn is_merge_of(merged: [Outcome], a: [Outcome], m: Ratio, b: [Outcome], n: Ratio) -> Bool {
+  opaque
+
+  every payoff: Payoff {
+    expected(merged, payoff).equals(expected(a, payoff).mul(m).plus(expected(b, payoff).mul(n)))
+  }
+}
+
+proof fn merge_takes_first(
+  merged: [Outcome],
+  a: [Outcome],
+  i: Int,
+  m: Ratio,
+  b: [Outcome],
+  n: Ratio,
+  next: Outcome,
+) {
+  require 0 <= i < a.size, is_merge_of(merged, a[..i], m, b, n), next.score == a[i].score
+  require next.probability.value().equals(a[i].probability.value().mul(m))
+  claim is_merge_of(merged + [next], a[..i + 1], m, b, n)
+
+  prove every payoff: Payoff {
+    expected(merged + [next], payoff)
+      .equals(expected(a[..i + 1], payoff).mul(m).plus(expected(b, payoff).mul(n)))
+  } by {
+    (pay, done) = (payoff.of(next.score), expected(merged, payoff))
+    prove expected(merged + [next], payoff) == done.plus(next.worth(payoff))
+    prove expected(a[..i + 1], payoff) == expected(a[..i], payoff).plus(a[i].worth(payoff))
+    side_takes_outcome(
+      done,
+      expected(a[..i], payoff),
+      expected(b, payoff).mul(n),
+      m,
+      a[i].probability.value(),
+      next.probability.value(),
+      pay,
+    )
+  }
+}
+
+proof fn merge_takes_second(
+  merged: [Outcome],
+  a: [Outcome],
+  m: Ratio,
+  b: [Outcome],
+  j: Int,
+  n: Ratio,
+  next: Outcome,
+) {
+  require 0 <= j < b.size, is_merge_of(merged, a, m, b[..j], n), next.score == b[j].score
+  require next.probability.value().equals(b[j].probability.value().mul(n))
+  claim is_merge_of(merged + [next], a, m, b[..j + 1], n)
+
+  merge_commutes(merged, a, m, b[..j], n)
+  merge_takes_first(merged, b, j, n, a, m, next)
+  merge_commutes(merged + [next], b[..j + 1], n, a, m)
+}
+
+proof fn merge_commutes(merged: [Outcome], a: [Outcome], m: Ratio, b: [Outcome], n: Ratio) {
+  require is_merge_of(merged, a, m, b, n)
+  claim is_merge_of(merged, b, n, a, m)
+}
+
+proof fn merge_takes_both(
+  merged: [Outcome],
+  a: [Outcome],
+  i: Int,
+  m: Ratio,
+  b: [Outcome],
+  j: Int,
+  n: Ratio,
+  first: Ratio,
+  second: Ratio,
+  next: Outcome,
+) {
+  require 0 <= i < a.size, 0 <= j < b.size, is_merge_of(merged, a[..i], m, b[..j], n)
+  require next.score == a[i].score == b[j].score
+  require first.equals(a[i].probability.value().mul(m)),
+    second.equals(b[j].probability.value().mul(n))
+  require next.probability.value().equals(first.plus(second))
+  claim is_merge_of(merged + [next], a[..i + 1], m, b[..j + 1], n)
+
+  prove every payoff: Payoff {
+    expected(merged + [next], payoff)
+      .equals(expected(a[..i + 1], payoff).mul(m).plus(expected(b[..j + 1], payoff).mul(n)))
+  } by {
+    (pay, done) = (payoff.of(next.score), expected(merged, payoff))
+    prove expected(merged + [next], payoff) == done.plus(next.worth(payoff))
+    prove expected(a[..i + 1], payoff) == expected(a[..i], payoff).plus(a[i].worth(payoff))
+    prove expected(b[..j + 1], payoff) == expected(b[..j], payoff).plus(b[j].worth(payoff))
+    side_takes_outcome(
+      done,
+      expected(a[..i], payoff),
+      expected(b[..j], payoff).mul(n),
+      m,
+      a[i].probability.value(),
+      first,
+      pay,
+    )
+    prove expected(a[..i + 1], payoff)
+      == expected(a[..i], payoff).plus(a[i].probability.value().times(pay))
+    prove done.plus(first.times(pay))
+      .equals(expected(b[..j], payoff).mul(n).plus(expected(a[..i + 1], payoff).mul(m)))
+    side_takes_outcome(
+      done.plus(first.times(pay)),
+      expected(b[..j], payoff),
+      expected(a[..i + 1], payoff).mul(m),
+      n,
+      b[j].probability.value(),
+      second,
+      pay,
+    )
+    times_distributes(done, first, second, pay)
+    factors_commute(next.probability.value(), first.plus(second), 1, pay)
+    ratio.sums_of_equals(done, done, next.worth(payoff), first.plus(second).times(pay))
+  }
+}
+
+// `side` is what one list has paid so far, and `other` is what the other has added to `done`.
+proof fn side_takes_outcome(
+  done: Ratio,
+  side: Ratio,
+  other: Ratio,
+  factor: Ratio,
+  probability: Ratio,
+  added: Ratio,
+  pay: Int,
+) {
+  require done.equals(side.mul(factor).plus(other)), added.equals(probability.mul(factor))
+
+  spec all = side.plus(probability.times(pay)).mul(factor)
+  claim done.plus(added.times(pay)).equals(all.plus(other))
+  claim done.plus(added.times(pay)).equals(other.plus(all))
+
+  share = probability.times(pay).mul(factor)
+  prove added.times(pay).equals(share)
+  ratio.sums_of_equals(done, side.mul(factor).plus(other), added.times(pay), share)
+  prove side.mul(factor).plus(other).plus(share) == side.mul(factor).plus(share).plus(other)
+  mul_distributes(side, probability.times(pay), factor)
+  ratio.sums_of_equals(side.mul(factor).plus(share), all, other, other)
+  prove all.plus(other) == other.plus(all)
+}
+
+// Changing the unit.
+
+proof fn unit_changes(count: Ratio, factor: Ratio, unit: Ratio, old_unit: Ratio) {
+  require factor.mul(unit).equals(old_unit)
+  claim count.mul(factor).mul(unit).equals(count.mul(old_unit))
+}
+
+proof fn sum_in_units(sum: Ratio, a: Ratio, b: Ratio, unit: Ratio, a_pays: Ratio, b_pays: Ratio) {
+  require sum.equals(a.plus(b)), a.mul(unit).equals(a_pays), b.mul(unit).equals(b_pays)
+  claim sum.mul(unit).equals(a_pays.plus(b_pays))
+
+  prove sum.mul(unit).equals(a.plus(b).mul(unit))
+
+  mul_distributes(a, b, unit)
+  ratio.sums_of_equals(a.mul(unit), a_pays, b.mul(unit), b_pays)
+}
+
+proof fn mul_distributes(a: Ratio, b: Ratio, factor: Ratio) {
+  claim a.mul(factor).plus(b.mul(factor)).equals(a.plus(b).mul(factor))
+}
+
+// Several lists.
+
+proof fn last_two_are_added(lists: [Scaled], sum: Scaled) {
+  spec at = lists.size - 2
+
+  require at >= 0
+  require every payoff: Payoff {
+    sum.pays(payoff).equals(lists[at].pays(payoff).plus(lists[at + 1].pays(payoff)))
+  }
+
+  claim every payoff: Payoff {
+    all_pay(lists[..at] + [sum], payoff).equals(all_pay(lists, payoff))
+  } by {
+    (rest, a, b) =
+      (all_pay(lists[..at], payoff), lists[at].pays(payoff), lists[at + 1].pays(payoff))
+    prove all_pay(lists[..at] + [sum], payoff) == rest.plus(sum.pays(payoff))
+    prove all_pay(lists[..at + 1], payoff) == rest.plus(a)
+    prove all_pay(lists, payoff) == rest.plus(a).plus(b)
+    prove rest.plus(a).plus(b) == rest.plus(a.plus(b))
+    ratio.sums_of_equals(rest, rest, sum.pays(payoff), a.plus(b))
+  }
+}

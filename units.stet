@@ -1,0 +1,73 @@
+// Choosing the unit for a long list of outcomes. A bad choice only wastes time or room.
+
+part of tally
+
+// Returns the unit in which two lists are quickest to add up.
+fn unit_for_sum(a: Scaled, b: Scaled) -> Fraction {
+  claim result.value().top > 0
+
+  if a.dwarfs(b) { return a.unit }
+  if b.dwarfs(a) { return b.unit }
+  common = common_denominator(a, b) else Whole(1)
+  fraction.from_whole(Whole(1)).over(common)
+}
+
+// Whether it's quicker to put the other list in this one's unit than to rewrite this one. That
+// stops being so once the unit is so large that cancelling against it costs more.
+fn Scaled.dwarfs(self, other: Scaled) -> Bool {
+  4 * other.outcomes.size < @outcomes.size and @unit.bottom.words() <= @outcomes.size
+}
+
+// This is none if it would be far larger than the outcomes' own, as when each has different odds.
+// Then a list's room would grow with the square of its size.
+fn common_denominator(a: Scaled, b: Scaled) -> Whole? {
+  claim if result is some(common) { common.value() > 0 }
+
+  mean_words = (a.words() + b.words()) / F64(a.outcomes.size + b.outcomes.size)
+  most_words = 2.0 + 1.5 * mean_words
+  common = (try a.denominator(most_words)).lcm(try b.denominator(most_words))
+  if F64(common.words()) > most_words { none } else { common }
+}
+
+// Returns about how many words the probabilities' own denominators take, in all.
+fn Scaled.words(self) -> F64 {
+  var words = F64(@unit.bottom.words()) * F64(@outcomes.size)
+  for outcome in @outcomes {
+    if outcome.probability.bottom is :large(_) { words += F64(outcome.probability.bottom.words()) }
+  }
+
+  words
+}
+
+// Returns a denominator that all the probabilities share, or none if that takes too many words.
+fn Scaled.denominator(self, most_words: F64) -> Whole? {
+  claim if result is some(common) { common.value() > 0 }
+
+  var common = Whole(1)
+  for outcome in @outcomes {
+    invariant common.value() > 0
+
+    if outcome.probability.bottom is :small(1) { continue }
+    common = common.lcm(outcome.probability.bottom)
+    if F64(common.words()) > most_words { return none }
+  }
+
+  @unit.over(common).bottom
+}
+
+// Returns the greatest factor of `total` that goes into every multiple, or none if that's 1.
+fn Scaled.common_factor(self, total: Whole) -> Whole? {
+  proved require total.value() > 0
+  claim if result is some(common) { common.value() > 0 }
+
+  var common = total
+  for outcome in @outcomes {
+    invariant common.value() > 0
+
+    if outcome.probability.bottom is not :small(1) { return none }
+    common = outcome.probability.top.gcd(common)
+    if common is :small(1) { return none }
+  }
+
+  common
+}
