@@ -44,8 +44,11 @@ pub fn check_from<P: Position, S: Store<P>>(
       for at, move in moves {
         invariant store.settings() == (old store).settings() and (S.remembers or spare == -1)
         invariant spare <= depth - min(at, 1)
+
+        // A game's functions may panic, so the proof has to keep track of the calls that didn't.
         invariant every i in 0..at {
-          passes_check(position.after_move(moves[i]), depth - 1, spare, limits)
+          position.after_move(moves[i]) returns _
+            and passes_check(position.after_move(moves[i]), depth - 1, spare, limits)
         }
 
         moved = position.after_move(move)
@@ -65,7 +68,8 @@ pub fn check_from<P: Position, S: Store<P>>(
         invariant spare < depth or (spare == depth and full_search.total_weight(draws[..at]) == 0)
         invariant every i in 0..at {
           if draws[i].weight > 0 {
-            passes_check(position.after_draw(draws[i].draw), depth - 1, spare, limits)
+            position.after_draw(draws[i].draw) returns _
+              and passes_check(position.after_draw(draws[i].draw), depth - 1, spare, limits)
           }
         }
 

@@ -316,10 +316,13 @@ fn Search.average<P: Position, S: Store<P>>(
     )
     match take found {
       :outside(miss) => {
+        spec (scope, skips) = (@scope(), weight_after.value() > 0)
         if weight_after.is_positive() {
           @trust.add(Trust { in_lowest: miss is :too_high, in_highest: miss is :too_low })
         }
 
+        // This is the scope that the miss was shown to serve.
+        prove @scope() == scope.trusting(skips and miss is :too_high, skips and miss is :too_low)
         return :outside(miss)
       }
       :inside(next) => {

@@ -73,22 +73,28 @@ pub proof fn value_is_within_limits<P: Position>(position: P, depth: Int, mendin
   }
 }
 
+// This is about every position at once, for the reason that's given in mending.stet.
+proof fn all_are_within_limits<P: Position>(depth: Int, mending: Mending<P>) {
+  decreases (max(depth, 0), 1)
+  claim every position: P {
+    is_within(full_value(position, depth, mending), mending.limits)
+  } by {
+    value_is_within_limits(position, depth, mending)
+  }
+}
+
 pub proof fn moves_are_within_limits<P: Position>(
   position: P,
   moves: [P.Move],
   depth: Int,
   mending: Mending<P>,
 ) {
-  decreases (max(depth, 0), 1)
+  decreases (max(depth, 0), 2)
   claim every value in move_values(position, moves, depth, mending) {
     is_within(value, mending.limits)
   }
 
-  prove every move in moves {
-    is_within(full_value(position.after_move(move), depth, mending), mending.limits)
-  } by {
-    value_is_within_limits(position.after_move(move), depth, mending)
-  }
+  all_are_within_limits(depth, mending)
 }
 
 pub proof fn draws_are_within_limits<P: Position>(
@@ -98,13 +104,9 @@ pub proof fn draws_are_within_limits<P: Position>(
   mending: Mending<P>,
 ) {
   require are_weights_allowed(draws)
-  decreases (max(depth, 0), 1)
+  decreases (max(depth, 0), 2)
   claim are_within(draw_values(position, draws, depth, mending), mending.limits)
   claim weight_of(draw_values(position, draws, depth, mending)) == full_search.total_weight(draws)
 
-  prove every each in draws {
-    is_within(full_value(position.after_draw(each.draw), depth, mending), mending.limits)
-  } by {
-    value_is_within_limits(position.after_draw(each.draw), depth, mending)
-  }
+  all_are_within_limits(depth, mending)
 }

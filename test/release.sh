@@ -71,6 +71,20 @@ fn main() {
 }
 END
 
+# This is what the README says to do if a claim of the user's own gets a release refused.
+release 305/54 <<'END'
+import games/lookahead
+import ./dice { Pig, pig_limits }
+
+fn depth_for(turns: u8) -> Size {
+  tested claim result >= turns
+
+  2 * Int(turns)
+}
+
+fn main() { Console.print("{lookahead.search(Pig {}, depth_for(3), pig_limits).expected_score}") }
+END
+
 # The package's proofs may not go through again for another game. So that no game can be refused
 # for them, a program that uses all of the package has to be released without proving any.
 for rule in '' 'must terminate'; do
