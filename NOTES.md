@@ -28,8 +28,7 @@ None.
 - A draw that weighs 0 can't happen. It isn't followed, so nothing after it is checked, and it's never in a spread.
 - Only a score that's used has to be within the limits: that of a finished game, or of a position where the depth runs out.
 - With an empty memory and no repeated position, no more are examined than without one.
-- If a position's search was cut short, and what it learned doesn't settle a later visit, it's searched in full. So in a game that breaks the rules, a search with a memory may meet a fault that one without skips, or skip one that it meets.
+- A position whose search was cut short is searched in full if what it learned doesn't settle a later visit.
 - If no line examined below a position ran out of depth, what was learned there serves every depth that's enough for those lines, even a lesser one. A game that ends on the last step hasn't run out, so with a memory `turn` is also asked where the depth ends.
 - A memory forgets nothing until it's full or widened. A search and a check share its entries.
-- A memory takes only positions that can be a Map's key. One that holds a float, a Map or a Set, or has its own test for `==`, is refused when the program is built.
 - A widening frees the room of each entry that it empties, and the rest keep their order of age.
