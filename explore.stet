@@ -95,7 +95,6 @@ internal inline fn Search.explore<P: Position, S: Store<P>>(
       @spare = min(@spare, spare)
       @trust.add(trust)
       proof task.own_terms_are_served(verdict, Scope { spare, trust })
-      proof task.less_scope_is_easier(verdict, Scope { spare, trust }, @scope())
       return verdict
     }
     :nothing => window
@@ -118,21 +117,15 @@ internal inline fn Search.explore<P: Position, S: Store<P>>(
     verdict: found,
   })
 
-  spec scope = @scope()
   @spare = min(@spare, spare_elsewhere)
   @trust.add(trust_elsewhere)
   spec searched = Task { ..task, window: asked }
-  proof searched.less_scope_is_easier(found, scope, @scope())
   match take found {
     :inside(outlook) => {
       proof searched.settles_any_window(outlook, window, @scope())
       outlook.verdict(window)
     }
-    :outside(miss) => {
-      proof searched.own_terms_are_served(:outside(miss), @scope())
-      proof searched.miss_has_bound(miss)
-      :outside(miss)
-    }
+    :outside(miss) => :outside(miss)
   }
 }
 
@@ -203,6 +196,7 @@ fn Search.choose<P: Position, S: Store<P>>(
   var verdict: Verdict<P.Move> = :outside(no_better), narrowed = copy window
   proof task.starts_choosing(side, moves, no_better, @scope())
   for done, move in moves {
+    // The search's state stays in order, and the verdict is right for the moves that are done.
     invariant @limits == old @limits and store.settings() == (old store).settings()
     invariant @scope().is_within((old self).scope()) and (done == 0 or @spare <= depth_left)
     invariant if (old self).has_met_no_fault() { @has_met_no_fault() }

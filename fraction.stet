@@ -160,7 +160,6 @@ internal fn Fraction.div(self, positive: Fraction) -> Fraction {
   proved require positive.value().top > 0
   claim result.value().mul(positive.value()).equals(@value())
 
-  proof gcd.order_is_ignored(positive.top.value(), positive.bottom.value())
   @mul(Fraction { top: positive.bottom, bottom: positive.top })
 }
 

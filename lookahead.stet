@@ -165,7 +165,6 @@ fn search_from<P: Position, S: Store<P>>(
   spec task = Task { position, depth, limits, window: Window {} }
   verdict = state.explore(edit store, position, depth, Window {})
   proof task.own_terms_are_served(verdict, state.scope())
-  proof if verdict is :outside(miss) { task.miss_has_bound(miss) }
   :inside(outlook) = take verdict else never
 
   // The search has failed by now, if any position that it examined breaks a rule. The README relies

@@ -56,6 +56,8 @@ fn Scaled.add(self, other: Scaled, take unit: Fraction) -> Scaled {
     expected(outcomes, payoff).mul(unit.value()).equals(@pays(payoff).plus(other.pays(payoff)))
   } by {
     (a, b) = (expected(@outcomes, payoff), expected(other.outcomes, payoff))
+
+    // Each list pays the same in the new unit as in its own.
     unit_changes(a, mine.value(), unit.value(), @unit.value())
     unit_changes(b, theirs.value(), unit.value(), other.unit.value())
     sum_in_units(
@@ -96,12 +98,6 @@ fn add_up(edit lists: List<Scaled>, to_one: Bool) {
   claim lists.is_empty() == (old lists).is_empty() and if to_one { lists.size <= 1 }
 
   while lists.size > 1 {
-    invariant lists.is_empty() == (old lists).is_empty()
-    invariant every payoff: Payoff { all_pay(lists, payoff).equals(all_pay(old lists, payoff)) }
-    invariant every limits: Limits {
-      if all_within(old lists, limits) { all_within(lists, limits) }
-    }
-
     decreases lists.size
 
     at = lists.size - 2
@@ -131,15 +127,10 @@ fn merge(a: [Outcome], a_factor: Fraction, b: [Outcome], b_factor: Fraction) -> 
   var merged = List<Outcome>(), i = 0, j = 0
   merged.reserve(a.size + b.size)
   while i < a.size or j < b.size {
-    invariant 0 <= i <= a.size and 0 <= j <= b.size
     invariant all_possible(merged) and each_score_once(merged)
     invariant is_merge_of(merged, a[..i], m, b[..j], n)
     invariant if merged.last() is some(top) {
       (i == a.size or top.score < a[i].score) and (j == b.size or top.score < b[j].score)
-    }
-
-    invariant every limits: Limits {
-      if are_within(a, limits) and are_within(b, limits) { are_within(merged, limits) }
     }
 
     decreases a.size - i + b.size - j
@@ -147,20 +138,17 @@ fn merge(a: [Outcome], a_factor: Fraction, b: [Outcome], b_factor: Fraction) -> 
     if j == b.size or (i < a.size and a[i].score < b[j].score) {
       next = Outcome { score: a[i].score, probability: a[i].probability.mul(a_factor) }
       proof merge_takes_first(merged, a, i, m, b[..j], n, next)
-      prove next.probability.value().top > 0
       merged.push(next)
       i += 1
     } else if i == a.size or b[j].score < a[i].score {
       next = Outcome { score: b[j].score, probability: b[j].probability.mul(b_factor) }
       proof merge_takes_second(merged, a[..i], m, b, j, n, next)
-      prove next.probability.value().top > 0
       merged.push(next)
       j += 1
     } else {
       (first, second) = (a[i].probability.mul(a_factor), b[j].probability.mul(b_factor))
       next = Outcome { score: a[i].score, probability: first.add(second) }
       proof merge_takes_both(merged, a, i, m, b, j, n, first.value(), second.value(), next)
-      prove next.probability.value().top > 0
       merged.push(next)
       (i, j) = (i + 1, j + 1)
     }

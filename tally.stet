@@ -134,7 +134,6 @@ fn push_scaled(edit lists: List<Scaled>, weight: Int, tally: Tally) {
     all_pay(lists + [added], payoff)
       .equals(all_pay(old lists, payoff).plus(scaled.pays(payoff).times(weight)))
   } by {
-    prove all_pay(lists + [added], payoff) == all_pay(lists, payoff).plus(added.pays(payoff))
     ratio.sums_of_equals(
       all_pay(lists, payoff),
       all_pay(old lists, payoff),
@@ -166,7 +165,6 @@ fn add_all(take outcomes: List<Outcome>, take lists: List<Scaled>) -> Scaled {
   }
 
   add_up(edit all, to_one: true)
-  prove every payoff: Payoff { all_pay(all, payoff) == all[0].pays(payoff) }
   all.pop() else never
 }
 
@@ -179,15 +177,9 @@ fn push_weighted(edit weighted: List<Outcome>, weight: Int, tally: Tally) {
     if are_within(old weighted, limits) and tally.is_within(limits) { are_within(weighted, limits) }
   }
 
-  proof gain_starts(weighted, tally.outcomes, weight)
   for at, outcome in tally.outcomes {
     invariant all_possible(weighted)
     invariant has_gained(weighted, old weighted, tally.outcomes[..at], weight)
-    invariant every limits: Limits {
-      if are_within(old weighted, limits) and tally.is_within(limits) {
-        are_within(weighted, limits)
-      }
-    }
 
     next = Outcome { score: outcome.score, probability: outcome.probability.times(Whole(weight)) }
     proof gain_takes_outcome(weighted, old weighted, tally.outcomes, at, weight, next)
@@ -207,12 +199,10 @@ fn merge_equal_scores(take outcomes: List<Outcome>) -> List<Outcome> {
   var sorted = outcomes, merged = List<Outcome>()
   sorted.sort_by_int(outcome => outcome.score)
   for at, outcome in sorted {
+    // What's merged so far has each score once, and pays what the outcomes that are done do.
     invariant all_possible(merged) and each_score_once(merged)
     invariant pay_the_same(merged, sorted[..at])
     invariant if merged.last() is some(top) { at > 0 and top.score == sorted[at - 1].score }
-    invariant every limits: Limits {
-      if are_within(sorted, limits) { are_within(merged, limits) }
-    }
 
     spec earlier = merged
     if edit merged.last() is some(last) and last.score == outcome.score {

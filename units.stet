@@ -45,8 +45,6 @@ fn Scaled.denominator(self, most_words: F64) -> Whole? {
 
   var common = Whole(1)
   for outcome in @outcomes {
-    invariant common.value() > 0
-
     if outcome.probability.bottom is :small(1) { continue }
     common = common.lcm(outcome.probability.bottom)
     if F64(common.words()) > most_words { return none }
@@ -62,8 +60,6 @@ fn Scaled.common_factor(self, total: Whole) -> Whole? {
 
   var common = total
   for outcome in @outcomes {
-    invariant common.value() > 0
-
     if outcome.probability.bottom is not :small(1) { return none }
     common = outcome.probability.top.gcd(common)
     if common is :small(1) { return none }

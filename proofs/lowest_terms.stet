@@ -65,10 +65,8 @@ proof fn top_is_coprime(a: Int, b: Int, d: Int, mine: Int, theirs: Int) {
   gcd.coprime_to_product(a * mine, b, theirs)
   gcd.order_is_ignored(a * mine, b)
   gcd.coprime_to_product(b, a, mine)
-  gcd.order_is_ignored(b, a)
   gcd.cofactors_are_coprime(a, d, mine)
   gcd.coprime_to_product(a, b, d)
-  gcd.order_is_ignored(a, b * d)
 }
 
 proof fn lowest_terms_are_unique(a: Ratio, b: Ratio) {

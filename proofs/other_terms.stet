@@ -31,16 +31,6 @@ pub proof fn Task.own_terms_are_served<P: Position>(self, verdict: Verdict<P.Mov
   prove @at(Terms { depth: @depth, limits: @limits }).is_done_by(verdict)
 }
 
-proof fn Task.less_scope_is_easier<P: Position>(
-  self,
-  verdict: Verdict<P.Move>,
-  scope: Scope,
-  less: Scope,
-) {
-  require @is_settled_by(verdict, scope), less.is_within(scope)
-  claim @is_settled_by(verdict, less)
-}
-
 pub proof fn Task.outlook_fits_any_window<P: Position>(
   self,
   outlook: Outlook<P.Move>,

@@ -14,10 +14,6 @@ spec fn has_gained(after: [Outcome], before: [Outcome], added: [Outcome], weight
   }
 }
 
-proof fn gain_starts(before: [Outcome], added: [Outcome], weight: Int) {
-  claim has_gained(before, before, added[..0], weight)
-}
-
 proof fn gain_takes_outcome(
   after: [Outcome],
   before: [Outcome],
@@ -37,7 +33,6 @@ proof fn gain_takes_outcome(
   } by {
     (base, done, worth) =
       (expected(before, payoff), expected(added[..at], payoff), added[at].worth(payoff))
-    prove expected(after + [next], payoff) == expected(after, payoff).plus(next.worth(payoff))
     factors_commute(
       next.probability.value(),
       added[at].probability.value(),
@@ -92,9 +87,6 @@ proof fn sum_takes_part(
     (few, many) = (expected(before, payoff), all_pay(lists_before, payoff))
     prove shares[..parts.size] == shares_of(parts, payoff) and shares[..parts.size + 1] == shares
     prove shares[parts.size] == Share { weight: part.weight, value }
-    prove value
-      == expected(part.tally.outcomes, payoff).plus(pays_if_any(part.tally.scaled, payoff))
-    prove few.plus(many).equals(weighted_sum(shares[..parts.size]))
     both_gain(
       expected(after, payoff),
       few,
@@ -129,10 +121,6 @@ proof fn sum_is_scaled(outcomes: [Outcome], lists: [Scaled], sum: Scaled, parts:
   }
 
   claim is_sum_of([], [sum], parts)
-
-  prove every payoff: Payoff {
-    expected([], payoff).plus(all_pay([sum], payoff)) == sum.pays(payoff)
-  }
 }
 
 // Merging equal scores.
@@ -372,8 +360,6 @@ proof fn both_gain(
   claim a.plus(b).equals(old_a.plus(old_b).plus(to_a.plus(to_b).times(n)))
 
   ratio.sums_of_equals(a, old_a.plus(to_a.times(n)), b, old_b.plus(to_b.times(n)))
-  prove old_a.plus(to_a.times(n)).plus(old_b.plus(to_b.times(n)))
-    == old_a.plus(old_b).plus(to_a.plus(to_b).times(n))
 }
 
 proof fn over_distributes(a: Ratio, b: Ratio, n: Int) {

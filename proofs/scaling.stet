@@ -31,8 +31,6 @@ proof fn merge_takes_first(
       .equals(expected(a[..i + 1], payoff).mul(m).plus(expected(b, payoff).mul(n)))
   } by {
     (pay, done) = (payoff.of(next.score), expected(merged, payoff))
-    prove expected(merged + [next], payoff) == done.plus(next.worth(payoff))
-    prove expected(a[..i + 1], payoff) == expected(a[..i], payoff).plus(a[i].worth(payoff))
     side_takes_outcome(
       done,
       expected(a[..i], payoff),
@@ -58,14 +56,7 @@ proof fn merge_takes_second(
   require next.probability.value().equals(b[j].probability.value().mul(n))
   claim is_merge_of(merged + [next], a, m, b[..j + 1], n)
 
-  merge_commutes(merged, a, m, b[..j], n)
   merge_takes_first(merged, b, j, n, a, m, next)
-  merge_commutes(merged + [next], b[..j + 1], n, a, m)
-}
-
-proof fn merge_commutes(merged: [Outcome], a: [Outcome], m: Ratio, b: [Outcome], n: Ratio) {
-  require is_merge_of(merged, a, m, b, n)
-  claim is_merge_of(merged, b, n, a, m)
 }
 
 proof fn merge_takes_both(
@@ -94,7 +85,6 @@ proof fn merge_takes_both(
     (pay, done) = (payoff.of(next.score), expected(merged, payoff))
     prove expected(merged + [next], payoff) == done.plus(next.worth(payoff))
     prove expected(a[..i + 1], payoff) == expected(a[..i], payoff).plus(a[i].worth(payoff))
-    prove expected(b[..j + 1], payoff) == expected(b[..j], payoff).plus(b[j].worth(payoff))
     side_takes_outcome(
       done,
       expected(a[..i], payoff),
@@ -106,8 +96,6 @@ proof fn merge_takes_both(
     )
     prove expected(a[..i + 1], payoff)
       == expected(a[..i], payoff).plus(a[i].probability.value().times(pay))
-    prove done.plus(first.times(pay))
-      .equals(expected(b[..j], payoff).mul(n).plus(expected(a[..i + 1], payoff).mul(m)))
     side_takes_outcome(
       done.plus(first.times(pay)),
       expected(b[..j], payoff),
@@ -140,12 +128,10 @@ proof fn side_takes_outcome(
   claim done.plus(added.times(pay)).equals(other.plus(all))
 
   share = probability.times(pay).mul(factor)
-  prove added.times(pay).equals(share)
   ratio.sums_of_equals(done, side.mul(factor).plus(other), added.times(pay), share)
   prove side.mul(factor).plus(other).plus(share) == side.mul(factor).plus(share).plus(other)
   mul_distributes(side, probability.times(pay), factor)
   ratio.sums_of_equals(side.mul(factor).plus(share), all, other, other)
-  prove all.plus(other) == other.plus(all)
 }
 
 // Changing the unit.
@@ -184,9 +170,7 @@ proof fn last_two_are_added(lists: [Scaled], sum: Scaled) {
   } by {
     (rest, a, b) =
       (all_pay(lists[..at], payoff), lists[at].pays(payoff), lists[at + 1].pays(payoff))
-    prove all_pay(lists[..at] + [sum], payoff) == rest.plus(sum.pays(payoff))
     prove all_pay(lists[..at + 1], payoff) == rest.plus(a)
-    prove all_pay(lists, payoff) == rest.plus(a).plus(b)
     prove rest.plus(a).plus(b) == rest.plus(a.plus(b))
     ratio.sums_of_equals(rest, rest, sum.pays(payoff), a.plus(b))
   }

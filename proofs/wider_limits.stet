@@ -33,8 +33,6 @@ proof fn verdict_needs_no_trust<P: Position>(
       full_value(position, depth, mending) == full_value(position, depth, tight)
         and identical(full_move(position, depth, mending), full_move(position, depth, tight))
     }
-  } by {
-    if mending.limits == wider { unmended.changes_nothing(position, depth, mending) }
   }
 
   prove every mending: Mending<P> {
@@ -45,9 +43,6 @@ proof fn verdict_needs_no_trust<P: Position>(
     }
   } by {
     unmended.chance_is_unchanged(position, depth, tight, score)
-    if mending.limits == wider {
-      unmended.chance_is_unchanged(position, depth, mending, score)
-    }
   }
 }
 
