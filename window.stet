@@ -3,7 +3,6 @@
 
 part proofs/draws
 
-import hint
 import ./fraction { Fraction }
 import ./full_search { is_within }
 import ./game { Limits }
@@ -85,9 +84,6 @@ internal fn Window.for_draw(
   proved require progress.is_valid()
   proved require @is_for_rest(event, progress.total_weight.value(), progress.sum.value())
   claim result.is_for_draw(event, progress, limits)
-
-  // Inlined, this would take stack at every step of a line.
-  hint.no_inline()
 
   // A bound that no value can reach is left out, which saves all the arithmetic on it further down.
   var window = Window {}
