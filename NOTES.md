@@ -17,7 +17,7 @@ None.
 11. Once a memory is widened, a score within its new limits is never reported as outside them.
 12. A refused widening leaves the memory just as it was.
 13. The way that README.md shows for unknown limits ends with a full search's answer, in any game.
-14. A program with no claims of its own is never refused a release for the package's. So a function with a `proved require` is `internal` and not `pub`, and no loop or recursion needs a claim to show that it ends.
+14. A program with no claims or invariants of its own is never refused a release for the package's. So a function with a `proved require` is `internal` and not `pub`, and no loop or recursion needs a claim to show that it ends.
 15. A chance event takes room in proportion to its draws and its different outcomes, whatever follows it.
 
 ## Other rules
