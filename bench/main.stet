@@ -101,16 +101,17 @@ fn solve<P: Position>(position: P, depth: Size, highest: Size) -> (Answer<P.Move
 }
 
 // A choice has to take at most twice as long as each of its moves alone, one after the other.
+// A shared machine's speed can change between the two timings, so it gets three tries.
 fn time_choice(raffle: Raffle) -> Answer<Int> {
-  var alone = 0s
-  for offer in raffle.offers { alone += solve(Raffle { ..raffle, offers: [offer] }, 3, 1).1 }
-  (answer, took) = solve(raffle, 3, 1)
-  if took > alone * 2 {
+  for _ in 0..3 {
+    var alone = 0s
+    for offer in raffle.offers { alone += solve(Raffle { ..raffle, offers: [offer] }, 3, 1).1 }
+    (answer, took) = solve(raffle, 3, 1)
+    if took <= alone * 2 { return answer }
     Log.line("{raffle} took {took}, and its moves alone took {alone}")
-    panic("a choice is too slow")
   }
 
-  answer
+  panic("a choice is too slow")
 }
 
 fn time_raffles() {

@@ -98,6 +98,7 @@ test "room goes by the draws and the different outcomes, whatever follows each d
   fewer_scores: u8,
   has_moves: Bool,
 ) {
+  set_time_limit(120s)
   widths: [Size; 3] = each([300, 300, 1], [1, 600, 100], [150, 2, 300])
   scores = 400 - Int(fewer_scores)
   row = Row { widths, strides, weights: Int(weights) + 1, scores, has_moves }
