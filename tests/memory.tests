@@ -1,5 +1,6 @@
 import lookahead {
-  AnswerWithMemory, Fraction, GameError, Limits, Memory, check_with, search, search_with,
+  AnswerWithMemory, Fraction, GameError, Limits, Memory, Position, Turn, Weighted, check_with,
+  search, search_with,
 }
 import ./dice { Coins, Pig, Pot, Reroll, pig_limits, pot_limits, reroll_limits }
 import ./trees { Tree, die, leaf, opponent, player }
@@ -14,6 +15,43 @@ test "each position of 100 coin tosses is worked out once" {
   expect "{answer.spread[0]}" == "0: 1/1267650600228229401496703205376"
   expect answer.positions_examined == 10_101
   expect memory.size() == 5151 and answer.answered_from_memory == 10_101 - 5151
+}
+
+// Draws cards from 60 red and 60 black, and doesn't put them back. The score is the reds drawn.
+data Cards { draws_left: Int, reds: Int = 0, blacks: Int = 0 }
+
+Cards is Position {
+  Move = Bool
+  Draw = Bool
+
+  fn turn(self) -> Turn<Bool, Bool> {
+    if @draws_left == 0 { return :over }
+    :chance([
+      Weighted { draw: true, weight: 60 - @reds },
+      Weighted { draw: false, weight: 60 - @blacks },
+    ])
+  }
+
+  fn after_move(self, _move: Bool) -> Cards { self }
+
+  fn after_draw(self, is_red: Bool) -> Cards {
+    Cards {
+      draws_left: @draws_left - 1,
+      reds: @reds + Int(is_red),
+      blacks: @blacks + Int(not is_red),
+    }
+  }
+
+  fn score(self) -> Int { @reds }
+}
+
+test "each position of 40 cards is worked out once, though the odds differ at each" {
+  var memory = Memory<Cards>(Limits { lowest: 0, highest: 40 }, plenty)
+  answer = search_with(Cards { draws_left: 40 }, 40, edit memory)
+  expect answer.expected_score == Fraction(20) and answer.spread.size == 41
+  expect "{answer.spread[0]}" == "0: 55/1503067836783313719"
+  expect answer.positions_examined == 1641 and answer.answered_from_memory == 780
+  expect memory.size() == 861
 }
 
 test "Pot at depth 60, and then at lesser depths" {

@@ -94,3 +94,41 @@ test "a turn that can't be played is an error" {
     ..,
   }
 }
+
+const wide_limits = Limits { lowest: 0, highest: 50 }
+
+fn die_from(lowest: Int, highest: Int) -> Tree {
+  die(List.filled_by(highest - lowest + 1, i => lowest + i))
+}
+
+// Each score from `lowest` to `highest`, with the same probability.
+fn evenly(lowest: Int, highest: Int, probability: Fraction) -> List<Outcome> {
+  List.filled_by(highest - lowest + 1, i => Outcome { score: lowest + i, probability })
+}
+
+test "a few outcomes join a long spread, whether or not it has their scores" {
+  answer = search(chance([(1, die_from(1, 40)), (2, leaf(20)), (1, leaf(50))]), 2, wide_limits)
+  expect answer.expected_score == Fraction(221, 8)
+  expect answer.spread
+    == evenly(1, 19, Fraction(1, 160))
+      + evenly(20, 20, Fraction(81, 160))
+      + evenly(21, 40, Fraction(1, 160))
+      + evenly(50, 50, Fraction(1, 4))
+}
+
+test "the longest of short spreads mixes with the shortest of long ones" {
+  answer = search(chance([(1, die_from(1, 32)), (3, die_from(1, 33))]), 2, wide_limits)
+  expect answer.expected_score == Fraction(135, 8)
+  expect answer.spread == evenly(1, 32, Fraction(43, 1408)) + evenly(33, 33, Fraction(1, 44))
+}
+
+test "of tied moves with long spreads, the spread is the first one's" {
+  (first, second, spread) = each(
+    (die_from(1, 41), die_from(2, 40), evenly(1, 41, Fraction(1, 41))),
+    (die_from(2, 40), die_from(1, 41), evenly(2, 40, Fraction(1, 39))),
+  )
+
+  answer = search(opponent([first, second, leaf(21)]), 2, wide_limits)
+  expect answer.best_move == 0 and answer.expected_score == Fraction(21)
+  expect answer.spread == spread and answer.positions_examined == 84
+}

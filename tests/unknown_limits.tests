@@ -41,6 +41,25 @@ test "a limit moves only if a score is beyond it, and then at least doubles the 
   expect fitted(die([Int.max_value(), -1])) == (-Int.max_value(), Int.max_value())
 }
 
-test "a fault that no limits would mend is reported" {
-  expect fitted(player([leaf(11), player([])])) fails GameError { problem: :no_moves, .. }
+test "limits that allow only one score grow at both ends" {
+  var memory = Memory<Tree>(Limits { lowest: 5, highest: 5 }, 1_000_000)
+  widen_to_fit(die([6, 7, 4]), 2, edit memory)
+  expect memory.limits == Limits { lowest: 3, highest: 7 }
+}
+
+test "a fault that no limits would mend is reported, and the limits stay as wide as they got" {
+  var memory = Memory<Tree>(Limits { lowest: 0, highest: 10 }, 1_000_000)
+  tree = player([leaf(11), player([])])
+  expect widen_to_fit(tree, 2, edit memory) fails GameError { problem: :no_moves, .. }
+  expect memory.limits == Limits { lowest: 0, highest: 20 }
+}
+
+test "a memory that's cleared keeps the limits that it was widened to" {
+  var memory = Memory<Pot>(Limits { lowest: 0, highest: 1 }, 1_000_000)
+  widen_to_fit(Pot { pot: 10 }, 12, edit memory)
+  expect memory.limits == Limits { lowest: 0, highest: 80 }
+  memory.clear()
+  expect memory.size() == 0 and memory.limits == Limits { lowest: 0, highest: 80 }
+  answer = search_with(Pot { pot: 10 }, 12, edit memory)
+  expect answer.best_move == :roll and answer.expected_score == Fraction(115, 9)
 }
