@@ -3,7 +3,7 @@
 
 part proofs/choices, proofs/events, proofs/other_terms, proofs/spreads
 
-import ./depths { Spare, is_finished, serves, spare_of }
+import ./depths { is_finished, serves, spare_of }
 import ./fraction { Fraction }
 import ./full_search {
   Mending, best_of, draw_chances, draw_values, first_best, full_chance, full_move, full_value,
@@ -13,6 +13,7 @@ import ./game { GameError, Limits, Position, Side, Weighted }
 import ./memory { Store }
 import ./proofs/bounds
 import ./ratio { Ratio, Share, exactly, weight_of, weighted_mean, weighted_sum }
+import ./scope { Scope }
 import ./tally { Mix, Part, Tally, chances_of, means_of }
 import ./trust { Trust }
 import ./whole { Whole }
@@ -33,30 +34,27 @@ pub fn Outlook.verdict(take self, window: Window) -> Verdict<Move> {
 pub type Finding<P: Position> {
   pub readonly position: read P,
   pub readonly depth: Size,
-  pub readonly spare: Spare,
-  pub readonly trust: Trust,
+  pub readonly scope: Scope,
   pub readonly limits: Limits,
   pub readonly window: read Window,
   pub readonly verdict: read Verdict<P.Move>,
 }
-  claim @spare <= @depth
+  claim @scope.spare <= @depth
   claim Task<P> {
     position: @position,
     depth: @depth,
     limits: @limits,
     window: @window,
-  }.is_settled_by(@verdict, Scope { spare: @spare, trust: @trust })
+  }.is_settled_by(@verdict, @scope)
 
 pub data Search<P: Owned> {
   limits: Limits,
   examined: Int = 0,
   answered_from_memory: Int = 0,
 
-  // The depth that's to spare below the position that's being worked out. Only a memory needs it.
-  spare: Spare = -1,
-
-  // The limits that have been trusted at or below that position, which a memory needs too.
-  trust: Trust = Trust {},
+  // The scope of what's been found so far, at or below the position that's being worked out. Only a
+  // memory needs it.
+  scope: Scope = Scope { spare: -1 },
 
   // Each position that was examined, with the depth that was left there.
   visits: ProofOnly<List<(P, Size)>> = proof_only([]),
@@ -77,9 +75,7 @@ internal inline fn Search.explore<P: Position, S: Store<P>>(
   claim terminates
   claim @limits == old @limits and store.settings() == (old store).settings()
   claim if succeeds {
-    task.is_settled_by(result, @scope())
-      and @scope().is_within((old self).scope())
-      and @spare <= depth
+    task.is_settled_by(result, @scope) and @scope.is_within(old @scope) and @scope.spare <= depth
   }
 
   claim if succeeds and (old self).has_met_no_fault() { @has_met_no_fault() }
@@ -90,11 +86,10 @@ internal inline fn Search.explore<P: Position, S: Store<P>>(
   @visits = proof_only(@visits + [(position, depth)])
   if not S.remembers { return @work_out(edit store, position, depth, window) }
   asked = match take store.recall(position, depth, window) {
-    :enough(verdict, spare, trust) => {
+    :enough(verdict, scope) => {
       game.count_position(edit @answered_from_memory)
-      @spare = min(@spare, spare)
-      @trust.add(trust)
-      proof task.own_terms_are_served(verdict, Scope { spare, trust })
+      @scope.narrow_to(scope)
+      proof task.own_terms_are_served(verdict, scope)
       return verdict
     }
     :nothing => window
@@ -104,25 +99,22 @@ internal inline fn Search.explore<P: Position, S: Store<P>>(
     :too_little => Window {}
   }
 
-  spare_elsewhere = replace(edit @spare, spare_of(position, depth))
-  trust_elsewhere = replace(edit @trust, Trust {})
+  elsewhere = replace(edit @scope, Scope { spare: spare_of(position, depth) })
   found = @work_out(edit store, position, depth, asked)
   store.learn(Finding {
     position,
     depth,
-    spare: @spare,
-    trust: @trust,
+    scope: @scope,
     limits: @limits,
     window: asked,
     verdict: found,
   })
 
-  @spare = min(@spare, spare_elsewhere)
-  @trust.add(trust_elsewhere)
+  @scope.narrow_to(elsewhere)
   spec searched = Task { ..task, window: asked }
   match take found {
     :inside(outlook) => {
-      proof searched.settles_any_window(outlook, window, @scope())
+      proof searched.settles_any_window(outlook, window, @scope)
       outlook.verdict(window)
     }
     :outside(miss) => :outside(miss)
@@ -138,12 +130,12 @@ fn Search.work_out<P: Position, S: Store<P>>(
 ) -> Verdict<P.Move> fails GameError<P> {
   spec task = Task { position, depth, limits: old @limits, window }
   proved require @can_use(store)
-  proved require depth > 0 or @spare < 0 or is_finished(position)
+  proved require depth > 0 or @scope.spare < 0 or is_finished(position)
   decreases (depth, 0)
   claim terminates
   claim @limits == old @limits and store.settings() == (old store).settings()
   claim if succeeds {
-    task.is_settled_by(result, @scope()) and @scope().is_within((old self).scope())
+    task.is_settled_by(result, @scope) and @scope.is_within(old @scope)
   }
 
   claim if succeeds { is_sound(position, depth, @limits) }
@@ -155,7 +147,7 @@ fn Search.work_out<P: Position, S: Store<P>>(
     :over => {
       score = game.checked_score(position, @limits)
       value = Fraction(score)
-      proof task.ends_line(value, @scope())
+      proof task.ends_line(value, @scope)
       if window.miss(value) is some(miss) { return :outside(miss) }
       :inside(Outlook { best_move: none, value, tally: Tally.certain(score) })
     }
@@ -182,7 +174,7 @@ fn Search.choose<P: Position, S: Store<P>>(
   decreases (depth_left, 2)
   claim @limits == old @limits and store.settings() == (old store).settings()
   claim if succeeds {
-    task.is_settled_by(result, @scope()) and @scope().is_within((old self).scope())
+    task.is_settled_by(result, @scope) and @scope.is_within(old @scope)
   }
 
   claim if succeeds { moves.size > 0 }
@@ -194,30 +186,20 @@ fn Search.choose<P: Position, S: Store<P>>(
   no_better: Miss = if side is :player { :too_low } else { :too_high }
   ideal = Fraction(if side is :player { @limits.highest } else { @limits.lowest })
   var verdict: Verdict<P.Move> = :outside(no_better), narrowed = copy window
-  proof task.starts_choosing(side, moves, no_better, @scope())
+  proof task.starts_choosing(side, moves, no_better, @scope)
   for done, move in moves {
     // The search's state stays in order, and the verdict is right for the moves that are done.
     invariant @limits == old @limits and store.settings() == (old store).settings()
-    invariant @scope().is_within((old self).scope()) and (done == 0 or @spare <= depth_left)
+    invariant @scope.is_within(old @scope) and (done == 0 or @scope.spare <= depth_left)
     invariant if (old self).has_met_no_fault() { @has_met_no_fault() }
     invariant verdict.has_right_tally(@limits)
-    invariant task.is_choosing(side, moves, done, verdict, narrowed, @scope())
+    invariant task.is_choosing(side, moves, done, verdict, narrowed, @scope)
 
-    spec earlier = @scope()
+    spec earlier = @scope
     moved = position.after_move(move)
     found = @explore(edit store, moved, depth_left, narrowed)
-    proof task.below(moved, narrowed).own_terms_are_served(found, @scope())
-    proof task.goes_on_choosing(
-      side,
-      moves,
-      done,
-      verdict,
-      narrowed,
-      moved,
-      found,
-      earlier,
-      @scope(),
-    )
+    proof task.below(moved, narrowed).own_terms_are_served(found, @scope)
+    proof task.goes_on_choosing(side, moves, done, verdict, narrowed, moved, found, earlier, @scope)
     match take found {
       // If the move is too good, the other side won't let the game come here.
       :outside(miss) => if miss != no_better { return :outside(miss) }
@@ -226,14 +208,14 @@ fn Search.choose<P: Position, S: Store<P>>(
         is_ideal = next.value.compare(ideal) == 0
         verdict = :inside(Outlook { ..next, best_move: move })
         if is_ideal and done + 1 < moves.size {
-          @trust.add(Trust { in_lowest: side is :opponent, in_highest: side is :player })
+          @scope.trust.add(Trust { in_lowest: side is :opponent, in_highest: side is :player })
           return verdict
         }
       }
     }
   }
 
-  proof task.ends_choosing(side, moves, verdict, narrowed, @scope())
+  proof task.ends_choosing(side, moves, verdict, narrowed, @scope)
   verdict
 }
 
@@ -252,7 +234,7 @@ fn Search.average<P: Position, S: Store<P>>(
   decreases (depth_left, 2)
   claim @limits == old @limits and store.settings() == (old store).settings()
   claim if succeeds {
-    task.is_settled_by(result, @scope()) and @scope().is_within((old self).scope())
+    task.is_settled_by(result, @scope) and @scope.is_within(old @scope)
   }
 
   claim if succeeds { full_search.are_weights_allowed(draws) }
@@ -263,11 +245,10 @@ fn Search.average<P: Position, S: Store<P>>(
   total_weight = game.checked_total_weight(position, draws)
   var sum = Fraction(0), weight_after = copy total_weight, mix = Mix()
   var rest = window.for_sum(total_weight)
-  proof task.starts_averaging(draws, sum.value(), @scope())
+  proof task.starts_averaging(draws, sum.value(), @scope)
   for at, each in draws {
     invariant @limits == old @limits and store.settings() == (old store).settings()
-    invariant @scope().is_within((old self).scope())
-      and (mix.parts.is_empty() or @spare <= depth_left)
+    invariant @scope.is_within(old @scope) and (mix.parts.is_empty() or @scope.spare <= depth_left)
     invariant if (old self).has_met_no_fault() { @has_met_no_fault() }
     invariant every part in mix.parts { part.tally.is_within(@limits) }
     invariant sum.value().equals(weighted_sum(means_of(mix.parts)))
@@ -275,11 +256,11 @@ fn Search.average<P: Position, S: Store<P>>(
     invariant weight_after.value() == full_search.total_weight(draws[at..])
     invariant weight_after.value() == 0
       or rest.is_for_rest(window, total_weight.value(), sum.value())
-    invariant task.is_averaging(draws, at, sum.value(), mix.parts, @scope())
+    invariant task.is_averaging(draws, at, sum.value(), mix.parts, @scope)
 
     prove weight_after.value() == each.weight + full_search.total_weight(draws[at + 1..])
     proof if each.weight == 0 {
-      task.averaging_skips_draw(draws, at, sum.value(), mix.parts, @scope())
+      task.averaging_skips_draw(draws, at, sum.value(), mix.parts, @scope)
     }
 
     if each.weight <= 0 { continue }
@@ -293,30 +274,22 @@ fn Search.average<P: Position, S: Store<P>>(
     }
 
     needed = rest.for_draw(proof_only(window), progress, @limits)
-    spec earlier = @scope()
+    spec earlier = @scope
     drawn = position.after_draw(each.draw)
     found = @explore(edit store, drawn, depth_left, needed)
-    proof task.below(drawn, needed).own_terms_are_served(found, @scope())
+    proof task.below(drawn, needed).own_terms_are_served(found, @scope)
     proof task.goes_on_averaging(
-      draws,
-      at,
-      mix.parts,
-      progress,
-      needed,
-      drawn,
-      found,
-      earlier,
-      @scope(),
+      draws, at, mix.parts, progress, needed, drawn, found, earlier, @scope,
     )
     match take found {
       :outside(miss) => {
-        spec (scope, skips) = (@scope(), weight_after.value() > 0)
+        spec (scope, skips) = (@scope, weight_after.value() > 0)
         if weight_after.is_positive() {
-          @trust.add(Trust { in_lowest: miss is :too_high, in_highest: miss is :too_low })
+          @scope.trust.add(Trust { in_lowest: miss is :too_high, in_highest: miss is :too_low })
         }
 
         // This is the scope that the miss was shown to serve.
-        prove @scope() == scope.trusting(skips and miss is :too_high, skips and miss is :too_low)
+        prove @scope == scope.trusting(skips and miss is :too_high, skips and miss is :too_low)
         return :outside(miss)
       }
       :inside(next) => {
@@ -347,7 +320,7 @@ fn Search.average<P: Position, S: Store<P>>(
           value.times(each.weight),
           added.value(),
           sum.value(),
-          @scope(),
+          @scope,
         )
         mix.add(each.weight, next.tally)
       }
@@ -362,7 +335,7 @@ fn Search.average<P: Position, S: Store<P>>(
   }
 
   proof ratio.scaling_equals(sum.value(), weighted_sum(means_of(parts)), total_weight.value())
-  proof task.ends_averaging(draws, sum.value(), parts, outlook, @scope())
+  proof task.ends_averaging(draws, sum.value(), parts, outlook, @scope)
   :inside(outlook)
 }
 
@@ -375,7 +348,7 @@ pub spec fn Search.has_met_no_fault<P: Position>(self) -> Bool {
 
 // Without a memory, no depth is ever to spare, so the claims are about the one that was asked for.
 pub spec fn Search.can_use<P: Position, S: Store<P>>(self, store: S) -> Bool {
-  store.settings().limits == @limits and (S.remembers or @spare == -1)
+  store.settings().limits == @limits and (S.remembers or @scope.spare == -1)
 }
 
 // What one call of `explore` is asked.
@@ -383,15 +356,6 @@ pub spec data Task<P: Owned> { position: P, depth: Int, limits: Limits, window: 
 
 // A depth and limits that a position could be searched with.
 pub spec data Terms { depth: Int, limits: Limits } where 0 <= depth <= Int.max_value()
-
-// Says which terms a verdict serves, besides its task's own.
-pub spec data Scope { spare: Int, trust: Trust }
-
-pub spec fn Search.scope(self) -> Scope { Scope { spare: @spare, trust: @trust } }
-
-spec fn Scope.is_within(self, other: Scope) -> Bool {
-  @spare <= other.spare and @trust.includes(other.trust)
-}
 
 pub spec fn Task.at(self, terms: Terms) -> Task<P> {
   Task { ..self, depth: terms.depth, limits: terms.limits }

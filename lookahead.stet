@@ -164,7 +164,7 @@ fn search_from<P: Position, S: Store<P>>(
   var state = Search<P> { limits: store.score_limits() }
   spec task = Task { position, depth, limits, window: Window {} }
   verdict = state.explore(edit store, position, depth, Window {})
-  proof task.own_terms_are_served(verdict, state.scope())
+  proof task.own_terms_are_served(verdict, state.scope)
   :inside(outlook) = take verdict else never
 
   // The search has failed by now, if any position that it examined breaks a rule. The README relies

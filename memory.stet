@@ -4,10 +4,11 @@ part widening, proofs/facts, proofs/wider_limits
 
 import ./checking { Pass, passes_check }
 import ./depths { Depths, Spare, serves }
-import ./explore { Finding, Outlook, Scope, Task, Terms, Verdict }
+import ./explore { Finding, Outlook, Task, Terms, Verdict }
 import ./full_search { Mending, full_chance, full_move, full_value, keeps_rules }
 import ./game { Limits, Position }
 import ./proofs/mending as unmended
+import ./scope { Scope }
 import ./trust { Trust }
 import ./window { Bound, Window, unbounded }
 
@@ -24,11 +25,10 @@ internal trait Store<P: Position> {
 
   recall(self, position: P, depth: Size, window: Window) -> Recalled<P.Move> uses nothing
     claim terminates
-    claim if result is :enough(verdict, spare, trust) {
-      spare <= depth
+    claim if result is :enough(verdict, scope) {
+      scope.spare <= depth
         and Task { position, depth, limits: @settings().limits, window }.is_settled_by(
-          verdict,
-          Scope { spare, trust },
+          verdict, scope,
         )
     }
 
@@ -52,7 +52,7 @@ internal trait Store<P: Position> {
 }
 
 pub type Recalled<Move: Owned> =
-  | enough(Verdict<Move>, Spare, Trust)
+  | enough(Verdict<Move>, Scope)
 
   // An earlier search of the position was cut short, and what it learned doesn't settle this one.
   | too_little
@@ -136,18 +136,16 @@ pub Memory<P: Position + Key> is Store<P> {
       place.depth = filed_under
       entry = @entries.get(place) else continue
       if entry.outlook is some(outlook) and outlook.depths.spare_at(depth) is some(spare) {
-        proof outlook_is_recalled(task, outlook.fact, outlook.depths, Scope {
-          spare,
-          trust: outlook.trust,
-        })
-
-        return :enough(outlook.fact.verdict(window), spare, outlook.trust)
+        scope = Scope { spare, trust: outlook.trust }
+        proof outlook_is_recalled(task, outlook.fact, outlook.depths, scope)
+        return :enough(outlook.fact.verdict(window), scope)
       }
 
       bound = entry.bound else continue
       if bound.depths.spare_at(depth) is some(spare) and bound.fact.is_outside(window) {
-        proof bound_is_recalled(task, bound.fact, bound.depths, Scope { spare, trust: bound.trust })
-        return :enough(:outside(bound.fact.miss), spare, bound.trust)
+        scope = Scope { spare, trust: bound.trust }
+        proof bound_is_recalled(task, bound.fact, bound.depths, scope)
+        return :enough(:outside(bound.fact.miss), scope)
       }
 
       was_cut_short = true
@@ -177,21 +175,21 @@ pub Memory<P: Position + Key> is Store<P> {
       window: finding.window,
     }
 
-    spec scope = Scope { spare: finding.spare, trust: finding.trust }
-    depths = Depths(finding.depth, finding.spare)
+    scope = finding.scope
+    depths = Depths(finding.depth, scope.spare)
     place = @make_room(finding.position, depths) else return
     edit entry = @entries.get_or_insert(place, Entry {})
     match finding.verdict {
       :inside(outlook) => {
         proof outlook_is_learned(task, outlook, scope, depths)
-        keep(edit entry.outlook, Learned { fact: outlook, depths, trust: finding.trust })
+        keep(edit entry.outlook, Learned { fact: outlook, depths, trust: scope.trust })
       }
       :outside(miss) => {
         proof task.own_terms_are_served(:outside(miss), scope)
         proof task.miss_has_bound(miss)
         bound = finding.window.bound(miss) else never
         proof bound_is_learned(task, bound, scope, depths)
-        keep(edit entry.bound, Learned { fact: bound, depths, trust: finding.trust })
+        keep(edit entry.bound, Learned { fact: bound, depths, trust: scope.trust })
       }
     }
   }

@@ -15,15 +15,6 @@ spec fn Terms.below(self) -> Terms {
   Terms { ..self, depth: @depth - 1 }
 }
 
-spec fn Scope.trusting(self, in_lowest: Bool, in_highest: Bool) -> Scope {
-  trust = Trust {
-    in_lowest: @trust.in_lowest or in_lowest,
-    in_highest: @trust.in_highest or in_highest,
-  }
-
-  Scope { ..self, trust }
-}
-
 pub proof fn Task.own_terms_are_served<P: Position>(self, verdict: Verdict<P.Move>, scope: Scope) {
   require @is_settled_by(verdict, scope), 0 <= @depth <= Int.max_value()
   claim @is_done_by(verdict)
