@@ -11,13 +11,13 @@ import ./full_search {
 }
 import ./game { GameError, Limits, Position, Side, Weighted }
 import ./memory { Store }
+import ./progress { Progress, window_follows_mean }
 import ./proofs/bounds
 import ./ratio { Ratio, Share, exactly, weight_of, weighted_mean, weighted_sum }
 import ./scope { Scope }
-import ./tally { Mix, Part, Tally, chances_of, means_of }
+import ./tally { Part, Tally, chances_of, means_of }
 import ./trust { Trust }
-import ./whole { Whole }
-import ./window { Miss, Progress, Window, rest_follows_sum, window_follows_mean }
+import ./window { Miss, Window }
 
 // What a position is worth, and how to get that.
 pub data Outlook<Move: Owned> { best_move: Move?, value: Fraction, tally: Tally }
@@ -242,100 +242,34 @@ fn Search.average<P: Position, S: Store<P>>(
   claim if fails error { full_search.is_real(error, @limits) }
   claim if full_search.draws_keep_rules(position, draws, depth_left, @limits) { succeeds }
 
-  total_weight = game.checked_total_weight(position, draws)
-  var sum = Fraction(0), weight_after = copy total_weight, mix = Mix()
-  var rest = window.for_sum(total_weight)
-  proof task.starts_averaging(draws, sum.value(), @scope)
+  var progress = Progress(window, game.checked_total_weight(position, draws))
+  proof task.starts_averaging(draws, progress.sum.value(), @scope)
   for at, each in draws {
     invariant @limits == old @limits and store.settings() == (old store).settings()
-    invariant @scope.is_within(old @scope) and (mix.parts.is_empty() or @scope.spare <= depth_left)
     invariant if (old self).has_met_no_fault() { @has_met_no_fault() }
-    invariant every part in mix.parts { part.tally.is_within(@limits) }
-    invariant sum.value().equals(weighted_sum(means_of(mix.parts)))
-    invariant weight_of(means_of(mix.parts)) + weight_after.value() == total_weight.value()
-    invariant weight_after.value() == full_search.total_weight(draws[at..])
-    invariant weight_after.value() == 0
-      or rest.is_for_rest(window, total_weight.value(), sum.value())
-    invariant task.is_averaging(draws, at, sum.value(), mix.parts, @scope)
+    invariant @scope.is_within(old @scope) and task.is_averaging(draws, at, progress, @scope)
 
-    prove weight_after.value() == each.weight + full_search.total_weight(draws[at + 1..])
-    proof if each.weight == 0 {
-      task.averaging_skips_draw(draws, at, sum.value(), mix.parts, @scope)
-    }
-
+    proof task.comes_to_draw(draws, at, progress, @scope)
     if each.weight <= 0 { continue }
-    weight = Whole(each.weight)
-    weight_after = weight_after.sub(weight)
-    progress = Progress {
-      total_weight: proof_only(total_weight),
-      sum: proof_only(sum),
-      weight,
-      weight_after,
-    }
-
-    needed = rest.for_draw(proof_only(window), progress, @limits)
-    spec earlier = @scope
+    progress.start_draw(each.weight)
+    needed = progress.window_for_draw(@limits)
     drawn = position.after_draw(each.draw)
+    spec (earlier, below) = (@scope, task.below(drawn, needed))
     found = @explore(edit store, drawn, depth_left, needed)
-    proof task.below(drawn, needed).own_terms_are_served(found, @scope)
-    proof task.goes_on_averaging(
-      draws, at, mix.parts, progress, needed, drawn, found, earlier, @scope,
-    )
+    proof task.goes_on_averaging(draws, at, progress, below, found, earlier, @scope)
     match take found {
+      :inside(next) => progress.finish_draw(next.value, next.tally)
       :outside(miss) => {
-        spec (scope, skips) = (@scope, weight_after.value() > 0)
-        if weight_after.is_positive() {
-          @scope.trust.add(Trust { in_lowest: miss is :too_high, in_highest: miss is :too_low })
-        }
-
-        // This is the scope that the miss was shown to serve.
-        prove @scope == scope.trusting(skips and miss is :too_high, skips and miss is :too_low)
+        @scope.trust.add(progress.trust_to_stop(miss))
         return :outside(miss)
       }
-      :inside(next) => {
-        added = next.value.times(weight)
-        spec (before, value) = (sum.value(), next.value.value())
-        sum = sum.add(added)
-        if weight_after.is_positive() {
-          spec higher = rest
-          rest.take_off(added)
-          proof rest_follows_sum(
-            window,
-            total_weight.value(),
-            higher,
-            before,
-            added.value(),
-            rest,
-            sum.value(),
-          )
-        }
-
-        spec part = Part { weight: each.weight, tally: next.tally }
-        proof sum_takes_part(mix.parts, part, before, value, added.value())
-        proof task.averaging_may_reduce(
-          draws,
-          at + 1,
-          mix.parts + [part],
-          before,
-          value.times(each.weight),
-          added.value(),
-          sum.value(),
-          @scope,
-        )
-        mix.add(each.weight, next.tally)
-      }
     }
   }
 
-  spec parts = mix.parts
-  outlook = Outlook<P.Move> {
-    best_move: none,
-    value: sum.over(total_weight),
-    tally: mix.finish(total_weight),
-  }
-
-  proof ratio.scaling_equals(sum.value(), weighted_sum(means_of(parts)), total_weight.value())
-  proof task.ends_averaging(draws, sum.value(), parts, outlook, @scope)
+  spec done = progress
+  (value, tally) = progress.finish()
+  outlook = Outlook<P.Move> { best_move: none, value, tally }
+  proof task.ends_averaging(draws, done, outlook, @scope)
   :inside(outlook)
 }
 

@@ -41,9 +41,9 @@ proof fn Task.takes_draw<P: Position>(
 ) {
   require @is_event(draws), full_search.are_weights_allowed(draws), 0 <= at < draws.size
   require @is_summed_so_far(draws, at, progress.sum.value())
-  require progress.is_valid(), needed.is_for_draw(@window, progress, trusted)
+  require progress.window == @window, progress.is_window_for_draw(needed, trusted)
   require progress.total_weight.value() == full_search.total_weight(draws),
-    progress.weight.value() == draws[at].weight,
+    progress.weight == draws[at].weight,
     progress.weight_after.value() == full_search.total_weight(draws[at + 1..])
   require identical(drawn, @position.after_draw(draws[at].draw))
   require Task {
@@ -83,30 +83,12 @@ proof fn Task.takes_draw<P: Position>(
     prove shares[at].value == full_value(drawn, @depth - 1, mending)
     prove full_value(@position, @depth, mending) == weighted_mean(shares)
     bounds.draws_are_within_limits(@position, draws, @depth - 1, mending)
-    draw_decides_event(@window, needed, progress, trusted, @limits, shares, at)
+    draw_decides_event(needed, progress, trusted, @limits, shares, at)
     if found is :inside(next) {
       value = next.value.value()
       ratio.sum_takes_share(shares, at, progress.sum.value(), value, value.times(draws[at].weight))
     }
   }
-}
-
-// The code's sum is the same number as the one above, but in lowest terms.
-proof fn Task.sum_may_be_reduced<P: Position>(
-  self,
-  draws: [Weighted<P.Draw>],
-  done: Int,
-  before: Ratio,
-  share: Ratio,
-  added: Ratio,
-  sum: Ratio,
-) {
-  require @is_summed_so_far(draws, done, before.plus(share)),
-    added.equals(share),
-    sum.equals(before.plus(added))
-  claim @is_summed_so_far(draws, done, sum)
-
-  ratio.sums_of_equals(before, before, added, share)
 }
 
 proof fn Task.ends_event<P: Position>(
@@ -133,22 +115,8 @@ proof fn Task.ends_event<P: Position>(
   }
 }
 
-proof fn sum_takes_part(parts: [Part], part: Part, sum: Ratio, value: Ratio, added: Ratio) {
-  require sum.equals(weighted_sum(means_of(parts))),
-    value.equals(part.tally.mean()),
-    added.equals(value.times(part.weight))
-
-  spec means = means_of(parts + [part])
-  claim sum.plus(added).equals(weighted_sum(means))
-  claim weight_of(means) == weight_of(means_of(parts)) + part.weight
-
-  prove means[..parts.size] == means_of(parts) and means[..parts.size + 1] == means
-  ratio.sum_takes_share(means, parts.size, sum, value, added)
-}
-
 // The draw at `at` is worth its share's value, and `progress` is right for it.
 proof fn draw_decides_event(
-  event: Window,
   draw: Window,
   progress: Progress,
   trusted: Limits,
@@ -157,26 +125,25 @@ proof fn draw_decides_event(
   at: Int,
 ) {
   require 0 <= at < shares.size, bounds.are_within(shares, limits)
-  require progress.is_valid(), draw.is_for_draw(event, progress, trusted)
-  require progress.total_weight.value() == weight_of(shares),
-    progress.weight.value() == shares[at].weight
+  require progress.is_window_for_draw(draw, trusted)
+  require progress.total_weight.value() == weight_of(shares), progress.weight == shares[at].weight
   require progress.weight_after.value() == weight_of(shares[at + 1..]),
     progress.sum.value().equals(weighted_sum(shares[..at]))
 
   spec value = shares[at].value
   spec mean = weighted_mean(shares)
   claim if draw.is_missed(value, :too_low) and progress.can_rely_on(:too_low, trusted, limits) {
-    event.is_missed(mean, :too_low)
+    progress.window.is_missed(mean, :too_low)
   }
 
   claim if draw.is_missed(value, :too_high) and progress.can_rely_on(:too_high, trusted, limits) {
-    event.is_missed(mean, :too_high)
+    progress.window.is_missed(mean, :too_high)
   }
 
   claim if draw.contains(value)
       and progress.weight_after.value() == 0
       and full_search.is_within(value, trusted) {
-    event.contains(mean)
+    progress.window.contains(mean)
   }
 
   bounds.later_shares_are_bounded(shares, at + 1, limits)
@@ -190,7 +157,7 @@ proof fn draw_decides_event(
     limits.highest,
     weighted_sum(shares),
   )
-  window_follows_mean(event, draw, progress, trusted, limits, value, mean)
+  window_follows_mean(draw, progress, trusted, limits, value, mean)
 }
 
 proof fn mean_if_is_exact(
@@ -200,16 +167,16 @@ proof fn mean_if_is_exact(
   later_score: Int,
   other: Ratio,
 ) {
-  require progress.is_valid(), progress.sum.value().equals(sum)
+  require progress.sum.value().equals(sum)
 
   spec all = sum
-    .plus(value.times(progress.weight.value()))
+    .plus(value.times(progress.weight))
     .plus(exactly(progress.weight_after.value() * later_score))
   spec other_mean = other.over(progress.total_weight.value())
   claim progress.mean_if(value, later_score).at_most(other_mean) == all.at_most(other)
   claim other_mean.at_most(progress.mean_if(value, later_score)) == other.at_most(all)
 
-  share = value.times(progress.weight.value())
+  share = value.times(progress.weight)
   later = exactly(progress.weight_after.value() * later_score)
   ratio.sums_regroup(sum, share, later)
   ratio.sums_of_equals(share, share, progress.sum.value().plus(later), sum.plus(later))

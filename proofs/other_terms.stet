@@ -217,7 +217,35 @@ proof fn Task.ends_choosing<P: Position>(
   }
 }
 
+// Whether the progress is right for the first `done` draws, and no other has been started.
 spec fn Task.is_averaging<P: Position>(
+  self,
+  draws: [Weighted<P.Draw>],
+  done: Int,
+  progress: Progress,
+  scope: Scope,
+) -> Bool {
+  0 <= done <= draws.size
+    and @has_averaged(draws, done, progress, scope)
+    and progress.weight == 0
+    and progress.weight_after.value() == full_search.total_weight(draws[done..])
+    and (progress.mix.parts.is_empty() or scope.spare < @depth)
+}
+
+// The same, but it doesn't mind whether the next draw has been started.
+spec fn Task.has_averaged<P: Position>(
+  self,
+  draws: [Weighted<P.Draw>],
+  done: Int,
+  progress: Progress,
+  scope: Scope,
+) -> Bool {
+  progress.window == @window
+    and progress.total_weight.value() == full_search.total_weight(draws)
+    and @is_sum_and_mix(draws, done, progress.sum.value(), progress.mix.parts, scope)
+}
+
+spec fn Task.is_sum_and_mix<P: Position>(
   self,
   draws: [Weighted<P.Draw>],
   done: Int,
@@ -227,7 +255,7 @@ spec fn Task.is_averaging<P: Position>(
 ) -> Bool {
   opaque
 
-  every other: Terms {
+  parts.all(part => part.tally.is_within(@limits)) and every other: Terms {
     if @serves(scope, other) {
       @at(other).is_summed_so_far(draws, done, sum)
         and @at(other).is_mixed_so_far(draws, done, parts)
@@ -242,62 +270,62 @@ proof fn Task.starts_averaging<P: Position>(
   scope: Scope,
 ) {
   require full_search.are_weights_allowed(draws), sum.equals(exactly(0))
-  claim @is_averaging(draws, 0, sum, [], scope)
+  claim @is_sum_and_mix(draws, 0, sum, [], scope)
 }
 
-proof fn Task.averaging_skips_draw<P: Position>(
+// A draw's weight is part of what's left, and one that has none changes nothing.
+proof fn Task.comes_to_draw<P: Position>(
   self,
   draws: [Weighted<P.Draw>],
   at: Int,
-  sum: Ratio,
-  parts: [Part],
+  progress: Progress,
   scope: Scope,
 ) {
-  require 0 <= at < draws.size, draws[at].weight == 0, @is_averaging(draws, at, sum, parts, scope)
-  claim @is_averaging(draws, at + 1, sum, parts, scope)
+  require full_search.are_weights_allowed(draws), 0 <= at < draws.size
+  require @is_averaging(draws, at, progress, scope)
+
+  spec later = full_search.total_weight(draws[at + 1..])
+  claim later >= 0 and draws[at].weight >= 0
+  claim progress.weight_after.value() == draws[at].weight + later
+  claim if draws[at].weight == 0 { @is_averaging(draws, at + 1, progress, scope) }
 }
 
-// `earlier` was the scope before the draw was examined, and `scope` is after.
+// `below` was the task for the draw at `at`, and `found` is its verdict. `earlier` was the scope
+// before the draw was examined, and `scope` is after.
 proof fn Task.goes_on_averaging<P: Position>(
   self,
   draws: [Weighted<P.Draw>],
   at: Int,
-  parts: [Part],
   progress: Progress,
-  needed: Window,
-  drawn: P,
+  below: Task<P>,
   found: Verdict<P.Move>,
   earlier: Scope,
   scope: Scope,
 ) {
   require @is_event(draws), full_search.are_weights_allowed(draws), 0 <= at < draws.size
-  require @is_averaging(draws, at, progress.sum.value(), parts, earlier)
+  require @has_averaged(draws, at, progress, earlier)
   require scope.is_within(earlier), 0 < @depth <= Int.max_value(), scope.spare < @depth
-  require progress.is_valid(), needed.is_for_draw(@window, progress, @limits)
-  require progress.total_weight.value() == full_search.total_weight(draws),
-    progress.weight.value() == draws[at].weight,
-    progress.weight_after.value() == full_search.total_weight(draws[at + 1..])
-  require identical(drawn, @position.after_draw(draws[at].draw))
+  require progress.is_window_for_draw(below.window, @limits),
+    progress.weight == draws[at].weight > 0
+  require progress.weight_after.value() == full_search.total_weight(draws[at + 1..])
+  require identical(below.position, @position.after_draw(draws[at].draw))
+  require below.depth == @depth - 1, below.limits == @limits, below.is_settled_by(found, scope)
 
-  spec below = @below(drawn, needed)
-  spec weight = draws[at].weight
+  spec (weight, parts) = (progress.weight, progress.mix.parts)
   spec skips = progress.weight_after.value() > 0
   spec if_skipping =
     scope.trusting(skips and found is :outside(:too_high), skips and found is :outside(:too_low))
-
-  require below.is_settled_by(found, scope)
-
-  claim match found {
-    :outside(_) => @is_settled_by(found, if_skipping)
-    :inside(next) => @is_averaging(
-      draws,
-      at + 1,
-      progress.sum.value().plus(next.value.value().times(weight)),
-      parts + [Part { weight, tally: next.tally }],
-      scope,
-    )
+  claim if found is :outside(_) { @is_settled_by(found, if_skipping) }
+  claim if found is :inside(next) { next.tally.mean().equals(next.value.value()) }
+  claim if found is :inside(next) {
+    every after: Progress {
+      if after.follows(progress, next.value, next.tally) {
+        @is_averaging(draws, at + 1, after, scope)
+      }
+    }
   }
 
+  below.own_terms_are_served(found, scope)
   if found is :inside(next) { below.outlook_is_within_limits(next, scope) }
   prove every other: Terms {
     task = @at(other)
@@ -314,69 +342,74 @@ proof fn Task.goes_on_averaging<P: Position>(
   } by {
     if @serves(if_skipping, other) {
       prove below.at(other.below()).is_done_by(found)
-      @at(other).takes_draw(draws, at, progress, needed, @limits, drawn, found)
+      @at(other).takes_draw(draws, at, progress, below.window, @limits, below.position, found)
       if found is :inside(next) {
-        @at(other).mix_takes_draw(draws, at, parts, drawn, Part { weight, tally: next.tally })
+        part = Part { weight, tally: next.tally }
+        @at(other).mix_takes_draw(draws, at, parts, below.position, part)
+      }
+    }
+  }
+
+  if found is :inside(next) {
+    sum = progress.sum.value().plus(next.value.value().times(weight))
+    all = parts + [Part { weight, tally: next.tally }]
+    prove @is_sum_and_mix(draws, at + 1, sum, all, scope)
+    prove every after: Progress {
+      if after.follows(progress, next.value, next.tally) {
+        @is_averaging(draws, at + 1, after, scope)
+      }
+    } by {
+      if after.follows(progress, next.value, next.tally) {
+        @sum_may_be_reduced(draws, at + 1, sum, after.sum.value(), all, scope)
       }
     }
   }
 }
 
-proof fn Task.averaging_may_reduce<P: Position>(
+// The code's sum is the same number as the one above, but in lowest terms.
+proof fn Task.sum_may_be_reduced<P: Position>(
   self,
   draws: [Weighted<P.Draw>],
   done: Int,
-  parts: [Part],
-  before: Ratio,
-  share: Ratio,
-  added: Ratio,
   sum: Ratio,
+  reduced: Ratio,
+  parts: [Part],
   scope: Scope,
 ) {
-  require @is_averaging(draws, done, before.plus(share), parts, scope),
-    added.equals(share),
-    sum.equals(before.plus(added))
-  claim @is_averaging(draws, done, sum, parts, scope)
+  require @is_sum_and_mix(draws, done, sum, parts, scope), reduced.equals(sum)
+  claim @is_sum_and_mix(draws, done, reduced, parts, scope)
 
   prove every other: Terms {
     if @serves(scope, other) {
-      @at(other).is_summed_so_far(draws, done, sum)
+      @at(other).is_summed_so_far(draws, done, reduced)
         and @at(other).is_mixed_so_far(draws, done, parts)
     }
   } by {
-    if @serves(scope, other) {
-      @at(other).sum_may_be_reduced(draws, done, before, share, added, sum)
-    }
+    if @serves(scope, other) { prove @at(other).is_summed_so_far(draws, done, sum) }
   }
 }
 
 proof fn Task.ends_averaging<P: Position>(
   self,
   draws: [Weighted<P.Draw>],
-  sum: Ratio,
-  parts: [Part],
+  progress: Progress,
   outlook: Outlook<P.Move>,
   scope: Scope,
 ) {
-  require @is_event(draws), full_search.are_weights_allowed(draws), scope.spare < @depth
-  require @is_averaging(draws, draws.size, sum, parts, scope)
-  require outlook.best_move is none,
-    outlook.value.value().equals(sum.over(full_search.total_weight(draws)))
-  require outlook.tally.is_mix_of(parts),
-    weight_of(means_of(parts)) == full_search.total_weight(draws)
+  require @is_event(draws), full_search.are_weights_allowed(draws)
+  require @is_averaging(draws, draws.size, progress, scope)
+  require outlook.best_move is none, progress.ends_in(outlook.value, outlook.tally)
 
   spec verdict = Verdict<P.Move>.inside(outlook)
-
-  require verdict.has_right_tally(@limits)
-
   claim @is_settled_by(verdict, scope)
 
+  prove scope.spare < @depth and verdict.has_right_tally(@limits)
   prove every other: Terms {
     if @serves(scope, other) { @at(other).is_done_by(verdict) }
   } by {
     if @serves(scope, other) {
-      @at(other).ends_event(draws, sum, outlook)
-      @at(other).ends_mix(draws, parts, outlook.tally)
+      @at(other).ends_event(draws, progress.sum.value(), outlook)
+      @at(other).ends_mix(draws, progress.mix.parts, outlook.tally)
     }
   }
 }
