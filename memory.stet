@@ -1,6 +1,6 @@
 // What earlier work has learned about positions, so that it needn't be done again.
 
-part widening, proofs/facts, proofs/wider_limits
+part ages, widening, proofs/facts, proofs/wider_limits
 
 import ./checking { Pass, passes_check }
 import ./depths { Depths, Spare, serves }
@@ -81,11 +81,16 @@ pub type Memory<P: Position + Key> {
 
   entries: Map<Place<P>, Entry<P.Move>>,
 
-  // Where the oldest entry is, once the memory is full.
+  // Where the oldest entry is. ages.stet says how the rest are ordered.
   oldest: Int = 0,
 }
   claim @entries.size <= @capacity
+
+  // The ring of ages has every entry but the last, so `oldest` is never the last one's index. It's
+  // 0 while there's no ring, even in a memory that's too small ever to have one.
   claim @oldest == 0 or 0 < @oldest < @capacity - 1
+
+  // Nothing false is remembered.
   claim every place, entry in @entries { is_true_of(entry, place.position, @limits) }
 
 // A position has an entry for each depth at which a line below it ran out, and one with no depth
@@ -215,15 +220,6 @@ fn Memory.make_room(edit self, position: P, depths: Depths) -> Place<P>? {
 fn keep<T: Owned>(edit known: Learned<T>?, take learned: Learned<T>) {
   if known is some(earlier) and earlier.depths.least() <= learned.depths.least() { return }
   known = learned
-}
-
-// A removal moves the newest entry into the gap. So all but the last of the entries form a ring, in
-// order of age.
-fn Memory.forget_oldest(edit self) {
-  proved require @entries.size == @capacity > 0
-
-  @entries.swap_remove(@entries.key_at(@oldest))
-  @oldest = if @oldest + 1 < @entries.size { @oldest + 1 } else { 0 }
 }
 
 // The claims above are written in terms of these definitions, which are never compiled.

@@ -103,28 +103,6 @@ fn at_risk<T: Owned + Copy>(
   Learned { ..learned, depths }
 }
 
-fn Memory.remove_empty_entries(edit self) {
-  if not @entries.any((_, entry) => entry.is_empty()) { return }
-  @put_oldest_first()
-  @entries.retain((_, entry) => not entry.is_empty())
-}
-
-// Undoes the ring that `forget_oldest` makes, which only lasts while the memory is full.
-fn Memory.put_oldest_first(edit self) {
-  if @oldest == 0 { return }
-  last = @entries.size - 1
-  var older = List<(Place<P>, Entry<P.Move>)>(), newer = List<(Place<P>, Entry<P.Move>)>()
-  for at, pair in take replace(edit @entries, Map()).into_list() {
-    invariant older.size + newer.size == at
-    invariant every kept in older + newer { is_true_of(kept.1, kept.0.position, @limits) }
-
-    if @oldest <= at < last { older.push(pair) } else { newer.push(pair) }
-  }
-
-  @entries = Map.of_pairs(older + newer)
-  @oldest = 0
-}
-
 fn Entry.is_empty(self) -> Bool {
   @outlook is none and @bound is none and @passed_check is none
 }
