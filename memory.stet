@@ -136,40 +136,26 @@ pub Memory<P: Position + Key> is Store<P> {
 
   fn recall(self, position: P, depth: Size, window: Window) -> Recalled<P.Move> {
     spec task = Task { position, depth, limits: @limits, window }
-    var place = Place { position, depth: none }, was_cut_short = false
-    for filed_under in [none, some(depth)] {
-      place.depth = filed_under
-      entry = @entries.get(place) else continue
-      if entry.outlook is some(outlook) and outlook.depths.spare_at(depth) is some(spare) {
-        scope = Scope { spare, trust: outlook.trust }
+    var was_cut_short = false
+    recalled: Recalled<P.Move>? = @ask_entries(position, depth, entry => {
+      if entry.outlook is some(outlook) and outlook.scope_at(depth) is some(scope) {
         proof outlook_is_recalled(task, outlook.fact, outlook.depths, scope)
         return :enough(outlook.fact.verdict(window), scope)
       }
 
-      bound = entry.bound else continue
-      if bound.depths.spare_at(depth) is some(spare) and bound.fact.is_outside(window) {
-        scope = Scope { spare, trust: bound.trust }
-        proof bound_is_recalled(task, bound.fact, bound.depths, scope)
-        return :enough(:outside(bound.fact.miss), scope)
-      }
-
+      bound = try entry.bound
       was_cut_short = true
-    }
+      scope = try bound.scope_at(depth)
+      if not bound.fact.is_outside(window) { return none }
+      proof bound_is_recalled(task, bound.fact, bound.depths, scope)
+      :enough(:outside(bound.fact.miss), scope)
+    })
 
-    if was_cut_short { :too_little } else { :nothing }
+    recalled else if was_cut_short { :too_little } else { :nothing }
   }
 
   fn recall_check(self, position: P, depth: Size) -> Spare? {
-    var place = Place { position, depth: none }
-    for filed_under in [none, some(depth)] {
-      place.depth = filed_under
-      entry = @entries.get(place) else continue
-      if entry.passed_check is some(passed) and passed.depths.spare_at(depth) is some(spare) {
-        return spare
-      }
-    }
-
-    none
+    @ask_entries(position, depth, entry => (try entry.passed_check).depths.spare_at(depth))
   }
 
   fn learn(edit self, finding: Finding<P>) {
@@ -208,12 +194,34 @@ pub Memory<P: Position + Key> is Store<P> {
   }
 }
 
+// Asks each of the two entries that could serve this depth in turn, and returns the first answer.
+inline fn Memory.ask_entries<P: Position + Key, R: Owned>(
+  self,
+  position: P,
+  depth: Size,
+  ask: fn(Entry<P.Move>) -> R?,
+) -> R? {
+  var place = Place { position, depth: none }
+  for filed_under in [none, some(depth)] {
+    place.depth = filed_under
+    entry = @entries.get(place) else continue
+    if take ask(entry) is some(answer) { return answer }
+  }
+
+  none
+}
+
 // Returns the place for what's been learned, or none if the memory may hold nothing.
 fn Memory.make_room(edit self, position: P, depths: Depths) -> Place<P>? {
   if @capacity == 0 { return none }
   place = Place { position, depth: if depths is :only(depth) { depth } else { none } }
   if @entries.size == @capacity and not @entries.has(place) { @forget_oldest() }
   place
+}
+
+// This is none if the fact doesn't serve that depth. Without `inline`, each recall is slower.
+inline fn Learned.scope_at(self, depth: Size) -> Scope? {
+  Scope { spare: try @depths.spare_at(depth), trust: @trust }
 }
 
 // If a position comes again below itself, what was learned there may already serve more depths.
