@@ -39,9 +39,7 @@ fn Scaled.over(self, total: Whole) -> Scaled {
   Scaled { ..self, unit: @unit.over(total) }
 }
 
-// Returns the sum of two lists, in the unit that's given. Any positive one is right.
-fn Scaled.add(self, other: Scaled, take unit: Fraction) -> Scaled {
-  proved require unit.value().top > 0
+fn Scaled.add(self, other: Scaled) -> Scaled {
   claim every payoff: Payoff {
     result.pays(payoff).equals(@pays(payoff).plus(other.pays(payoff)))
   }
@@ -50,6 +48,7 @@ fn Scaled.add(self, other: Scaled, take unit: Fraction) -> Scaled {
     if @is_within(limits) and other.is_within(limits) { result.is_within(limits) }
   }
 
+  unit = unit_for_sum(self, other)
   (mine, theirs) = (@unit.div(unit), other.unit.div(unit))
   outcomes = merge(@outcomes, mine, other.outcomes, theirs)
   prove every payoff: Payoff {
@@ -83,30 +82,55 @@ fn Scaled.reduced(take self, total: Whole) -> Scaled {
   }
 
   common = @common_factor(total) else return self
-  @add(Scaled([]), @unit.times(common))
+  var outcomes = copy @outcomes.value
+  divide(edit outcomes, common)
+  unit = @unit.times(common)
+  proof unit_makes_up_for_dividing(self, outcomes, unit.value(), common.value())
+  Scaled { unit, outcomes: Frozen.of(outcomes) }
 }
 
-// Adds up the last two lists for as long as they're about the same size, or until one is left.
-// So those that are left take less than twice the room of the first, and no outcome is copied
-// often.
-fn add_up(edit lists: List<Scaled>, to_one: Bool) {
-  claim every payoff: Payoff { all_pay(lists, payoff).equals(all_pay(old lists, payoff)) }
-  claim every limits: Limits {
-    if all_within(old lists, limits) { all_within(lists, limits) }
-  }
+// Adds up the last two lists for as long as they're about the same size. So those that are left
+// take less than twice the room of the first, and no outcome is copied often.
+fn add_lists_of_like_size(edit lists: List<Scaled>) {
+  claim can_stand_for(lists, old lists)
 
-  claim lists.is_empty() == (old lists).is_empty() and if to_one { lists.size <= 1 }
-
-  while lists.size > 1 {
+  while lists is [.., earlier, last] and earlier.outcomes.size <= 2 * last.outcomes.size {
+    invariant can_stand_for(lists, old lists)
     decreases lists.size
 
-    at = lists.size - 2
-    if not to_one and lists[at].outcomes.size > 2 * lists[at + 1].outcomes.size { return }
-    sum = lists[at].add(lists[at + 1], unit_for_sum(lists[at], lists[at + 1]))
-    proof last_two_are_added(lists, sum)
-    lists.truncate(at)
-    lists.push(sum)
+    add_last_two(edit lists)
   }
+}
+
+fn sum_of_lists(take lists: List<Scaled>) -> Scaled {
+  proved require not lists.is_empty()
+  claim every payoff: Payoff { result.pays(payoff).equals(all_pay(lists, payoff)) }
+  claim every limits: Limits {
+    if all_within(lists, limits) { result.is_within(limits) }
+  }
+
+  spec all = lists
+  var left = lists
+  while left.size > 1 {
+    invariant left.size > 0 and can_stand_for(left, all)
+    decreases left.size
+
+    add_last_two(edit left)
+  }
+
+  left.pop() else never
+}
+
+// It's inline so that the loops above can be seen to end without its claim.
+inline fn add_last_two(edit lists: List<Scaled>) {
+  proved require lists.size >= 2
+  claim lists.size == (old lists).size - 1 and can_stand_for(lists, old lists)
+
+  at = lists.size - 2
+  sum = lists[at].add(lists[at + 1])
+  proof last_two_are_added(lists, sum)
+  lists.truncate(at)
+  lists.push(sum)
 }
 
 // Returns the outcomes of both lists, with each list's probabilities multiplied by its factor.
@@ -174,4 +198,12 @@ spec fn all_pay(lists: [Scaled], payoff: Payoff) -> Ratio {
 
 spec fn all_within(lists: [Scaled], limits: Limits) -> Bool {
   every list in lists { list.is_within(limits) }
+}
+
+// Whether these lists pay the same in all as the others, and are within any limits that those are.
+spec fn can_stand_for(lists: [Scaled], others: [Scaled]) -> Bool {
+  (every payoff: Payoff { all_pay(lists, payoff).equals(all_pay(others, payoff)) })
+    and every limits: Limits {
+      if all_within(others, limits) { all_within(lists, limits) }
+    }
 }

@@ -1,6 +1,6 @@
 // The spread of the scores that a position can lead to.
 
-part scaled, units, proofs/payoffs, proofs/scaling
+part mix, scaled, units, proofs/payoffs, proofs/scaling
 
 import ./fraction { Fraction }
 import ./game { Limits }
@@ -13,44 +13,23 @@ Outcome is Shown {
   fn text(self) -> Text { "{@score}: {@probability}" }
 }
 
-// Each score's probability, which is the sum of what it has in two lists.
+// Each score's probability is the sum of what it has in two lists. Which of them are used goes by
+// the chance event that made the tally:
+// - With only a few outcomes, they're all in `short`.
+// - If just one draw led to a long list, and the draws have only a few other outcomes, that list is
+//   `long` and the few are in `short`. So a run of such events doesn't copy the list at each one.
+// - Otherwise they're all in `long`.
 pub type Tally {
-  // A few outcomes, lowest score first. They don't share a denominator, since that could be far
-  // larger than any of their own.
-  outcomes: List<Outcome>,
+  // Lowest score first. These don't share a denominator, since that could be far larger than any of
+  // their own.
+  short: List<Outcome>,
 
-  // The outcomes move here once there are more than a few.
-  scaled: Box<Scaled>?,
+  long: Box<Scaled>?,
 }
-  claim expected(@outcomes, :one).plus(pays_if_any(@scaled, :one)).equals(exactly(1))
-  claim all_possible(@outcomes) and each_score_once(@outcomes)
+  claim expected(@short, :one).plus(pays_if_any(@long, :one)).equals(exactly(1))
+  claim all_possible(@short) and each_score_once(@short)
 
-// One draw of a chance event, and what follows it.
-pub spec data Part { weight: Int, tally: Tally } where weight > 0
-
-// The tally of a chance event, as its draws come in.
-pub type Mix {
-  // The draws' short lists, times their weights. Dividing by the total weight comes last, since
-  // whole numbers are the cheapest to add.
-  weighted: List<Outcome>,
-
-  // How many outcomes there were when equal scores were last merged.
-  merged_size: Size,
-
-  // The draws' long lists, which are added up in pairs as they come.
-  scaled: List<Scaled>,
-
-  pub readonly parts: ProofOnly<List<Part>>,
-}
-  // Any bet on the outcomes so far pays the weighted sum of what it does on their parts.
-  claim all_possible(@weighted) and is_sum_of(@weighted, @scaled, @parts)
-  claim every limits: Limits {
-    if @parts.all(part => part.tally.is_within(limits)) {
-      are_within(@weighted, limits) and all_within(@scaled, limits)
-    }
-  }
-
-// So few outcomes aren't worth scaling, or merging before the last draw.
+// So few outcomes aren't worth scaling, or combining before the last draw.
 const few_outcomes = 32
 
 pub fn Tally.certain(score: Int) -> Tally {
@@ -60,134 +39,32 @@ pub fn Tally.certain(score: Int) -> Tally {
     result.is_within(limits) == (limits.lowest <= score <= limits.highest)
   }
 
-  Tally { outcomes: [Outcome { score, probability: fraction.from_whole(Whole(1)) }], scaled: none }
+  Tally { short: [Outcome { score, probability: fraction.from_whole(Whole(1)) }], long: none }
 }
 
-pub fn Mix.new() -> Mix {
-  claim result.parts.is_empty()
-
-  Mix { weighted: [], merged_size: 0, scaled: [], parts: proof_only([]) }
-}
-
-// Takes in a draw. Equal scores are merged whenever the list has doubled, so that its room goes by
-// the different outcomes, and not by the draws times the outcomes of each.
-internal fn Mix.add(edit self, weight: Int, tally: Tally) {
-  proved require weight > 0
-  claim identical(@parts, old @parts + [Part { weight, tally }])
-
-  spec part = Part { weight, tally }
-  push_weighted(edit @weighted, weight, tally)
-  push_scaled(edit @scaled, weight, tally)
-  proof sum_takes_part(old @weighted, @weighted, old @scaled, @scaled, @parts, part)
-  @parts = proof_only(@parts + [part])
-  if @weighted.size > 2 * (@merged_size + few_outcomes) {
-    spec unmerged = @weighted
-    @weighted = merge_equal_scores(replace(edit @weighted, []))
-    proof sum_is_kept(unmerged, @weighted, @scaled, @parts)
-    @merged_size = @weighted.size
-  }
-}
-
-internal fn Mix.finish(take self, total: Whole) -> Tally {
-  spec parts = old @parts
-  proved require total.value() == weight_of(means_of(parts)) > 0
-  claim result.mean().equals(weighted_mean(means_of(parts)))
-  claim result.is_mix_of(parts)
-  claim every limits: Limits {
-    if parts.all(part => part.tally.is_within(limits)) { result.is_within(limits) }
-  }
-
-  spec unmerged = @weighted
-  var outcomes = merge_equal_scores(@weighted), lists = @scaled
-  proof sum_is_kept(unmerged, outcomes, lists, parts)
-  if lists.size > 1 or outcomes.size > few_outcomes {
-    spec (loose, earlier) = (outcomes, lists)
-    sum = add_all(replace(edit outcomes, []), replace(edit lists, [])).reduced(total)
-    proof sum_is_scaled(loose, earlier, sum, parts)
-    lists.push(sum)
-  }
-
-  prove total.value() == total_weight(parts)
-  spec merged = outcomes
-  divide(edit outcomes, total)
-  scaled = if lists.first() is some(list) { some(Box.of(list.over(total))) } else { none }
-  proof sum_gives_means(merged, lists, outcomes, scaled, parts)
-  Tally { outcomes, scaled }
-}
-
-// Adds a tally's long list to the others, with its unit multiplied by a weight.
-fn push_scaled(edit lists: List<Scaled>, weight: Int, tally: Tally) {
-  proved require weight > 0
-  claim every payoff: Payoff {
-    all_pay(lists, payoff)
-      .equals(all_pay(old lists, payoff).plus(pays_if_any(tally.scaled, payoff).times(weight)))
-  }
-
-  claim every limits: Limits {
-    if all_within(old lists, limits) and tally.is_within(limits) { all_within(lists, limits) }
-  }
-
-  scaled = tally.scaled else return
-  add_up(edit lists, to_one: false)
-  added = scaled.times(Whole(weight))
-  prove every payoff: Payoff {
-    all_pay(lists + [added], payoff)
-      .equals(all_pay(old lists, payoff).plus(scaled.pays(payoff).times(weight)))
-  } by {
-    ratio.sums_of_equals(
-      all_pay(lists, payoff),
-      all_pay(old lists, payoff),
-      added.pays(payoff),
-      scaled.pays(payoff).times(weight),
-    )
-  }
-
-  lists.push(added)
-}
-
-// Returns the sum of the outcomes and all the lists, as one list.
-fn add_all(take outcomes: List<Outcome>, take lists: List<Scaled>) -> Scaled {
-  proved require all_possible(outcomes) and each_score_once(outcomes)
-  proved require not outcomes.is_empty() or not lists.is_empty()
-  claim every payoff: Payoff {
-    result.pays(payoff).equals(expected(outcomes, payoff).plus(all_pay(lists, payoff)))
-  }
-
-  claim every limits: Limits {
-    if are_within(outcomes, limits) and all_within(lists, limits) { result.is_within(limits) }
-  }
-
-  spec (loose, earlier) = (outcomes, lists)
-  var all = lists
-  if not outcomes.is_empty() { all.push(Scaled(outcomes)) }
-  prove every payoff: Payoff {
-    all_pay(all, payoff) == expected(loose, payoff).plus(all_pay(earlier, payoff))
-  }
-
-  add_up(edit all, to_one: true)
-  all.pop() else never
-}
-
-// Adds a tally's outcomes to a list, with each probability multiplied by a weight.
-fn push_weighted(edit weighted: List<Outcome>, weight: Int, tally: Tally) {
-  proved require all_possible(weighted), weight > 0
+// Adds outcomes to a list, with each probability multiplied by a weight.
+fn push_weighted(edit weighted: List<Outcome>, weight: Int, outcomes: [Outcome]) {
+  proved require all_possible(weighted), all_possible(outcomes), weight > 0
   claim all_possible(weighted)
-  claim has_gained(weighted, old weighted, tally.outcomes, weight)
+  claim has_gained(weighted, old weighted, outcomes, weight)
   claim every limits: Limits {
-    if are_within(old weighted, limits) and tally.is_within(limits) { are_within(weighted, limits) }
+    if are_within(old weighted, limits) and are_within(outcomes, limits) {
+      are_within(weighted, limits)
+    }
   }
 
-  for at, outcome in tally.outcomes {
+  for at, outcome in outcomes {
     invariant all_possible(weighted)
-    invariant has_gained(weighted, old weighted, tally.outcomes[..at], weight)
+    invariant has_gained(weighted, old weighted, outcomes[..at], weight)
 
     next = Outcome { score: outcome.score, probability: outcome.probability.times(Whole(weight)) }
-    proof gain_takes_outcome(weighted, old weighted, tally.outcomes, at, weight, next)
+    proof gain_takes_outcome(weighted, old weighted, outcomes, at, weight, next)
     weighted.push(next)
   }
 }
 
-fn merge_equal_scores(take outcomes: List<Outcome>) -> List<Outcome> {
+// Returns the outcomes in order of score, with those of equal scores added together.
+fn sort_and_combine(take outcomes: List<Outcome>) -> List<Outcome> {
   proved require all_possible(outcomes)
   claim all_possible(result) and each_score_once(result)
   claim pay_the_same(result, outcomes)
@@ -235,10 +112,10 @@ pub fn Tally.spread(take self) -> List<Outcome> {
   }
 
   spec tally = self
-  outcomes = if @scaled is some(scaled) {
-    merge(@outcomes, fraction.from_whole(Whole(1)), scaled.outcomes, scaled.unit)
+  outcomes = if @long is some(long) {
+    merge(@short, fraction.from_whole(Whole(1)), long.outcomes, long.unit)
   } else {
-    @outcomes
+    @short
   }
 
   prove every payoff: Payoff { expected(outcomes, payoff).equals(tally.pays(payoff)) }
@@ -303,7 +180,7 @@ spec fn expected(outcomes: [Outcome], payoff: Payoff) -> Ratio {
 spec fn Tally.pays(self, payoff: Payoff) -> Ratio {
   opaque
 
-  expected(@outcomes, payoff).plus(pays_if_any(@scaled, payoff))
+  expected(@short, payoff).plus(pays_if_any(@long, payoff))
 }
 
 spec fn pays_if_any(scaled: Box<Scaled>?, payoff: Payoff) -> Ratio {
@@ -323,7 +200,7 @@ pub spec fn Tally.is_mix_of(self, parts: [Part]) -> Bool {
 pub spec fn Tally.mean(self) -> Ratio { @pays(:score) }
 
 pub spec fn Tally.is_within(self, limits: Limits) -> Bool {
-  are_within(@outcomes, limits) and if @scaled is some(list) { list.is_within(limits) }
+  are_within(@short, limits) and if @long is some(list) { list.is_within(limits) }
 }
 
 spec fn are_within(outcomes: [Outcome], limits: Limits) -> Bool {

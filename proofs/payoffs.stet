@@ -69,10 +69,10 @@ proof fn sum_takes_part(
   part: Part,
 ) {
   require is_sum_of(before, lists_before, parts)
-  require has_gained(after, before, part.tally.outcomes, part.weight)
+  require has_gained(after, before, part.tally.short, part.weight)
   require every payoff: Payoff {
     all_pay(lists, payoff).equals(
-      all_pay(lists_before, payoff).plus(pays_if_any(part.tally.scaled, payoff).times(part.weight))
+      all_pay(lists_before, payoff).plus(pays_if_any(part.tally.long, payoff).times(part.weight))
     )
   }
 
@@ -90,10 +90,10 @@ proof fn sum_takes_part(
     both_gain(
       expected(after, payoff),
       few,
-      expected(part.tally.outcomes, payoff),
+      expected(part.tally.short, payoff),
       all_pay(lists, payoff),
       many,
-      pays_if_any(part.tally.scaled, payoff),
+      pays_if_any(part.tally.long, payoff),
       part.weight,
     )
     ratio.sum_takes_share(shares, parts.size, few.plus(many), value, value.times(part.weight))

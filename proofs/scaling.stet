@@ -141,6 +141,37 @@ proof fn unit_changes(count: Ratio, factor: Ratio, unit: Ratio, old_unit: Ratio)
   claim count.mul(factor).mul(unit).equals(count.mul(old_unit))
 }
 
+proof fn unit_makes_up_for_dividing(list: Scaled, divided: [Outcome], unit: Ratio, factor: Int) {
+  require factor > 0, are_divided(divided, list.outcomes, factor)
+  require unit.equals(list.unit.value().times(factor))
+  claim every payoff: Payoff {
+    expected(divided, payoff).mul(unit).equals(list.pays(payoff))
+  } by {
+    payoff_is_divided(divided, list.outcomes, factor, payoff)
+    factor_cancels(
+      expected(divided, payoff),
+      expected(list.outcomes, payoff),
+      unit,
+      list.unit.value(),
+      factor,
+    )
+  }
+}
+
+proof fn factor_cancels(count: Ratio, old_count: Ratio, unit: Ratio, old_unit: Ratio, factor: Int) {
+  require factor > 0, count.equals(old_count.over(factor)), unit.equals(old_unit.times(factor))
+  claim count.mul(unit).equals(old_count.mul(old_unit))
+
+  inverse = exactly(1).over(factor)
+  unit_changes(old_count, inverse, unit, old_unit)
+  products_of_equals(count, old_count.mul(inverse), unit)
+}
+
+proof fn products_of_equals(a: Ratio, b: Ratio, factor: Ratio) {
+  require a.equals(b)
+  claim a.mul(factor).equals(b.mul(factor))
+}
+
 proof fn sum_in_units(sum: Ratio, a: Ratio, b: Ratio, unit: Ratio, a_pays: Ratio, b_pays: Ratio) {
   require sum.equals(a.plus(b)), a.mul(unit).equals(a_pays), b.mul(unit).equals(b_pays)
   claim sum.mul(unit).equals(a_pays.plus(b_pays))
