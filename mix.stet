@@ -9,7 +9,7 @@ pub spec data Part { weight: Int, tally: Tally } where weight > 0
 // whole numbers are the cheapest to add.
 pub type Mix {
   // The draws' short lists, times their weights.
-  loose: List<Outcome>,
+  loose: List<Portion>,
 
   // How many of those there were when equal scores were last combined.
   combined_size: Size,
@@ -19,7 +19,7 @@ pub type Mix {
 
   pub readonly parts: ProofOnly<List<Part>>,
 }
-  // Any bet on the outcomes so far pays the weighted sum of what it does on their parts.
+  // Any bet on the portions so far pays the weighted sum of what it does on their parts.
   claim all_possible(@loose) and is_sum_of(@loose, @long, @parts)
   claim every limits: Limits {
     if @parts.all(part => part.tally.is_within(limits)) {
@@ -67,7 +67,7 @@ internal fn Mix.finish(take self, total: Whole) -> Tally {
 fn Mix.combine_equal_scores(edit self) {
   claim each_score_once(@loose) and identical(@parts, old @parts)
 
-  @loose = sort_and_combine(@loose.take())
+  sort_and_combine(edit @loose)
   proof sum_is_kept(old @loose, @loose, @long, @parts)
   @combined_size = @loose.size
 }
@@ -100,11 +100,10 @@ fn Mix.divided_by(take self, total: Whole) -> Tally {
   }
 
   prove total.value() == total_weight(parts)
-  spec (loose, lists) = (@loose, @long)
+  short =
+    @loose.map(portion => Outcome { score: portion.score, probability: portion.amount.over(total) })
   long = if @long.first() is some(list) { some(Box.of(list.over(total))) } else { none }
-  var short = take @loose
-  divide(edit short, total)
-  proof sum_gives_means(loose, lists, short, long, parts)
+  proof sum_gives_means(@loose, @long, portions_of(short), long, parts)
   Tally { short, long }
 }
 

@@ -5,16 +5,17 @@
 
 part of tally
 
-// Each `probability` here is in units. A copy shares the list.
-type Scaled { unit: Fraction, outcomes: Frozen<List<Outcome>> }
-  claim @unit.value().top > 0 and all_possible(@outcomes) and each_score_once(@outcomes)
+// A score's probability is its amount times the unit. A copy shares the list.
+type Scaled { unit: Fraction, portions: Frozen<List<Portion>> }
+  claim @unit.value().top > 0 and all_possible(@portions) and each_score_once(@portions)
 
-fn Scaled.new(take outcomes: List<Outcome>) -> Scaled {
-  proved require all_possible(outcomes) and each_score_once(outcomes)
-  claim every payoff: Payoff { result.pays(payoff) == expected(outcomes, payoff) }
-  claim identical(result.outcomes.value, outcomes)
+fn Scaled.new(take portions: List<Portion>) -> Scaled {
+  proved require all_possible(portions) and each_score_once(portions)
+  claim every payoff: Payoff { result.pays(payoff) == expected(portions, payoff) }
+  claim identical(result.portions.value, portions)
 
-  Scaled { unit: fraction.from_whole(Whole(1)), outcomes: Frozen.of(outcomes) }
+  portions.shrink_to_fit()  // A memory may keep it for a long time.
+  Scaled { unit: fraction.from_whole(Whole(1)), portions: Frozen.of(portions) }
 }
 
 fn Scaled.times(self, weight: Whole) -> Scaled {
@@ -23,7 +24,7 @@ fn Scaled.times(self, weight: Whole) -> Scaled {
     result.pays(payoff).equals(@pays(payoff).times(weight.value()))
   }
 
-  claim identical(result.outcomes, @outcomes)
+  claim identical(result.portions, @portions)
 
   Scaled { ..self, unit: @unit.times(weight) }
 }
@@ -34,7 +35,7 @@ fn Scaled.over(self, total: Whole) -> Scaled {
     result.pays(payoff).equals(@pays(payoff).over(total.value()))
   }
 
-  claim identical(result.outcomes, @outcomes)
+  claim identical(result.portions, @portions)
 
   Scaled { ..self, unit: @unit.over(total) }
 }
@@ -50,17 +51,28 @@ fn Scaled.add(self, other: Scaled) -> Scaled {
 
   unit = unit_for_sum(self, other)
   (mine, theirs) = (@unit.div(unit), other.unit.div(unit))
-  outcomes = merge(@outcomes, mine, other.outcomes, theirs)
+  var merger = Merger { a: @portions, a_factor: mine, b: other.portions, b_factor: theirs }
+  spec start = merger
+  var portions = List<Portion>()
+  portions.reserve(@portions.size + other.portions.size)
+  while merger.next() is some(portion) {
+    invariant merger.reads_the_same_as(start) and identical(portions, merger.merged)
+    decreases merger.left()
+
+    portions.push(portion)
+  }
+
+  portions.shrink_to_fit()  // A memory may keep it for a long time.
   prove every payoff: Payoff {
-    expected(outcomes, payoff).mul(unit.value()).equals(@pays(payoff).plus(other.pays(payoff)))
+    expected(portions, payoff).mul(unit.value()).equals(@pays(payoff).plus(other.pays(payoff)))
   } by {
-    (a, b) = (expected(@outcomes, payoff), expected(other.outcomes, payoff))
+    (a, b) = (expected(@portions, payoff), expected(other.portions, payoff))
 
     // Each list pays the same in the new unit as in its own.
     unit_changes(a, mine.value(), unit.value(), @unit.value())
     unit_changes(b, theirs.value(), unit.value(), other.unit.value())
     sum_in_units(
-      expected(outcomes, payoff),
+      expected(portions, payoff),
       a.mul(mine.value()),
       b.mul(theirs.value()),
       unit.value(),
@@ -69,7 +81,7 @@ fn Scaled.add(self, other: Scaled) -> Scaled {
     )
   }
 
-  Scaled { unit, outcomes: Frozen.of(outcomes) }
+  Scaled { unit, portions: Frozen.of(portions) }
 }
 
 // Moves any factor that all the multiples share with `total` into the unit. Otherwise they would
@@ -82,19 +94,54 @@ fn Scaled.reduced(take self, total: Whole) -> Scaled {
   }
 
   common = @common_factor(total) else return self
-  var outcomes = copy @outcomes.value
-  divide(edit outcomes, common)
+  portions =
+    @portions.map(portion => Portion { score: portion.score, amount: portion.amount.over(common) })
   unit = @unit.times(common)
-  proof unit_makes_up_for_dividing(self, outcomes, unit.value(), common.value())
-  Scaled { unit, outcomes: Frozen.of(outcomes) }
+  proof unit_makes_up_for_dividing(self, portions, unit.value(), common.value())
+  Scaled { unit, portions: Frozen.of(portions) }
+}
+
+// Returns the outcomes that this list stands for, with some others added in.
+fn Scaled.outcomes_with(self, others: [Outcome]) -> List<Outcome> {
+  spec added = portions_of(others)
+  proved require all_possible(added) and each_score_once(added)
+  claim all_possible(portions_of(result)) and each_score_once(portions_of(result))
+  claim every payoff: Payoff {
+    expected(portions_of(result), payoff).equals(expected(added, payoff).plus(@pays(payoff)))
+  }
+
+  claim every limits: Limits {
+    if @is_within(limits) and are_within(added, limits) { are_within(portions_of(result), limits) }
+  }
+
+  few = others.map(outcome => Portion { score: outcome.score, amount: outcome.probability })
+  one = fraction.from_whole(Whole(1))
+  var merger = Merger { a: few, a_factor: one, b: @portions, b_factor: @unit }
+  spec start = merger
+  var outcomes = List<Outcome>()
+  outcomes.reserve(few.size + @portions.size)
+  while merger.next() is some(portion) {
+    invariant merger.reads_the_same_as(start) and identical(portions_of(outcomes), merger.merged)
+    decreases merger.left()
+
+    outcomes.push(Outcome { score: portion.score, probability: portion.amount })
+  }
+
+  prove identical(portions_of(outcomes), merger.merged) and identical(few, added)
+  prove is_merge_of(merger.merged, added, exactly(1), @portions, @unit.value())
+  prove every payoff: Payoff {
+    expected(added, payoff).mul(exactly(1)) == expected(added, payoff)
+  }
+
+  outcomes
 }
 
 // Adds up the last two lists for as long as they're about the same size. So those that are left
-// take less than twice the room of the first, and no outcome is copied often.
+// take less than twice the room of the first, and no portion is copied often.
 fn add_lists_of_like_size(edit lists: List<Scaled>) {
   claim can_stand_for(lists, old lists)
 
-  while lists is [.., earlier, last] and earlier.outcomes.size <= 2 * last.outcomes.size {
+  while lists is [.., earlier, last] and earlier.portions.size <= 2 * last.portions.size {
     invariant can_stand_for(lists, old lists)
     decreases lists.size
 
@@ -133,63 +180,13 @@ inline fn add_last_two(edit lists: List<Scaled>) {
   lists.push(sum)
 }
 
-// Returns the outcomes of both lists, with each list's probabilities multiplied by its factor.
-fn merge(a: [Outcome], a_factor: Fraction, b: [Outcome], b_factor: Fraction) -> List<Outcome> {
-  spec m = a_factor.value()
-  spec n = b_factor.value()
-  proved require all_possible(a) and each_score_once(a) and m.top > 0
-  proved require all_possible(b) and each_score_once(b) and n.top > 0
-  claim all_possible(result) and each_score_once(result)
-  claim every payoff: Payoff {
-    expected(result, payoff).equals(expected(a, payoff).mul(m).plus(expected(b, payoff).mul(n)))
-  }
-
-  claim every limits: Limits {
-    if are_within(a, limits) and are_within(b, limits) { are_within(result, limits) }
-  }
-
-  var merged = List<Outcome>(), i = 0, j = 0
-  merged.reserve(a.size + b.size)
-  while i < a.size or j < b.size {
-    invariant all_possible(merged) and each_score_once(merged)
-    invariant is_merge_of(merged, a[..i], m, b[..j], n)
-    invariant if merged.last() is some(top) {
-      (i == a.size or top.score < a[i].score) and (j == b.size or top.score < b[j].score)
-    }
-
-    decreases a.size - i + b.size - j
-
-    if j == b.size or (i < a.size and a[i].score < b[j].score) {
-      next = Outcome { score: a[i].score, probability: a[i].probability.mul(a_factor) }
-      proof merge_takes_first(merged, a, i, m, b[..j], n, next)
-      merged.push(next)
-      i += 1
-    } else if i == a.size or b[j].score < a[i].score {
-      next = Outcome { score: b[j].score, probability: b[j].probability.mul(b_factor) }
-      proof merge_takes_second(merged, a[..i], m, b, j, n, next)
-      merged.push(next)
-      j += 1
-    } else {
-      (first, second) = (a[i].probability.mul(a_factor), b[j].probability.mul(b_factor))
-      next = Outcome { score: a[i].score, probability: first.add(second) }
-      proof merge_takes_both(merged, a, i, m, b, j, n, first.value(), second.value(), next)
-      merged.push(next)
-      (i, j) = (i + 1, j + 1)
-    }
-  }
-
-  // A memory may keep this for a long time.
-  merged.shrink_to_fit()
-  merged
-}
-
 // The claims above are written in terms of these definitions, which are never compiled.
 
 spec fn Scaled.pays(self, payoff: Payoff) -> Ratio {
-  expected(@outcomes, payoff).mul(@unit.value())
+  expected(@portions, payoff).mul(@unit.value())
 }
 
-spec fn Scaled.is_within(self, limits: Limits) -> Bool { are_within(@outcomes, limits) }
+spec fn Scaled.is_within(self, limits: Limits) -> Bool { are_within(@portions, limits) }
 
 spec fn all_pay(lists: [Scaled], payoff: Payoff) -> Ratio {
   last = lists.last() else return exactly(0)

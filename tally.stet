@@ -1,6 +1,6 @@
 // The spread of the scores that a position can lead to.
 
-part mix, scaled, units, proofs/payoffs, proofs/scaling
+part mix, portions, scaled, units, proofs/payoffs, proofs/scaling
 
 import ./fraction { Fraction }
 import ./game { Limits }
@@ -26,8 +26,8 @@ pub type Tally {
 
   long: Box<Scaled>?,
 }
-  claim expected(@short, :one).plus(pays_if_any(@long, :one)).equals(exactly(1))
-  claim all_possible(@short) and each_score_once(@short)
+  claim expected(portions_of(@short), :one).plus(pays_if_any(@long, :one)).equals(exactly(1))
+  claim all_possible(portions_of(@short)) and each_score_once(portions_of(@short))
 
 // So few outcomes aren't worth scaling, or combining before the last draw.
 const few_outcomes = 32
@@ -42,83 +42,21 @@ pub fn Tally.certain(score: Int) -> Tally {
   Tally { short: [Outcome { score, probability: fraction.from_whole(Whole(1)) }], long: none }
 }
 
-// Adds outcomes to a list, with each probability multiplied by a weight.
-fn push_weighted(edit weighted: List<Outcome>, weight: Int, outcomes: [Outcome]) {
-  proved require all_possible(weighted), all_possible(outcomes), weight > 0
-  claim all_possible(weighted)
-  claim has_gained(weighted, old weighted, outcomes, weight)
-  claim every limits: Limits {
-    if are_within(old weighted, limits) and are_within(outcomes, limits) {
-      are_within(weighted, limits)
-    }
-  }
-
-  for at, outcome in outcomes {
-    invariant all_possible(weighted)
-    invariant has_gained(weighted, old weighted, outcomes[..at], weight)
-
-    next = Outcome { score: outcome.score, probability: outcome.probability.times(Whole(weight)) }
-    proof gain_takes_outcome(weighted, old weighted, outcomes, at, weight, next)
-    weighted.push(next)
-  }
-}
-
-// Returns the outcomes in order of score, with those of equal scores added together.
-fn sort_and_combine(take outcomes: List<Outcome>) -> List<Outcome> {
-  proved require all_possible(outcomes)
-  claim all_possible(result) and each_score_once(result)
-  claim pay_the_same(result, outcomes)
-  claim every limits: Limits {
-    if are_within(outcomes, limits) { are_within(result, limits) }
-  }
-
-  spec unsorted = outcomes
-  var sorted = outcomes, merged = List<Outcome>()
-  sorted.sort_by_int(outcome => outcome.score)
-  for at, outcome in sorted {
-    // What's merged so far has each score once, and pays what the outcomes that are done do.
-    invariant all_possible(merged) and each_score_once(merged)
-    invariant pay_the_same(merged, sorted[..at])
-    invariant if merged.last() is some(top) { at > 0 and top.score == sorted[at - 1].score }
-
-    spec earlier = merged
-    if edit merged.last() is some(last) and last.score == outcome.score {
-      last.probability = last.probability.add(outcome.probability)
-      proof joining_pays_the_same(earlier, merged, sorted, at)
-    } else {
-      proof pushing_pays_the_same(merged, sorted, at)
-      merged.push(outcome)
-    }
-  }
-
-  proof sorting_pays_the_same(merged, sorted, unsorted)
-  merged
-}
-
-fn divide(edit outcomes: List<Outcome>, total: Whole) {
-  proved require total.value() > 0
-  claim are_divided(outcomes, old outcomes, total.value())
-
-  for at in 0..outcomes.size {
-    outcomes[at].probability = outcomes[at].probability.over(total)
-  }
-}
-
 pub fn Tally.spread(take self) -> List<Outcome> {
   claim is_distribution(result) and mean_score(result).equals(@mean())
   claim every score: Int { probability_of(result, score).equals(@chance(score)) }
   claim every limits: Limits {
-    if @is_within(limits) { are_within(result, limits) }
+    if @is_within(limits) {
+      every outcome in result { limits.lowest <= outcome.score <= limits.highest }
+    }
   }
 
   spec tally = self
-  outcomes = if @long is some(long) {
-    merge(@short, fraction.from_whole(Whole(1)), long.outcomes, long.unit)
-  } else {
-    @short
+  outcomes = if @long is some(long) { long.outcomes_with(@short) } else { @short }
+  prove every payoff: Payoff {
+    expected(portions_of(outcomes), payoff).equals(tally.pays(payoff))
   }
 
-  prove every payoff: Payoff { expected(outcomes, payoff).equals(tally.pays(payoff)) }
   proof totals_are_payoffs(outcomes)
   prove every score: Int { probability_of(outcomes, score).equals(tally.chance(score)) } by {
     probability_is_payoff(outcomes, score)
@@ -156,31 +94,10 @@ spec fn total_probability(outcomes: [Outcome]) -> Ratio {
   total_probability(outcomes[..outcomes.size - 1]).plus(last.probability.value())
 }
 
-// What a bet pays for each score. On average, these pay the total probability, the mean score and
-// one score's probability, so a proof about every payoff covers all three.
-spec type Payoff = one | score | one_for(Int)
-
-spec fn Payoff.of(self, score: Int) -> Int {
-  match self {
-    :one => 1
-    :score => score
-    :one_for(chosen) => Int(score == chosen)
-  }
-}
-
-spec fn Outcome.worth(self, payoff: Payoff) -> Ratio {
-  @probability.value().times(payoff.of(@score))
-}
-
-spec fn expected(outcomes: [Outcome], payoff: Payoff) -> Ratio {
-  last = outcomes.last() else return exactly(0)
-  expected(outcomes[..outcomes.size - 1], payoff).plus(last.worth(payoff))
-}
-
 spec fn Tally.pays(self, payoff: Payoff) -> Ratio {
   opaque
 
-  expected(@short, payoff).plus(pays_if_any(@long, payoff))
+  expected(portions_of(@short), payoff).plus(pays_if_any(@long, payoff))
 }
 
 spec fn pays_if_any(scaled: Box<Scaled>?, payoff: Payoff) -> Ratio {
@@ -200,11 +117,7 @@ pub spec fn Tally.is_mix_of(self, parts: [Part]) -> Bool {
 pub spec fn Tally.mean(self) -> Ratio { @pays(:score) }
 
 pub spec fn Tally.is_within(self, limits: Limits) -> Bool {
-  are_within(@short, limits) and if @long is some(list) { list.is_within(limits) }
-}
-
-spec fn are_within(outcomes: [Outcome], limits: Limits) -> Bool {
-  every outcome in outcomes { limits.lowest <= outcome.score <= limits.highest }
+  are_within(portions_of(@short), limits) and if @long is some(list) { list.is_within(limits) }
 }
 
 pub spec fn means_of(parts: [Part]) -> [Share] { shares_of(parts, :score) }
@@ -216,11 +129,3 @@ spec fn shares_of(parts: [Part], payoff: Payoff) -> [Share] {
 }
 
 spec fn total_weight(parts: [Part]) -> Int { parts.sum(part => part.weight) }
-
-spec fn all_possible(outcomes: [Outcome]) -> Bool {
-  every outcome in outcomes { outcome.probability.value().top > 0 }
-}
-
-spec fn each_score_once(outcomes: [Outcome]) -> Bool {
-  every i in 1..outcomes.size { outcomes[i - 1].score < outcomes[i].score }
-}

@@ -35,6 +35,6 @@ fn bags(first: Weight, count: Weight) -> Tally {
 
 test "outcomes that each have their own odds don't get one huge denominator" {
   scaled = bags(1, 2048).long else panic("so many outcomes are scaled")
-  expect scaled.outcomes.size == 2049
-  expect scaled.outcomes.count(outcome => outcome.probability.top is :large(_)) == 1
+  expect scaled.portions.size == 2049
+  expect scaled.portions.count(portion => portion.amount.top is :large(_)) == 1
 }

@@ -1,4 +1,4 @@
-// Choosing the unit for a long list of outcomes. A bad choice only wastes time or room.
+// Choosing the unit for a long list of portions. A bad choice only wastes time or room.
 
 part of tally
 
@@ -15,15 +15,15 @@ fn unit_for_sum(a: Scaled, b: Scaled) -> Fraction {
 // Whether it's quicker to put the other list in this one's unit than to rewrite this one. That
 // stops being so once the unit is so large that cancelling against it costs more.
 fn Scaled.dwarfs(self, other: Scaled) -> Bool {
-  4 * other.outcomes.size < @outcomes.size and @unit.bottom.words() <= @outcomes.size
+  4 * other.portions.size < @portions.size and @unit.bottom.words() <= @portions.size
 }
 
-// This is none if it would be far larger than the outcomes' own, as when each has different odds.
-// Then a list's room would grow with the square of its size.
+// This is none if it would be far larger than the probabilities' own, as when each has different
+// odds. Then a list's room would grow with the square of its size.
 fn common_denominator(a: Scaled, b: Scaled) -> Whole? {
   claim if result is some(common) { common.value() > 0 }
 
-  mean_words = (a.words() + b.words()) / F64(a.outcomes.size + b.outcomes.size)
+  mean_words = (a.words() + b.words()) / F64(a.portions.size + b.portions.size)
   most_words = 2.0 + 1.5 * mean_words
   common = (try a.denominator(most_words)).lcm(try b.denominator(most_words))
   if F64(common.words()) > most_words { none } else { common }
@@ -31,9 +31,9 @@ fn common_denominator(a: Scaled, b: Scaled) -> Whole? {
 
 // Returns about how many words the probabilities' own denominators take, in all.
 fn Scaled.words(self) -> F64 {
-  var words = F64(@unit.bottom.words()) * F64(@outcomes.size)
-  for outcome in @outcomes {
-    if outcome.probability.bottom is :large(_) { words += F64(outcome.probability.bottom.words()) }
+  var words = F64(@unit.bottom.words()) * F64(@portions.size)
+  for portion in @portions {
+    if portion.amount.bottom is :large(_) { words += F64(portion.amount.bottom.words()) }
   }
 
   words
@@ -44,9 +44,9 @@ fn Scaled.denominator(self, most_words: F64) -> Whole? {
   claim if result is some(common) { common.value() > 0 }
 
   var common = Whole(1)
-  for outcome in @outcomes {
-    if outcome.probability.bottom is :small(1) { continue }
-    common = common.lcm(outcome.probability.bottom)
+  for portion in @portions {
+    if portion.amount.bottom is :small(1) { continue }
+    common = common.lcm(portion.amount.bottom)
     if F64(common.words()) > most_words { return none }
   }
 
@@ -59,9 +59,9 @@ fn Scaled.common_factor(self, total: Whole) -> Whole? {
   claim if result is some(common) { common.value() > 0 }
 
   var common = total
-  for outcome in @outcomes {
-    if outcome.probability.bottom is not :small(1) { return none }
-    common = outcome.probability.top.gcd(common)
+  for portion in @portions {
+    if portion.amount.bottom is not :small(1) { return none }
+    common = portion.amount.top.gcd(common)
     if common is :small(1) { return none }
   }
 

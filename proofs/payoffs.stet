@@ -5,7 +5,7 @@ part of tally
 // Multiplying by the weights.
 
 // Whether `after` pays what `before` does, and `weight` times what `added` does.
-spec fn has_gained(after: [Outcome], before: [Outcome], added: [Outcome], weight: Int) -> Bool {
+spec fn has_gained(after: [Portion], before: [Portion], added: [Portion], weight: Int) -> Bool {
   opaque
 
   every payoff: Payoff {
@@ -14,17 +14,17 @@ spec fn has_gained(after: [Outcome], before: [Outcome], added: [Outcome], weight
   }
 }
 
-proof fn gain_takes_outcome(
-  after: [Outcome],
-  before: [Outcome],
-  added: [Outcome],
+proof fn gain_takes_portion(
+  after: [Portion],
+  before: [Portion],
+  added: [Portion],
   at: Int,
   weight: Int,
-  next: Outcome,
+  next: Portion,
 ) {
   require 0 <= at < added.size, has_gained(after, before, added[..at], weight)
   require next.score == added[at].score
-  require next.probability.value().equals(added[at].probability.value().times(weight))
+  require next.amount.value().equals(added[at].amount.value().times(weight))
   claim has_gained(after + [next], before, added[..at + 1], weight)
 
   prove every payoff: Payoff {
@@ -33,12 +33,7 @@ proof fn gain_takes_outcome(
   } by {
     (base, done, worth) =
       (expected(before, payoff), expected(added[..at], payoff), added[at].worth(payoff))
-    factors_commute(
-      next.probability.value(),
-      added[at].probability.value(),
-      weight,
-      payoff.of(next.score),
-    )
+    factors_commute(next.amount.value(), added[at].amount.value(), weight, payoff.of(next.score))
     ratio.sums_of_equals(
       expected(after, payoff),
       base.plus(done.times(weight)),
@@ -49,27 +44,27 @@ proof fn gain_takes_outcome(
   }
 }
 
-// Whether the outcomes and the lists together pay the weighted sum of what the parts do.
-spec fn is_sum_of(outcomes: [Outcome], lists: [Scaled], parts: [Part]) -> Bool {
+// Whether the portions and the lists together pay the weighted sum of what the parts do.
+spec fn is_sum_of(portions: [Portion], lists: [Scaled], parts: [Part]) -> Bool {
   opaque
 
   every payoff: Payoff {
-    expected(outcomes, payoff)
+    expected(portions, payoff)
       .plus(all_pay(lists, payoff))
       .equals(weighted_sum(shares_of(parts, payoff)))
   }
 }
 
 proof fn sum_takes_part(
-  before: [Outcome],
-  after: [Outcome],
+  before: [Portion],
+  after: [Portion],
   lists_before: [Scaled],
   lists: [Scaled],
   parts: [Part],
   part: Part,
 ) {
   require is_sum_of(before, lists_before, parts)
-  require has_gained(after, before, part.tally.short, part.weight)
+  require has_gained(after, before, portions_of(part.tally.short), part.weight)
   require every payoff: Payoff {
     all_pay(lists, payoff).equals(
       all_pay(lists_before, payoff).plus(pays_if_any(part.tally.long, payoff).times(part.weight))
@@ -90,7 +85,7 @@ proof fn sum_takes_part(
     both_gain(
       expected(after, payoff),
       few,
-      expected(part.tally.short, payoff),
+      expected(portions_of(part.tally.short), payoff),
       all_pay(lists, payoff),
       many,
       pays_if_any(part.tally.long, payoff),
@@ -100,7 +95,7 @@ proof fn sum_takes_part(
   }
 }
 
-proof fn sum_is_kept(before: [Outcome], after: [Outcome], lists: [Scaled], parts: [Part]) {
+proof fn sum_is_kept(before: [Portion], after: [Portion], lists: [Scaled], parts: [Part]) {
   require is_sum_of(before, lists, parts), pay_the_same(after, before)
   claim is_sum_of(after, lists, parts)
 
@@ -114,10 +109,10 @@ proof fn sum_is_kept(before: [Outcome], after: [Outcome], lists: [Scaled], parts
   }
 }
 
-proof fn sum_is_scaled(outcomes: [Outcome], lists: [Scaled], sum: Scaled, parts: [Part]) {
-  require is_sum_of(outcomes, lists, parts)
+proof fn sum_is_scaled(portions: [Portion], lists: [Scaled], sum: Scaled, parts: [Part]) {
+  require is_sum_of(portions, lists, parts)
   require every payoff: Payoff {
-    sum.pays(payoff).equals(expected(outcomes, payoff).plus(all_pay(lists, payoff)))
+    sum.pays(payoff).equals(expected(portions, payoff).plus(all_pay(lists, payoff)))
   }
 
   claim is_sum_of([], [sum], parts)
@@ -125,13 +120,13 @@ proof fn sum_is_scaled(outcomes: [Outcome], lists: [Scaled], sum: Scaled, parts:
 
 // Merging equal scores.
 
-spec fn pay_the_same(a: [Outcome], b: [Outcome]) -> Bool {
+spec fn pay_the_same(a: [Portion], b: [Portion]) -> Bool {
   opaque
 
   every payoff: Payoff { expected(a, payoff).equals(expected(b, payoff)) }
 }
 
-proof fn pushing_pays_the_same(merged: [Outcome], sorted: [Outcome], at: Int) {
+proof fn pushing_pays_the_same(merged: [Portion], sorted: [Portion], at: Int) {
   require 0 <= at < sorted.size, pay_the_same(merged, sorted[..at])
   claim pay_the_same(merged + [sorted[at]], sorted[..at + 1])
 
@@ -143,8 +138,8 @@ proof fn pushing_pays_the_same(merged: [Outcome], sorted: [Outcome], at: Int) {
   }
 }
 
-// `after` is `before`, with the outcome at `at` added to its last one.
-proof fn joining_pays_the_same(before: [Outcome], after: [Outcome], sorted: [Outcome], at: Int) {
+// `after` is `before`, with the portion at `at` added to its last one.
+proof fn joining_pays_the_same(before: [Portion], after: [Portion], sorted: [Portion], at: Int) {
   require 0 <= at < sorted.size, pay_the_same(before, sorted[..at])
   require after.size == before.size > 0
 
@@ -152,8 +147,8 @@ proof fn joining_pays_the_same(before: [Outcome], after: [Outcome], sorted: [Out
 
   require identical(after[..last], before[..last])
   require after[last].score == before[last].score == sorted[at].score
-  require after[last].probability.value()
-    .equals(before[last].probability.value().plus(sorted[at].probability.value()))
+  require after[last].amount.value()
+    .equals(before[last].amount.value().plus(sorted[at].amount.value()))
 
   claim pay_the_same(after, sorted[..at + 1])
 
@@ -162,7 +157,7 @@ proof fn joining_pays_the_same(before: [Outcome], after: [Outcome], sorted: [Out
   } by {
     (rest, worth, pay) =
       (expected(before[..last], payoff), sorted[at].worth(payoff), payoff.of(sorted[at].score))
-    (had, added) = (before[last].probability.value(), sorted[at].probability.value())
+    (had, added) = (before[last].amount.value(), sorted[at].amount.value())
     prove expected(before, payoff) == rest.plus(had.times(pay))
     ratio.sums_of_equals(rest, rest, after[last].worth(payoff), had.plus(added).times(pay))
     times_distributes(rest, had, added, pay)
@@ -170,55 +165,55 @@ proof fn joining_pays_the_same(before: [Outcome], after: [Outcome], sorted: [Out
   }
 }
 
-proof fn sorting_pays_the_same(merged: [Outcome], sorted: [Outcome], outcomes: [Outcome]) {
-  require pay_the_same(merged, sorted), is_permutation(sorted, outcomes)
-  claim pay_the_same(merged, outcomes)
+proof fn sorting_pays_the_same(merged: [Portion], sorted: [Portion], portions: [Portion]) {
+  require pay_the_same(merged, sorted), is_permutation(sorted, portions)
+  claim pay_the_same(merged, portions)
 
-  prove every payoff: Payoff { expected(sorted, payoff) == expected(outcomes, payoff) } by {
-    order_is_ignored(sorted, outcomes, payoff)
+  prove every payoff: Payoff { expected(sorted, payoff) == expected(portions, payoff) } by {
+    order_is_ignored(sorted, portions, payoff)
   }
 }
 
-proof fn order_is_ignored(a: [Outcome], b: [Outcome], payoff: Payoff) {
+proof fn order_is_ignored(a: [Portion], b: [Portion], payoff: Payoff) {
   require is_permutation(a, b)
   decreases a.size
   claim expected(a, payoff) == expected(b, payoff)
 
   if a.last() is some(last) {
-    at = b.find_where(outcome => identical(outcome, last)) else never
-    outcome_can_come_last(b, at, payoff)
+    at = b.find_where(portion => identical(portion, last)) else never
+    portion_can_come_last(b, at, payoff)
     order_is_ignored(a[..a.size - 1], b[..at] + b[at + 1..], payoff)
   }
 }
 
-proof fn outcome_can_come_last(outcomes: [Outcome], at: Int, payoff: Payoff) {
-  require 0 <= at < outcomes.size
-  decreases outcomes.size
+proof fn portion_can_come_last(portions: [Portion], at: Int, payoff: Payoff) {
+  require 0 <= at < portions.size
+  decreases portions.size
 
-  spec others = outcomes[..at] + outcomes[at + 1..]
-  claim expected(outcomes, payoff) == expected(others, payoff).plus(outcomes[at].worth(payoff))
+  spec others = portions[..at] + portions[at + 1..]
+  claim expected(portions, payoff) == expected(others, payoff).plus(portions[at].worth(payoff))
 
-  last = outcomes.size - 1
+  last = portions.size - 1
   if at < last {
-    earlier = outcomes[..last]
-    outcome_can_come_last(earlier, at, payoff)
+    earlier = portions[..last]
+    portion_can_come_last(earlier, at, payoff)
     prove identical(others[..last - 1], earlier[..at] + earlier[at + 1..])
   }
 }
 
 // Dividing by the total weight.
 
-spec fn is_divided(after: Outcome, before: Outcome, total: Int) -> Bool {
+spec fn is_divided(after: Portion, before: Portion, total: Int) -> Bool {
   total > 0
     and after.score == before.score
-    and after.probability.value().equals(before.probability.value().over(total))
+    and after.amount.value().equals(before.amount.value().over(total))
 }
 
-spec fn are_divided(after: [Outcome], before: [Outcome], total: Int) -> Bool {
+spec fn are_divided(after: [Portion], before: [Portion], total: Int) -> Bool {
   after.size == before.size and every i in 0..after.size { is_divided(after[i], before[i], total) }
 }
 
-proof fn payoff_is_divided(after: [Outcome], before: [Outcome], total: Int, payoff: Payoff) {
+proof fn payoff_is_divided(after: [Portion], before: [Portion], total: Int, payoff: Payoff) {
   require total > 0, are_divided(after, before, total)
   decreases after.size
   claim expected(after, payoff).equals(expected(before, payoff).over(total))
@@ -228,8 +223,8 @@ proof fn payoff_is_divided(after: [Outcome], before: [Outcome], total: Int, payo
     (rest, worth) = (expected(before[..last], payoff), before[last].worth(payoff))
     payoff_is_divided(after[..last], before[..last], total, payoff)
     factors_commute(
-      after[last].probability.value(),
-      before[last].probability.value().over(total),
+      after[last].amount.value(),
+      before[last].amount.value().over(total),
       1,
       payoff.of(after[last].score),
     )
@@ -245,9 +240,9 @@ proof fn payoff_is_divided(after: [Outcome], before: [Outcome], total: Int, payo
 
 // `mixed` and `scaled` are `merged` and `lists`, divided by the total weight.
 proof fn sum_gives_means(
-  merged: [Outcome],
+  merged: [Portion],
   lists: [Scaled],
-  mixed: [Outcome],
+  mixed: [Portion],
   scaled: Box<Scaled>?,
   parts: [Part],
 ) {
@@ -268,7 +263,7 @@ proof fn sum_gives_means(
   claim expected(mixed, :one).plus(pays_if_any(scaled, :one)).equals(exactly(1))
   claim all_possible(mixed)
 
-  prove every i in 0..mixed.size { mixed[i].probability.value().top > 0 }
+  prove every i in 0..mixed.size { mixed[i].amount.value().top > 0 }
 
   prove every payoff: Payoff {
     expected(mixed, payoff)
@@ -317,22 +312,31 @@ proof fn probabilities_add_up_to_weight(parts: [Part]) {
 // Reading a spread.
 
 proof fn totals_are_payoffs(outcomes: [Outcome]) {
-  claim total_probability(outcomes) == expected(outcomes, :one)
-  claim mean_score(outcomes) == expected(outcomes, :score)
+  spec portions = portions_of(outcomes)
+  claim total_probability(outcomes) == expected(portions, :one)
+  claim mean_score(outcomes) == expected(portions, :score)
 
-  if outcomes.size > 0 { totals_are_payoffs(outcomes[..outcomes.size - 1]) }
+  last = outcomes.size - 1
+  if last >= 0 {
+    prove identical(portions[..last], portions_of(outcomes[..last]))
+    totals_are_payoffs(outcomes[..last])
+  }
 }
 
 proof fn probability_is_payoff(outcomes: [Outcome], score: Int) {
-  require each_score_once(outcomes)
-  claim probability_of(outcomes, score).equals(expected(outcomes, :one_for(score)))
+  spec portions = portions_of(outcomes)
+
+  require each_score_once(portions)
+
+  claim probability_of(outcomes, score).equals(expected(portions, :one_for(score)))
   claim if outcomes.last() is some(top) and top.score < score {
     probability_of(outcomes, score) == exactly(0)
   }
 
-  if outcomes.last() is some(last) {
-    earlier = outcomes[..outcomes.size - 1]
-    probability_is_payoff(earlier, score)
+  last = outcomes.size - 1
+  if last >= 0 {
+    prove identical(portions[..last], portions_of(outcomes[..last]))
+    probability_is_payoff(outcomes[..last], score)
   }
 }
 

@@ -1,11 +1,11 @@
-// Why a list of outcomes pays the same in any unit, and the sum of two pays what both do.
+// Why a list of portions pays the same in any unit, and the sum of two pays what both do.
 
 part of tally
 
 // Merging two lists.
 
 // Whether `merged` pays `m` times what `a` does, and `n` times what `b` does.
-spec fn is_merge_of(merged: [Outcome], a: [Outcome], m: Ratio, b: [Outcome], n: Ratio) -> Bool {
+spec fn is_merge_of(merged: [Portion], a: [Portion], m: Ratio, b: [Portion], n: Ratio) -> Bool {
   opaque
 
   every payoff: Payoff {
@@ -14,16 +14,16 @@ spec fn is_merge_of(merged: [Outcome], a: [Outcome], m: Ratio, b: [Outcome], n: 
 }
 
 proof fn merge_takes_first(
-  merged: [Outcome],
-  a: [Outcome],
+  merged: [Portion],
+  a: [Portion],
   i: Int,
   m: Ratio,
-  b: [Outcome],
+  b: [Portion],
   n: Ratio,
-  next: Outcome,
+  next: Portion,
 ) {
   require 0 <= i < a.size, is_merge_of(merged, a[..i], m, b, n), next.score == a[i].score
-  require next.probability.value().equals(a[i].probability.value().mul(m))
+  require next.amount.value().equals(a[i].amount.value().mul(m))
   claim is_merge_of(merged + [next], a[..i + 1], m, b, n)
 
   prove every payoff: Payoff {
@@ -31,51 +31,50 @@ proof fn merge_takes_first(
       .equals(expected(a[..i + 1], payoff).mul(m).plus(expected(b, payoff).mul(n)))
   } by {
     (pay, done) = (payoff.of(next.score), expected(merged, payoff))
-    side_takes_outcome(
+    side_takes_portion(
       done,
       expected(a[..i], payoff),
       expected(b, payoff).mul(n),
       m,
-      a[i].probability.value(),
-      next.probability.value(),
+      a[i].amount.value(),
+      next.amount.value(),
       pay,
     )
   }
 }
 
 proof fn merge_takes_second(
-  merged: [Outcome],
-  a: [Outcome],
+  merged: [Portion],
+  a: [Portion],
   m: Ratio,
-  b: [Outcome],
+  b: [Portion],
   j: Int,
   n: Ratio,
-  next: Outcome,
+  next: Portion,
 ) {
   require 0 <= j < b.size, is_merge_of(merged, a, m, b[..j], n), next.score == b[j].score
-  require next.probability.value().equals(b[j].probability.value().mul(n))
+  require next.amount.value().equals(b[j].amount.value().mul(n))
   claim is_merge_of(merged + [next], a, m, b[..j + 1], n)
 
   merge_takes_first(merged, b, j, n, a, m, next)
 }
 
 proof fn merge_takes_both(
-  merged: [Outcome],
-  a: [Outcome],
+  merged: [Portion],
+  a: [Portion],
   i: Int,
   m: Ratio,
-  b: [Outcome],
+  b: [Portion],
   j: Int,
   n: Ratio,
   first: Ratio,
   second: Ratio,
-  next: Outcome,
+  next: Portion,
 ) {
   require 0 <= i < a.size, 0 <= j < b.size, is_merge_of(merged, a[..i], m, b[..j], n)
   require next.score == a[i].score == b[j].score
-  require first.equals(a[i].probability.value().mul(m)),
-    second.equals(b[j].probability.value().mul(n))
-  require next.probability.value().equals(first.plus(second))
+  require first.equals(a[i].amount.value().mul(m)), second.equals(b[j].amount.value().mul(n))
+  require next.amount.value().equals(first.plus(second))
   claim is_merge_of(merged + [next], a[..i + 1], m, b[..j + 1], n)
 
   prove every payoff: Payoff {
@@ -85,52 +84,52 @@ proof fn merge_takes_both(
     (pay, done) = (payoff.of(next.score), expected(merged, payoff))
     prove expected(merged + [next], payoff) == done.plus(next.worth(payoff))
     prove expected(a[..i + 1], payoff) == expected(a[..i], payoff).plus(a[i].worth(payoff))
-    side_takes_outcome(
+    side_takes_portion(
       done,
       expected(a[..i], payoff),
       expected(b[..j], payoff).mul(n),
       m,
-      a[i].probability.value(),
+      a[i].amount.value(),
       first,
       pay,
     )
     prove expected(a[..i + 1], payoff)
-      == expected(a[..i], payoff).plus(a[i].probability.value().times(pay))
-    side_takes_outcome(
+      == expected(a[..i], payoff).plus(a[i].amount.value().times(pay))
+    side_takes_portion(
       done.plus(first.times(pay)),
       expected(b[..j], payoff),
       expected(a[..i + 1], payoff).mul(m),
       n,
-      b[j].probability.value(),
+      b[j].amount.value(),
       second,
       pay,
     )
     times_distributes(done, first, second, pay)
-    factors_commute(next.probability.value(), first.plus(second), 1, pay)
+    factors_commute(next.amount.value(), first.plus(second), 1, pay)
     ratio.sums_of_equals(done, done, next.worth(payoff), first.plus(second).times(pay))
   }
 }
 
 // `side` is what one list has paid so far, and `other` is what the other has added to `done`.
-proof fn side_takes_outcome(
+proof fn side_takes_portion(
   done: Ratio,
   side: Ratio,
   other: Ratio,
   factor: Ratio,
-  probability: Ratio,
+  amount: Ratio,
   added: Ratio,
   pay: Int,
 ) {
-  require done.equals(side.mul(factor).plus(other)), added.equals(probability.mul(factor))
+  require done.equals(side.mul(factor).plus(other)), added.equals(amount.mul(factor))
 
-  spec all = side.plus(probability.times(pay)).mul(factor)
+  spec all = side.plus(amount.times(pay)).mul(factor)
   claim done.plus(added.times(pay)).equals(all.plus(other))
   claim done.plus(added.times(pay)).equals(other.plus(all))
 
-  share = probability.times(pay).mul(factor)
+  share = amount.times(pay).mul(factor)
   ratio.sums_of_equals(done, side.mul(factor).plus(other), added.times(pay), share)
   prove side.mul(factor).plus(other).plus(share) == side.mul(factor).plus(share).plus(other)
-  mul_distributes(side, probability.times(pay), factor)
+  mul_distributes(side, amount.times(pay), factor)
   ratio.sums_of_equals(side.mul(factor).plus(share), all, other, other)
 }
 
@@ -141,16 +140,16 @@ proof fn unit_changes(count: Ratio, factor: Ratio, unit: Ratio, old_unit: Ratio)
   claim count.mul(factor).mul(unit).equals(count.mul(old_unit))
 }
 
-proof fn unit_makes_up_for_dividing(list: Scaled, divided: [Outcome], unit: Ratio, factor: Int) {
-  require factor > 0, are_divided(divided, list.outcomes, factor)
+proof fn unit_makes_up_for_dividing(list: Scaled, divided: [Portion], unit: Ratio, factor: Int) {
+  require factor > 0, are_divided(divided, list.portions, factor)
   require unit.equals(list.unit.value().times(factor))
   claim every payoff: Payoff {
     expected(divided, payoff).mul(unit).equals(list.pays(payoff))
   } by {
-    payoff_is_divided(divided, list.outcomes, factor, payoff)
+    payoff_is_divided(divided, list.portions, factor, payoff)
     factor_cancels(
       expected(divided, payoff),
-      expected(list.outcomes, payoff),
+      expected(list.portions, payoff),
       unit,
       list.unit.value(),
       factor,
