@@ -42,7 +42,7 @@ internal fn Mix.add(edit self, weight: Int, tally: Tally) {
   spec part = Part { weight, tally }
   push_weighted(edit @loose, weight, tally.short)
   push_long(edit @long, weight, tally)
-  proof sum_takes_part(old @loose, @loose, old @long, @long, @parts, part)
+  proof lists_take_part(old @loose, @loose, old @long, @long, @parts, part)
   @parts = proof_only(@parts + [part])
   if @loose.size > 2 * (@combined_size + few_outcomes) { @combine_equal_scores() }
 }

@@ -2,6 +2,21 @@
 
 part of tally
 
+// These are rules of thumb, so measure with bench/main.stet before changing one.
+
+// A list keeps its unit if it's more than this many times as long as the other. The short one's
+// amounts may then turn into fractions, which only pays if there are far fewer of them.
+const dwarfing_ratio = 4
+
+// A shared denominator may take this many times the words of the probabilities' own, on average.
+// Where the odds are fixed it's hardly larger than those, and where they differ it soon passes
+// this.
+const most_denominator_growth = 1.5
+
+// It may take this many words besides. A denominator that fits in an Int counts as 0 words, so
+// otherwise such lists could never share one that's a little larger.
+const spare_denominator_words = 2.0
+
 // Returns the unit in which two lists are quickest to add up.
 fn unit_for_sum(a: Scaled, b: Scaled) -> Fraction {
   claim result.value().top > 0
@@ -15,7 +30,7 @@ fn unit_for_sum(a: Scaled, b: Scaled) -> Fraction {
 // Whether it's quicker to put the other list in this one's unit than to rewrite this one. That
 // stops being so once the unit is so large that cancelling against it costs more.
 fn Scaled.dwarfs(self, other: Scaled) -> Bool {
-  4 * other.portions.size < @portions.size and @unit.bottom.words() <= @portions.size
+  dwarfing_ratio * other.portions.size < @portions.size and @unit.bottom.words() <= @portions.size
 }
 
 // This is none if it would be far larger than the probabilities' own, as when each has different
@@ -24,7 +39,7 @@ fn common_denominator(a: Scaled, b: Scaled) -> Whole? {
   claim if result is some(common) { common.value() > 0 }
 
   mean_words = (a.words() + b.words()) / F64(a.portions.size + b.portions.size)
-  most_words = 2.0 + 1.5 * mean_words
+  most_words = spare_denominator_words + most_denominator_growth * mean_words
   common = (try a.denominator(most_words)).lcm(try b.denominator(most_words))
   if F64(common.words()) > most_words { none } else { common }
 }

@@ -55,7 +55,7 @@ spec fn is_sum_of(portions: [Portion], lists: [Scaled], parts: [Part]) -> Bool {
   }
 }
 
-proof fn sum_takes_part(
+proof fn lists_take_part(
   before: [Portion],
   after: [Portion],
   lists_before: [Scaled],
