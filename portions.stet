@@ -93,18 +93,17 @@ type Merger {
     if are_within(@a, limits) and are_within(@b, limits) { are_within(@merged, limits) }
   }
 
+// Returns how many portions of the two lists haven't been read.
+fn Merger.unread(self) -> Int { @a.size - @i + @b.size - @j }
+
 // It's inline so that a loop over it can be seen to end without its claims.
-inline fn Merger.next(edit self) -> Portion? {
-  claim @reads_the_same_as(old self)
-  claim if result is some(portion) {
-    identical(@merged, old @merged + [portion]) and @left() < (old self).left()
-  } else {
-    identical(@merged, old @merged) and @left() == 0
-  }
+inline fn Merger.next(edit self) -> Portion {
+  proved require @unread() > 0
+  claim @reads_the_same_as(old self) and @unread() < (old self).unread()
+  claim identical(@merged, old @merged + [result])
 
   spec (m, n) = (@a_factor.value(), @b_factor.value())
   (a, b, i, j) = (@a, @b, @i, @j)
-  if i >= a.size and j >= b.size { return none }
   next = if j >= b.size or (i < a.size and a[i].score < b[j].score) {
     first = Portion { score: a[i].score, amount: a[i].amount.mul(@a_factor) }
     proof merge_takes_first(@merged, a, i, m, b[..j], n, first)
@@ -163,8 +162,6 @@ spec fn each_score_once(portions: [Portion]) -> Bool {
 spec fn portions_of(outcomes: [Outcome]) -> [Portion] {
   outcomes.map(outcome => Portion { score: outcome.score, amount: outcome.probability })
 }
-
-spec fn Merger.left(self) -> Int { @a.size - @i + @b.size - @j }
 
 spec fn Merger.reads_the_same_as(self, other: Merger) -> Bool {
   identical(@a, other.a)

@@ -54,12 +54,12 @@ fn Scaled.add(self, other: Scaled) -> Scaled {
   var merger = Merger { a: @portions, a_factor: mine, b: other.portions, b_factor: theirs }
   spec start = merger
   var portions = List<Portion>()
-  portions.reserve(@portions.size + other.portions.size)
-  while merger.next() is some(portion) {
+  portions.reserve(merger.unread())
+  while merger.unread() > 0 {
     invariant merger.reads_the_same_as(start) and identical(portions, merger.merged)
-    decreases merger.left()
+    decreases merger.unread()
 
-    portions.push(portion)
+    portions.push(merger.next())
   }
 
   portions.shrink_to_fit()  // A memory may keep it for a long time.
@@ -119,12 +119,13 @@ fn Scaled.outcomes_with(self, others: [Outcome]) -> List<Outcome> {
   var merger = Merger { a: few, a_factor: one, b: @portions, b_factor: @unit }
   spec start = merger
   var outcomes = List<Outcome>()
-  outcomes.reserve(few.size + @portions.size)
-  while merger.next() is some(portion) {
+  outcomes.reserve(merger.unread())
+  while merger.unread() > 0 {
     invariant merger.reads_the_same_as(start) and identical(portions_of(outcomes), merger.merged)
-    decreases merger.left()
+    decreases merger.unread()
 
-    outcomes.push(Outcome { score: portion.score, probability: portion.amount })
+    Portion { score, amount } = merger.next()
+    outcomes.push(Outcome { score, probability: amount })
   }
 
   prove identical(portions_of(outcomes), merger.merged) and identical(few, added)
