@@ -3,9 +3,8 @@ import lookahead {
   search, search_with,
 }
 import ./dice { Coins, Pig, Pot, Reroll, pig_limits, pot_limits, reroll_limits }
+import ./helpers { Advising, plenty }
 import ./trees { Tree, die, leaf, opponent, player }
-
-const plenty = 1_000_000
 
 test "each position of 100 coin tosses is worked out once" {
   var memory = Memory<Coins>(Limits { lowest: 0, highest: 100 }, plenty)
@@ -161,8 +160,7 @@ test "a small memory gives the same answer, and holds no more than it may" {
   var memory = Memory<Pot>(pot_limits, capacity)
   answer = search_with(Pot {}, 12, edit memory)
   plain = search(Pot {}, 12, pot_limits)
-  expect answer.best_move == plain.best_move and answer.expected_score == plain.expected_score
-  expect answer.spread == plain.spread
+  expect answer.advice() == plain.advice()
   expect memory.size() == capacity
   if capacity == 0 {
     expect answer.answered_from_memory == 0

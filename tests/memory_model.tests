@@ -1,19 +1,11 @@
 // Compares calls that share a memory with the same calls without one, in random games.
 
 import lookahead {
-  Answer, AnswerWithMemory, GameError, Limits, Memory, Position, TighterLimits, check, check_with,
-  search, search_with,
+  GameError, Limits, Memory, Position, TighterLimits, check, check_with, search, search_with,
 }
 import random
+import ./helpers { Advising, plenty }
 import ./mazes { Maze, limits, rooms }
-
-const plenty = 1_000_000
-
-fn expect_same(answer: AnswerWithMemory<Int>, plain: Answer<Int>) {
-  expect answer.best_move == plain.best_move
-  expect answer.expected_score == plain.expected_score
-  expect answer.spread == plain.spread
-}
 
 fn fault_in(maze: Maze, depth: Size, within: Limits) -> GameError<Maze>? {
   _ = check(maze, depth, within) catch error { return error }
@@ -38,7 +30,30 @@ fn expect_same_search(maze: Maze, depth: Size, edit memory: Memory<Maze>) {
 
   // If there are faults, the two may skip different ones. But no answer depends on any.
   plain = search(maze, depth, memory.limits) catch _ { return }
-  expect_same(answer, plain)
+  expect answer.advice() == plain.advice()
+}
+
+fn random_capacity(edit rng: random.Rng) -> Int {
+  [0, 1, 2, 5, 20, plenty, plenty, plenty][rng.below(8)]
+}
+
+// A run of calls from random rooms, at depths below `depths`. About one in `check_one_in` is a
+// check.
+data Calls { count: Int, depths: Int, check_one_in: Int }
+
+fn expect_same_calls(calls: Calls, maze: Maze, edit rng: random.Rng, edit memory: Memory<Maze>) {
+  capacity = memory.capacity
+  for _ in 0..calls.count {
+    start = Maze { ..maze, room: rng.below(rooms) }
+    depth = Size(rng.below(calls.depths))
+    if rng.below(calls.check_one_in) == 0 {
+      expect_same_check(start, depth, edit memory)
+    } else {
+      expect_same_search(start, depth, edit memory)
+    }
+
+    expect memory.size() <= capacity
+  }
 }
 
 test "any calls in any order get the same answers and errors" (
@@ -47,19 +62,11 @@ test "any calls in any order get the same answers and errors" (
   has_faults: Bool,
 ) {
   var rng = random.new(seed)
-  capacity = [0, 1, 2, 5, 20, plenty, plenty, plenty][rng.below(8)]
+  capacity = random_capacity(edit rng)
   var memory = Memory<Maze>(limits, capacity)
-  for _ in 0..30 {
-    maze = Maze { seed, has_loops, has_faults, room: rng.below(rooms) }
-    depth = Size(rng.below(8))
-    if rng.below(3) == 0 {
-      expect_same_check(maze, depth, edit memory)
-    } else {
-      expect_same_search(maze, depth, edit memory)
-    }
-
-    expect memory.size() <= capacity
-  }
+  maze = Maze { seed, has_loops, has_faults }
+  expect_same_calls(Calls { count: 30, depths: 8, check_one_in: 3 }, maze, edit rng, edit memory)
+  expect memory.capacity == capacity
 }
 
 // The limits start too tight for the maze, so searches skip scores that later come to count.
@@ -69,22 +76,12 @@ test "widenings among the calls change no answer or error" (
   has_faults: Bool,
 ) {
   var rng = random.new(seed)
-  capacity = [0, 1, 2, 5, 20, plenty, plenty, plenty][rng.below(8)]
+  capacity = random_capacity(edit rng)
   var current = Limits { lowest: -1 - rng.below(3), highest: 1 + rng.below(3) }
   var memory = Memory<Maze>(current, capacity)
+  maze = Maze { seed, has_loops, has_faults }
   for _ in 0..6 {
-    for _ in 0..20 {
-      maze = Maze { seed, has_loops, has_faults, room: rng.below(rooms) }
-      depth = Size(rng.below(6))
-      if rng.below(4) == 0 {
-        expect_same_check(maze, depth, edit memory)
-      } else {
-        expect_same_search(maze, depth, edit memory)
-      }
-
-      expect memory.size() <= capacity
-    }
-
+    expect_same_calls(Calls { count: 20, depths: 6, check_one_in: 4 }, maze, edit rng, edit memory)
     (down, up) = ([-1, 0, 0, 1, 1, 9][rng.below(6)], [-1, 0, 0, 1, 1, 9][rng.below(6)])
     asked = Limits { lowest: current.lowest - down, highest: current.highest + up }
     if down < 0 or up < 0 {
@@ -94,7 +91,7 @@ test "widenings among the calls change no answer or error" (
       current = asked
     }
 
-    expect memory.limits == current
+    expect memory.limits == current and memory.capacity == capacity
   }
 }
 
@@ -116,7 +113,7 @@ test "whatever was searched and checked, in either order, outlasts any widening"
     memory.widen(Limits { lowest: -3 - step / 2, highest: 3 + (step + 1) / 2 })
     for (earlier, steps) in asked {
       answer = search_with(earlier, steps, edit memory)
-      expect_same(answer, search(earlier, steps, memory.limits))
+      expect answer.advice() == search(earlier, steps, memory.limits).advice()
       expect answer.positions_examined == 1 and check_with(earlier, steps, edit memory) == 1
     }
   }

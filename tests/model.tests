@@ -1,10 +1,10 @@
 // Compares the search with a plain full search, which shares none of its code or its arithmetic.
 
 import big
-import lookahead { Answer, AnswerWithMemory, Fraction, GameError, Limits, Memory, check, search }
+import lookahead { Fraction, GameError, Limits, Memory, check, search }
 import random
+import ./helpers { Advice, Advising, plenty, search_with_unknown_limits }
 import ./trees { Branch, Kind, Tree, chance, leaf, opponent, player }
-import ./unknown_limits { search_with_unknown_limits }
 
 // A fraction that's never reduced.
 data Exact { top: big.Integer, bottom: big.Integer }
@@ -75,20 +75,20 @@ fn expect_same_as_full_search(tree: Tree, depth: Size, limits: Limits) {
   answer = search(tree, depth, limits)
   expect answer.positions_examined <= check(tree, depth, limits)
   expect check(tree, depth, limits) == count_positions(tree, depth)
-  expect_same(answer, full_search(tree, depth))
+  expect_matches_model(answer.advice(), full_search(tree, depth))
 }
 
-fn expect_same(answer: Answer<Int>, plain: Plain) {
-  expect answer.best_move == plain.move
-  expect plain.value.matches(answer.expected_score)
+fn expect_matches_model(advice: Advice<Int>, plain: Plain) {
+  expect advice.best_move == plain.move
+  expect plain.value.matches(advice.expected_score)
 
   var spread = Map<Int, Exact>()
   for (score, probability) in plain.endings {
     spread[score] = probability.plus(spread.get(score) else exact(0))
   }
 
-  expect answer.spread.map(outcome => outcome.score) == spread.keys().sorted()
-  for outcome in answer.spread { expect spread[outcome.score].matches(outcome.probability) }
+  expect advice.spread.map(outcome => outcome.score) == spread.keys().sorted()
+  for outcome in advice.spread { expect spread[outcome.score].matches(outcome.probability) }
 }
 
 // Makes a tree that keeps the rules. The first weight of an event is never 0.
@@ -141,7 +141,8 @@ test "spreads of many outcomes, whatever their odds" (seed: u64) {
   scores = rng.choice([40, 100, 10_000]) else never
   weights: List<Int> = if rng.below(3) == 0 { [1, 7, Int.max_value()] } else { [1, 1, 2, 999] }
   tree = random_event(edit rng, 200, scores, weights)
-  expect_same(search(tree, 200, Limits { lowest: 0, highest: scores }), full_search(tree, 200))
+  answer = search(tree, 200, Limits { lowest: 0, highest: scores })
+  expect_matches_model(answer.advice(), full_search(tree, 200))
 }
 
 test "limits that allow only one score" (seed: u64, score: Int) {
@@ -157,15 +158,11 @@ test "limits that aren't known end in a full search's answer, wherever they star
 ) {
   var rng = random.new(seed)
   guess = each(0, first_guess)
-  var memory = Memory<Tree>(Limits { lowest: guess, highest: guess }, each(0, 5, 1_000_000))
+  var memory = Memory<Tree>(Limits { lowest: guess, highest: guess }, each(0, 5, plenty))
   for scores in [[0, 1, 2, 3], [-9, -1, 4, 30], [Int.min_value(), far, 0, Int.max_value()]] {
     tree = random_tree(edit rng, 3, scores, [1, 2])
-    AnswerWithMemory { best_move, expected_score, spread, positions_examined, .. } =
-      search_with_unknown_limits(tree, 3, edit memory)
-    expect_same(
-      Answer { best_move, expected_score, spread, positions_examined },
-      full_search(tree, 3),
-    )
+    answer = search_with_unknown_limits(tree, 3, edit memory)
+    expect_matches_model(answer.advice(), full_search(tree, 3))
   }
 }
 
@@ -192,7 +189,7 @@ test "a bad score is reported, unless no allowed score there would change the an
   }
 
   for score in -2..=2 {
-    expect_same(answer, full_search(mended(tree, limits, score), 3))
+    expect_matches_model(answer.advice(), full_search(mended(tree, limits, score), 3))
   }
 }
 
@@ -229,7 +226,7 @@ test "faults of every kind are reported, or don't matter however each is mended"
       continue
     }
 
-    expect_same(answer, full_search(repaired, 4))
+    expect_matches_model(answer.advice(), full_search(repaired, 4))
     if check(broken, 4, limits) fails GameError { .. } { skipped += 1 }
   }
 }

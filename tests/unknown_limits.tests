@@ -1,18 +1,7 @@
-import lookahead {
-  AnswerWithMemory, Fraction, GameError, Limits, Memory, Position, search_with, widen_to_fit,
-}
+import lookahead { Fraction, GameError, Limits, Memory, search_with, widen_to_fit }
 import ./dice { Choice, Pot }
+import ./helpers { plenty, search_with_unknown_limits }
 import ./trees { Tree, die, leaf, player }
-
-// The way that the README shows for a game whose limits aren't known.
-pub fn search_with_unknown_limits<P: Position + Key>(
-  position: P,
-  depth: Size,
-  edit memory: Memory<P>,
-) -> AnswerWithMemory<P.Move> {
-  widen_to_fit(position, depth, edit memory)
-  search_with(position, depth, edit memory)
-}
 
 test "Pot is played rightly from limits of 0 to 1" {
   (pot, move, value) = each(
@@ -22,13 +11,13 @@ test "Pot is played rightly from limits of 0 to 1" {
     (25, Choice.stop, Fraction(25)),
   )
 
-  var memory = Memory<Pot>(Limits { lowest: 0, highest: 1 }, 1_000_000)
+  var memory = Memory<Pot>(Limits { lowest: 0, highest: 1 }, plenty)
   answer = search_with_unknown_limits(Pot { pot }, 12, edit memory)
   expect answer.best_move == move and answer.expected_score == value
 }
 
 fn fitted(tree: Tree) -> (Int, Int) {
-  var memory = Memory<Tree>(Limits { lowest: 0, highest: 10 }, 1_000_000)
+  var memory = Memory<Tree>(Limits { lowest: 0, highest: 10 }, plenty)
   widen_to_fit(tree, 2, edit memory)
   (memory.limits.lowest, memory.limits.highest)
 }
@@ -42,20 +31,20 @@ test "a limit moves only if a score is beyond it, and then at least doubles the 
 }
 
 test "limits that allow only one score grow at both ends" {
-  var memory = Memory<Tree>(Limits { lowest: 5, highest: 5 }, 1_000_000)
+  var memory = Memory<Tree>(Limits { lowest: 5, highest: 5 }, plenty)
   widen_to_fit(die([6, 7, 4]), 2, edit memory)
   expect memory.limits == Limits { lowest: 3, highest: 7 }
 }
 
 test "a fault that no limits would mend is reported, and the limits stay as wide as they got" {
-  var memory = Memory<Tree>(Limits { lowest: 0, highest: 10 }, 1_000_000)
+  var memory = Memory<Tree>(Limits { lowest: 0, highest: 10 }, plenty)
   tree = player([leaf(11), player([])])
   expect widen_to_fit(tree, 2, edit memory) fails GameError { problem: :no_moves, .. }
   expect memory.limits == Limits { lowest: 0, highest: 20 }
 }
 
 test "a memory that's cleared keeps the limits that it was widened to" {
-  var memory = Memory<Pot>(Limits { lowest: 0, highest: 1 }, 1_000_000)
+  var memory = Memory<Pot>(Limits { lowest: 0, highest: 1 }, plenty)
   widen_to_fit(Pot { pot: 10 }, 12, edit memory)
   expect memory.limits == Limits { lowest: 0, highest: 80 }
   memory.clear()

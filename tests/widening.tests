@@ -2,9 +2,8 @@ import lookahead {
   AnswerWithMemory, Fraction, GameError, Limits, Memory, TighterLimits, check_with, search_with,
 }
 import ./dice { Coins, Pot, Reroll, pot_limits, reroll_limits }
+import ./helpers { plenty }
 import ./trees { Tree, chance, die, leaf, opponent, player }
-
-const plenty = 1_000_000
 
 fn between(lowest: Int, highest: Int) -> Limits { Limits { lowest, highest } }
 
