@@ -5,6 +5,7 @@ import big
 import lookahead { Answer, Fraction, Limits, Memory, Outcome, Position, Turn, Weighted }
 import random
 import unix { Process }
+import ../test/support/solving { solve, solve_with }
 
 fn draw_up_to(highest: Size) -> Turn<Int, Int> {
   :chance(List.filled_by(highest, i => Weighted { draw: i + 1, weight: 1 }))
@@ -91,12 +92,11 @@ fn run(steps: Size, draws: [(Int, Step)]) -> Run {
 
 fn cpu_time() -> Duration { Duration.from_ms(Process.read_clock(:thread) / 1_000_000) }
 
-fn solve<P: Position>(position: P, depth: Size, highest: Size) -> (Answer<P.Move>, Duration) {
-  start = cpu_time()
-  answer = lookahead.search(position, depth, Limits { lowest: 0, highest }) catch error {
-    panic("refused: {error}")
-  }
+fn up_to(highest: Size) -> Limits { Limits { lowest: 0, highest } }
 
+fn time_raffle(raffle: Raffle) -> (Answer<Int>, Duration) {
+  start = cpu_time()
+  answer = solve(raffle, 3, up_to(1))
   (answer, cpu_time() - start)
 }
 
@@ -105,8 +105,8 @@ fn solve<P: Position>(position: P, depth: Size, highest: Size) -> (Answer<P.Move
 fn time_choice(raffle: Raffle) -> Answer<Int> {
   for _ in 0..3 {
     var alone = 0s
-    for offer in raffle.offers { alone += solve(Raffle { ..raffle, offers: [offer] }, 3, 1).1 }
-    (answer, took) = solve(raffle, 3, 1)
+    for offer in raffle.offers { alone += time_raffle(Raffle { ..raffle, offers: [offer] }).1 }
+    (answer, took) = time_raffle(raffle)
     if took <= alone * 2 { return answer }
     Log.line("{raffle} took {took}, and its moves alone took {alone}")
   }
@@ -114,7 +114,7 @@ fn time_choice(raffle: Raffle) -> Answer<Int> {
   panic("a choice is too slow")
 }
 
-fn time_raffles() {
+fn time_largest_choices() {
   for offers in [[1, 2], [2, 1]] {
     answer = time_choice(Raffle { offers })
     value = answer.expected_score.to_float() else panic("the raffle's mean is too large")
@@ -142,14 +142,11 @@ fn time_random_choices() {
 fn time_run(game: Run, highest: Size, has_memory: Bool) -> (Fraction, List<Outcome>) {
   start = cpu_time()
   found = if has_memory {
-    var memory = Memory<Run>(Limits { lowest: 0, highest }, 1_000_000)
-    answer = lookahead.search_with(game, game.steps_left, edit memory) catch error {
-      panic("refused: {error}")
-    }
-
+    var memory = Memory<Run>(up_to(highest), 1_000_000)
+    answer = solve_with(game, game.steps_left, edit memory)
     (answer.expected_score, answer.spread)
   } else {
-    (answer, _) = solve(game, game.steps_left, highest)
+    answer = solve(game, game.steps_left, up_to(highest))
     (answer.expected_score, answer.spread)
   }
 
@@ -205,7 +202,7 @@ fn time_random_runs() {
 
 // This goes by the most room that the process has taken, so it has to come first.
 fn measure_sums() {
-  (answer, _) = solve(Sums {}, 2, 10_000)
+  answer = solve(Sums {}, 2, up_to(10_000))
   :ok(_, _, peak) = Process.resource_usage() else panic("the room that was taken is unknown")
   if peak >= 100_000_000 {
     Log.line("the sums took {peak} bytes")
@@ -223,7 +220,7 @@ fn measure_sums() {
 fn main() {
   measure_sums()
   time_random_choices()
-  time_raffles()
+  time_largest_choices()
   time_random_runs()
   time_machine()
   time_coins()

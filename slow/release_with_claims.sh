@@ -1,19 +1,12 @@
 #!/bin/sh
 # Releases programs that have a claim of their own, so the package's are proved again for the game.
 set -eu
-
-package=$PWD
-work=$(mktemp -d)
-trap 'rm -rf "$work"' EXIT
-
-stet new "$work/user" tool empty
-cd "$work/user"
-stet add "$package" games/lookahead
+. test/support/user_project.sh
 
 # The arguments are the tests' file that has a game, and the game's type.
-release() {
-  sed 's|^import lookahead|import games/lookahead|' "$package/tests/$1.tests" >src/game.stet
-  cat >src/main.stet <<END
+release_game() {
+  as_user "tests/$1.tests" >src/game.stet
+  release true <<END
 import games/lookahead { Limits, Memory }
 import ./game { $2 }
 
@@ -31,9 +24,7 @@ fn main() {
   Console.print("{plain.spread == remembered.spread}")
 }
 END
-  stet release
-  out/main | grep -x true
 }
 
-release dice Pot
-release connect_four ConnectFour
+release_game dice Pot
+release_game connect_four ConnectFour

@@ -2,23 +2,24 @@
 // memory and without, and once the memory is widened.
 
 import big
-import lookahead { Fraction, Limits, Memory, Position, Turn, Weighted }
+import lookahead { Answer, Fraction, Limits, Memory, Position, Turn, Weighted }
+import ./support/solving { or_panic, solve, solve_with }
 
-// Draws one of the tickets, which are numbered from 1. Each weighs and scores its own number.
-data Raffle { tickets: Size, drawn: Int = 0 }
+// Rolls a die whose faces are numbered from 1. Each weighs and scores its own number.
+data LoadedDie { faces: Size, rolled: Int = 0 }
 
-Raffle is Position {
+LoadedDie is Position {
   Move = Bool
   Draw = Int
 
   fn turn(self) -> Turn<Bool, Int> {
-    if @drawn > 0 { return :over }
-    :chance(List.filled_by(@tickets, i => Weighted { draw: @tickets - i, weight: @tickets - i }))
+    if @rolled > 0 { return :over }
+    :chance(List.filled_by(@faces, i => Weighted { draw: @faces - i, weight: @faces - i }))
   }
 
-  fn after_move(self, _move: Bool) -> Raffle { self }
-  fn after_draw(self, draw: Int) -> Raffle { Raffle { ..self, drawn: draw } }
-  fn score(self) -> Int { @drawn }
+  fn after_move(self, _move: Bool) -> LoadedDie { self }
+  fn after_draw(self, face: Int) -> LoadedDie { LoadedDie { ..self, rolled: face } }
+  fn score(self) -> Int { @rolled }
 }
 
 // Tosses a coin until it shows tails. The score is 1 for as long as it hasn't.
@@ -54,12 +55,8 @@ Corridor is Position {
   fn score(self) -> Int { 0 }
 }
 
-fn solve<P: Position>(position: P, depth: Size, limits: Limits) -> lookahead.Answer<P.Move> {
-  lookahead.search(position, depth, limits) catch error { panic("refused: {error}") }
-}
-
 fn count<P: Position>(position: P, depth: Size, limits: Limits) -> Int {
-  lookahead.check(position, depth, limits) catch error { panic("refused: {error}") }
+  or_panic(() => lookahead.check(position, depth, limits))
 }
 
 // Nothing can be skipped in these games, so a check examines as many positions as a search.
@@ -67,19 +64,13 @@ fn compare_with_memory<P: Position + Key>(
   position: P,
   depth: Size,
   limits: Limits,
-  plain: lookahead.Answer<P.Move>,
+  plain: Answer<P.Move>,
 ) {
   for capacity in [1000, 2_000_000] {
     var memory = Memory<P>(limits, capacity)
-    answer = lookahead.search_with(position, depth, edit memory) catch error {
-      panic("refused: {error}")
-    }
-
+    answer = solve_with(position, depth, edit memory)
     search_after_widening(position, depth, memory, plain)
-    checked = lookahead.check_with(position, depth, edit memory) catch error {
-      panic("refused: {error}")
-    }
-
+    checked = or_panic(() => lookahead.check_with(position, depth, edit memory))
     if answer.expected_score != plain.expected_score or answer.spread != plain.spread {
       panic("a memory changed the answer")
     }
@@ -94,60 +85,62 @@ fn search_after_widening<P: Position + Key>(
   position: P,
   depth: Size,
   memory: Memory<P>,
-  plain: lookahead.Answer<P.Move>,
+  plain: Answer<P.Move>,
 ) {
   var widened = copy memory
-  widened.widen(Limits { lowest: Int.min_value(), highest: Int.max_value() }) catch error {
-    panic("refused: {error}")
-  }
-
-  answer = lookahead.search_with(position, depth, edit widened) catch error {
-    panic("refused: {error}")
-  }
-
+  or_panic(() => widened.widen(Limits { lowest: Int.min_value(), highest: Int.max_value() }))
+  answer = solve_with(position, depth, edit widened)
   if answer.spread != plain.spread { panic("a widening changed the answer") }
   if widened.size() != memory.size() or answer.positions_examined != 1 {
     panic("a widening lost something")
   }
 }
 
-fn total_probability(answer: lookahead.Answer<Bool>) -> Fraction {
+fn total_probability(answer: Answer<Bool>) -> Fraction {
   var total = Fraction(0)
   for outcome in answer.spread { total = total.add(outcome.probability) }
   total
 }
 
-fn main() {
-  tickets = 1_000_000
-  wide = solve(Raffle { tickets }, 1, Limits { lowest: 1, highest: tickets })
-  if wide.expected_score != Fraction(2 * tickets + 1, 3) { panic("the raffle's mean is wrong") }
-  if wide.spread.size != tickets { panic("the raffle's spread lacks a ticket") }
-  if total_probability(wide) != Fraction(1) { panic("the raffle's spread doesn't add up") }
-  if count(Raffle { tickets }, 1, Limits { lowest: 1, highest: tickets }) != tickets + 1 {
-    panic("the raffle's positions are miscounted")
-  }
+fn try_wide_event() {
+  faces = 1_000_000
+  (die, limits) = (LoadedDie { faces }, Limits { lowest: 1, highest: faces })
+  answer = solve(die, 1, limits)
+  if answer.expected_score != Fraction(2 * faces + 1, 3) { panic("the die's mean is wrong") }
+  if answer.spread.size != faces { panic("the die's spread lacks a face") }
+  if total_probability(answer) != Fraction(1) { panic("the die's spread doesn't add up") }
+  if count(die, 1, limits) != faces + 1 { panic("the die's positions are miscounted") }
+  compare_with_memory(die, 1, limits, answer)
+}
 
-  compare_with_memory(Raffle { tickets }, 1, Limits { lowest: 1, highest: tickets }, wide)
-
-  tosses = 10_000
-  deep = solve(Streak {}, tosses, Limits { lowest: 0, highest: 1 })
-  if deep.expected_score.numerator() != big.Integer.from_int(1)
-      or deep.expected_score.denominator() != big.Integer.from_int(2).pow(tosses) {
+fn try_huge_fractions() {
+  (tosses, limits) = (10_000, Limits { lowest: 0, highest: 1 })
+  answer = solve(Streak {}, tosses, limits)
+  if answer.expected_score.numerator() != big.Integer.from_int(1)
+      or answer.expected_score.denominator() != big.Integer.from_int(2).pow(tosses) {
     panic("the streak's mean is wrong")
   }
 
-  if total_probability(deep) != Fraction(1) { panic("the streak's spread doesn't add up") }
-  if count(Streak {}, tosses, Limits { lowest: 0, highest: 1 }) != 2 * tosses + 1 {
+  if total_probability(answer) != Fraction(1) { panic("the streak's spread doesn't add up") }
+  if count(Streak {}, tosses, limits) != 2 * tosses + 1 {
     panic("the streak's positions are miscounted")
   }
 
-  compare_with_memory(Streak {}, tosses, Limits { lowest: 0, highest: 1 }, deep)
+  compare_with_memory(Streak {}, tosses, limits, answer)
+}
 
-  // The README says that a line this long fits on the stack.
-  steps = 50_000
+// The README says that a line this long fits on the stack.
+fn try_longest_lines() {
+  (steps, limits) = (50_000, Limits { lowest: 0, highest: 1 })
   for is_by_chance in [false, true] {
-    long = solve(Corridor { is_by_chance }, steps, Limits { lowest: 0, highest: 1 })
-    if long.positions_examined != steps + 1 { panic("the corridor's positions are miscounted") }
-    compare_with_memory(Corridor { is_by_chance }, steps, Limits { lowest: 0, highest: 1 }, long)
+    answer = solve(Corridor { is_by_chance }, steps, limits)
+    if answer.positions_examined != steps + 1 { panic("the corridor's positions are miscounted") }
+    compare_with_memory(Corridor { is_by_chance }, steps, limits, answer)
   }
+}
+
+fn main() {
+  try_wide_event()
+  try_huge_fractions()
+  try_longest_lines()
 }

@@ -1,25 +1,10 @@
 #!/bin/sh
 # Releases programs for the tests' games in a new project, as a user would.
 set -eu
+. test/support/user_project.sh
 
-package=$PWD
-work=$(mktemp -d)
-trap 'rm -rf "$work"' EXIT
-
-stet new "$work/user" tool empty
-cd "$work/user"
-stet add "$package" games/lookahead
-for game in dice connect_four; do
-  sed 's|^import lookahead|import games/lookahead|' "$package/tests/$game.tests" >"src/$game.stet"
-done
-
-# Releases the program on standard input, which has to print the argument.
-release() {
-  cat >src/main.stet
-  stet release
-  out/main >"$work/printed"
-  echo "$1" | diff - "$work/printed"
-}
+as_user tests/dice.tests >src/dice.stet
+as_user tests/connect_four.tests >src/connect_four.stet
 
 release 305/54 <<'END'
 import games/lookahead

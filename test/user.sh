@@ -3,14 +3,7 @@
 # later ones and the demo, whose own arithmetic isn't proved safe, are released under
 # `must terminate`.
 set -eu
-
-package=$PWD
-work=$(mktemp -d)
-trap 'rm -rf "$work"' EXIT
-
-stet new "$work/user" tool empty
-cd "$work/user"
-stet add "$package" games/lookahead
+. test/support/user_project.sh
 
 example() {
   awk -v wanted="$1" '/^```/ { inside = /stet/ && ++seen == wanted; next } inside' "$package/README.md"
@@ -20,21 +13,18 @@ example 1 >src/main.stet
 stet run src/main.stet >"$work/printed"
 { echo 'roll, for 7/2'; printf '%s: 1/6\n' 1 2 3 4 5 6; } | diff - "$work/printed"
 
-{ printf 'must terminate\n\n'; example 2; } >src/main.stet
-stet release
-out/main >"$work/printed"
-printf '%s\n' '4: roll, for 17/4, 26 examined' '2: roll, for 7/2, 1 examined' 'scored 5' |
-  diff - "$work/printed"
+release '4: roll, for 17/4, 26 examined' '2: roll, for 7/2, 1 examined' 'scored 5' <<END
+must terminate
 
-{ printf 'must terminate\n\n'; example 3; } >src/main.stet
-stet release
-out/main >"$work/printed"
-printf '%s\n' '50, up to 100, 10101 examined' '101/2, up to 200, 203 examined' |
-  diff - "$work/printed"
+$(example 2)
+END
 
-{
-  printf 'must terminate\n\n'
-  sed 's|^import lookahead|import games/lookahead|' "$package/demo/main.stet"
-} >src/main.stet
+release '50, up to 100, 10101 examined' '101/2, up to 200, 203 examined' <<END
+must terminate
+
+$(example 3)
+END
+
+{ printf 'must terminate\n\n'; as_user demo/main.stet; } >src/main.stet
 stet release
 out/main | grep -x 'On 7, roll. Your expected score is -132420997/362797056.'
