@@ -1,7 +1,8 @@
 // Shows that the package doesn't panic, and what holds across calls. Nothing imports this file.
 //
-// These rules aren't in lookahead.stet, because there each user's release would have to prove them
-// again for its own game, and would be refused if that game's code might panic.
+// These rules aren't in lookahead.stet, because a program with claims or invariants of its own has
+// that file's claims proved again for its game when it's released. With these among them, it would
+// always be refused if that game's code might panic.
 
 must only panic explicitly
 

@@ -1,4 +1,4 @@
-// Why one draw's window can decide a whole chance event.
+// Why an event's progress stays right, and one draw's window can decide the whole event.
 
 part of progress
 

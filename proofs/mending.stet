@@ -1,8 +1,9 @@
 // Why mending a game that keeps the rules changes nothing.
 //
-// Each induction takes every position of the depth below at once. A user's release proves these
-// again for its own game, and a step that named the next position would be refused unless that
-// game's `after_move` and `after_draw` were proved never to overflow.
+// Each induction takes every position of the depth below at once. If a user's program has claims or
+// invariants of its own, its release proves these again for its game. A step that named the next
+// position would then be refused, unless that game's `after_move` and `after_draw` were proved
+// never to overflow.
 
 import ../full_search {
   Mending, draw_chances, draw_values, draws_keep_rules, full_chance, full_move, full_value,

@@ -118,7 +118,7 @@ proof fn sum_is_scaled(portions: [Portion], lists: [Scaled], sum: Scaled, parts:
   claim is_sum_of([], [sum], parts)
 }
 
-// Merging equal scores.
+// Combining equal scores.
 
 spec fn pay_the_same(a: [Portion], b: [Portion]) -> Bool {
   opaque
