@@ -114,4 +114,52 @@ proof fn Task.takes_move<P: Position>(
   } by {
     bounds.value_is_within_limits(@position, @depth, mending)
   }
+
+  if found is :inside(next) {
+    best: Verdict<P.Move> = :inside(Outlook { ..next, best_move: moves[done] })
+    prove every mending: Mending<P> {
+      values = move_values(@position, moves, @depth - 1, mending)
+      if mending.limits == @limits {
+        is_best_so_far(
+          best,
+          narrowed_to(narrowed, side, next.value),
+          @window,
+          side,
+          moves,
+          values,
+          done + 1,
+        )
+      }
+    } by {
+      values = move_values(@position, moves, @depth - 1, mending)
+      if mending.limits == @limits {
+        prove found.is_right(narrowed, values[done], full_move(moved, @depth - 1, mending))
+        better_move_is_best_so_far(verdict, narrowed, @window, side, moves, values, done, next)
+      }
+    }
+  }
+}
+
+// This is apart from the lemma above so that its proof needn't look at the game.
+proof fn better_move_is_best_so_far<Move: Owned + Copy>(
+  verdict: Verdict<Move>,
+  narrowed: Window,
+  window: Window,
+  side: Side,
+  moves: [Move],
+  values: [Ratio],
+  done: Int,
+  next: Outlook<Move>,
+) {
+  require 0 <= done < moves.size == values.size
+  require is_best_so_far(verdict, narrowed, window, side, moves, values, done)
+  require narrowed.contains(values[done]), next.value.value().equals(values[done])
+
+  spec best = Verdict<Move>.inside(Outlook { ..next, best_move: moves[done] })
+  spec narrower = narrowed_to(narrowed, side, next.value)
+  claim is_best_so_far(best, narrower, window, side, moves, values, done + 1)
+
+  prove window.contains(next.value.value())
+  prove not prefers(side, values[done], best_of(side, values))
+  prove done <= first_best(side, values)
 }

@@ -66,16 +66,19 @@ proof fn Task.outlook_is_within_limits<P: Position>(self, outlook: Outlook<P.Mov
   bounds.value_is_within_limits(@position, @depth, mending)
 }
 
-proof fn Task.ends_line<P: Position>(self, value: Fraction, scope: Scope) {
-  require (@depth == 0 and scope.spare < 0) or is_finished(@position)
-  require @limits.lowest <= @position.score() <= @limits.highest,
-    value.value().equals(exactly(@position.score()))
+// It takes the verdict that the code made, since a proof can't suppose that making another returns.
+proof fn Task.ends_line<P: Position>(self, verdict: Verdict<P.Move>, scope: Scope) {
+  spec score = @position.score()
 
-  spec outlook = Outlook<P.Move> { best_move: none, value, tally: Tally.certain(@position.score()) }
-  claim @is_settled_by(outlook.verdict(@window), scope)
+  require (@depth == 0 and scope.spare < 0) or is_finished(@position)
+  require @limits.lowest <= score <= @limits.highest,
+    verdict.is_right(@window, exactly(score), none)
+  require if verdict is :inside(outlook) { identical(outlook.tally, Tally.certain(score)) }
+
+  claim @is_settled_by(verdict, scope)
 
   prove every other: Terms {
-    if @serves(scope, other) { @at(other).is_done_by(outlook.verdict(@window)) }
+    if @serves(scope, other) { @at(other).is_done_by(verdict) }
   }
 }
 

@@ -64,9 +64,28 @@ proof fn Task.mix_takes_draw<P: Position>(
     shares = draw_chances(@position, draws, @depth - 1, mending, score)
     (sum, chance) = (weighted_sum(chances_of(parts, score)), part.tally.chance(score))
     prove shares[at].value == full_chance(drawn, @depth - 1, mending, score)
-    prove chances_of(parts + [part], score)[..parts.size] == chances_of(parts, score)
-    ratio.sum_takes_share(shares, at, sum, chance, chance.times(part.weight))
+    if mending.limits == @limits {
+      prove sum.equals(weighted_sum(shares[..at])) and chance.equals(shares[at].value)
+      chances_take_part(parts, part, score, shares, at)
+    }
   }
+}
+
+// This is apart from the lemma above so that it needn't be proved again for each game.
+proof fn chances_take_part(parts: [Part], part: Part, score: Int, shares: [Share], at: Int) {
+  spec sum = weighted_sum(chances_of(parts, score))
+  spec chance = part.tally.chance(score)
+
+  require 0 <= at < shares.size, shares[at].weight == part.weight
+  require sum.equals(weighted_sum(shares[..at])), chance.equals(shares[at].value)
+
+  spec all = chances_of(parts + [part], score)
+  claim weighted_sum(all).equals(weighted_sum(shares[..at + 1]))
+
+  prove all[..parts.size] == chances_of(parts, score)
+  prove all[parts.size] == Share { weight: part.weight, value: chance }
+  prove weighted_sum(all) == sum.plus(chance.times(part.weight))
+  ratio.sum_takes_share(shares, at, sum, chance, chance.times(part.weight))
 }
 
 proof fn Task.ends_mix<P: Position>(self, draws: [Weighted<P.Draw>], parts: [Part], mixed: Tally) {

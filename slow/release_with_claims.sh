@@ -28,3 +28,27 @@ END
 
 release_game dice Pot
 release_game connect_four ConnectFour
+
+# These two games might panic, and are only released without a memory. Their proofs are the first to
+# be lost when a lemma gets slow. The third argument is a position.
+release_search() {
+  as_user "tests/$1.tests" >src/game.stet
+  release 1 <<END
+import games/lookahead { Limits }
+import ./game { $2 }
+
+fn depth_for(turns: u8) -> Size {
+  claim result >= turns
+
+  2 * Int(turns)
+}
+
+fn main() {
+  answer = lookahead.search($3, depth_for(0), Limits { lowest: -3, highest: 3 })
+  Console.print("{answer.positions_examined}")
+}
+END
+}
+
+release_search trees Tree 'Tree { kind: :over }'
+release_search mazes Maze 'Maze { seed: 1, has_loops: false }'
