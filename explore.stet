@@ -193,12 +193,14 @@ fn Search.choose<P: Position, S: Store<P>>(
   var verdict: Verdict<P.Move> = :outside(no_better), narrowed = copy window
   proof task.starts_choosing(side, moves, no_better, @scope)
   for done, move in moves {
-    // The search's state stays in order, and the verdict is right for the moves that are done.
+    // The search's state stays in order.
     invariant @limits == old @limits and store.settings() == (old store).settings()
     invariant @scope.is_within(old @scope) and (done == 0 or @scope.spare <= depth_left)
     invariant if (old self).has_met_no_fault() { @has_met_no_fault() }
-    invariant verdict.has_right_tally(@limits)
+
+    // The verdict is right for the moves that are done.
     invariant task.is_choosing(side, moves, done, verdict, narrowed, @scope)
+    invariant verdict.has_right_tally(@limits)
 
     spec earlier = @scope
     moved = position.after_move(move)

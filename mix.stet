@@ -83,7 +83,6 @@ fn Mix.gather_into_one_list(edit self, total: Whole) {
   }
 
   sum = sum_of_lists(@long.take()).reduced(total)
-  proof sum_is_scaled(old @loose, old @long, sum, @parts)
   @long.push(sum)
 }
 

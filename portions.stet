@@ -41,16 +41,13 @@ fn sort_and_combine(edit portions: List<Portion>) {
   spec sorted = portions
   var kept = 0
   for at in 0..portions.size {
-    // What's kept so far has each score once, and pays what the portions that are done do.
     invariant kept <= at
       and portions.size == sorted.size
       and identical(portions[at..], sorted[at..])
-    invariant all_possible(portions[..kept]) and each_score_once(portions[..kept])
-    invariant pay_the_same(portions[..kept], sorted[..at])
     invariant kept == 0 or portions[kept - 1].score == sorted[at - 1].score
-    invariant every limits: Limits {
-      if are_within(sorted, limits) { are_within(portions, limits) }
-    }
+
+    // What's kept so far has each score once, and pays what the portions that are done do.
+    invariant each_score_once(portions[..kept]) and pay_the_same(portions[..kept], sorted[..at])
 
     spec earlier = portions[..kept]
     if kept > 0 and portions[kept - 1].score == portions[at].score {
@@ -60,7 +57,6 @@ fn sort_and_combine(edit portions: List<Portion>) {
       proof pushing_pays_the_same(earlier, sorted, at)
       portions.swap(kept, at)
       kept += 1
-      prove identical(portions[..kept], earlier + [sorted[at]])
     }
   }
 

@@ -143,7 +143,6 @@ fn add_lists_of_like_size(edit lists: List<Scaled>) {
   claim can_stand_for(lists, old lists)
 
   while lists is [.., earlier, last] and earlier.portions.size <= 2 * last.portions.size {
-    invariant can_stand_for(lists, old lists)
     decreases lists.size
 
     add_last_two(edit lists)

@@ -133,7 +133,6 @@ proof fn Task.takes_move<P: Position>(
     } by {
       values = move_values(@position, moves, @depth - 1, mending)
       if mending.limits == @limits {
-        prove found.is_right(narrowed, values[done], full_move(moved, @depth - 1, mending))
         better_move_is_best_so_far(verdict, narrowed, @window, side, moves, values, done, next)
       }
     }
@@ -158,8 +157,4 @@ proof fn better_move_is_best_so_far<Move: Owned + Copy>(
   spec best = Verdict<Move>.inside(Outlook { ..next, best_move: moves[done] })
   spec narrower = narrowed_to(narrowed, side, next.value)
   claim is_best_so_far(best, narrower, window, side, moves, values, done + 1)
-
-  prove window.contains(next.value.value())
-  prove not prefers(side, values[done], best_of(side, values))
-  prove done <= first_best(side, values)
 }

@@ -48,7 +48,6 @@ proof fn share_closes_gap(gap: Ratio, later: Ratio, shortfall: Ratio, value: Rat
   require weight > 0, shortfall.equals(gap.minus(later)), value.equals(shortfall.over(weight))
   claim value.times(weight).plus(later).equals(gap)
 
-  ratio.over_undoes_times(value, shortfall, weight)
   ratio.plus_undoes_minus(gap, later, shortfall)
   ratio.sums_of_equals(value.times(weight), shortfall, later, later)
 }

@@ -381,15 +381,6 @@ proof fn Task.sum_may_be_reduced<P: Position>(
 ) {
   require @is_sum_and_mix(draws, done, sum, parts, scope), reduced.equals(sum)
   claim @is_sum_and_mix(draws, done, reduced, parts, scope)
-
-  prove every other: Terms {
-    if @serves(scope, other) {
-      @at(other).is_summed_so_far(draws, done, reduced)
-        and @at(other).is_mixed_so_far(draws, done, parts)
-    }
-  } by {
-    if @serves(scope, other) { prove @at(other).is_summed_so_far(draws, done, sum) }
-  }
 }
 
 proof fn Task.ends_averaging<P: Position>(
@@ -406,7 +397,6 @@ proof fn Task.ends_averaging<P: Position>(
   spec verdict = Verdict<P.Move>.inside(outlook)
   claim @is_settled_by(verdict, scope)
 
-  prove scope.spare < @depth and verdict.has_right_tally(@limits)
   prove every other: Terms {
     if @serves(scope, other) { @at(other).is_done_by(verdict) }
   } by {

@@ -109,15 +109,6 @@ proof fn sum_is_kept(before: [Portion], after: [Portion], lists: [Scaled], parts
   }
 }
 
-proof fn sum_is_scaled(portions: [Portion], lists: [Scaled], sum: Scaled, parts: [Part]) {
-  require is_sum_of(portions, lists, parts)
-  require every payoff: Payoff {
-    sum.pays(payoff).equals(expected(portions, payoff).plus(all_pay(lists, payoff)))
-  }
-
-  claim is_sum_of([], [sum], parts)
-}
-
 // Combining equal scores.
 
 spec fn pay_the_same(a: [Portion], b: [Portion]) -> Bool {
@@ -334,10 +325,7 @@ proof fn probability_is_payoff(outcomes: [Outcome], score: Int) {
   }
 
   last = outcomes.size - 1
-  if last >= 0 {
-    prove identical(portions[..last], portions_of(outcomes[..last]))
-    probability_is_payoff(outcomes[..last], score)
-  }
+  if last >= 0 { probability_is_payoff(outcomes[..last], score) }
 }
 
 // The algebra that those need.

@@ -62,12 +62,7 @@ proof fn Task.mix_takes_draw<P: Position>(
     }
   } by {
     shares = draw_chances(@position, draws, @depth - 1, mending, score)
-    (sum, chance) = (weighted_sum(chances_of(parts, score)), part.tally.chance(score))
-    prove shares[at].value == full_chance(drawn, @depth - 1, mending, score)
-    if mending.limits == @limits {
-      prove sum.equals(weighted_sum(shares[..at])) and chance.equals(shares[at].value)
-      chances_take_part(parts, part, score, shares, at)
-    }
+    if mending.limits == @limits { chances_take_part(parts, part, score, shares, at) }
   }
 }
 
