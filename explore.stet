@@ -147,14 +147,9 @@ fn Search.work_out<P: Position, S: Store<P>>(
     :over => {
       score = game.checked_score(position, @limits)
       value = Fraction(score)
-      verdict: Verdict<P.Move> = if window.miss(value) is some(miss) {
-        :outside(miss)
-      } else {
-        :inside(Outlook { best_move: none, value, tally: Tally.certain(score) })
-      }
-
-      proof task.ends_line(verdict, @scope)
-      verdict
+      proof task.ends_line(value, @scope)
+      if window.miss(value) is some(miss) { return :outside(miss) }
+      :inside(Outlook { best_move: none, value, tally: Tally.certain(score) })
     }
     :player(moves) => @choose(edit store, position, :player, moves, depth - 1, window)
     :opponent(moves) => @choose(edit store, position, :opponent, moves, depth - 1, window)

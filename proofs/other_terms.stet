@@ -66,19 +66,23 @@ proof fn Task.outlook_is_within_limits<P: Position>(self, outlook: Outlook<P.Mov
   bounds.value_is_within_limits(@position, @depth, mending)
 }
 
-// It takes the verdict that the code made, since a proof can't suppose that making another returns.
-proof fn Task.ends_line<P: Position>(self, verdict: Verdict<P.Move>, scope: Scope) {
+// This doesn't call `Outlook.verdict`, since a user's release can't always show that it returns.
+proof fn Task.ends_line<P: Position>(self, value: Fraction, scope: Scope) {
   spec score = @position.score()
 
   require (@depth == 0 and scope.spare < 0) or is_finished(@position)
-  require @limits.lowest <= score <= @limits.highest,
-    verdict.is_right(@window, exactly(score), none)
-  require if verdict is :inside(outlook) { identical(outlook.tally, Tally.certain(score)) }
+  require @limits.lowest <= score <= @limits.highest, value.value().equals(exactly(score))
 
-  claim @is_settled_by(verdict, scope)
+  spec outlook = Outlook<P.Move> { best_move: none, value, tally: Tally.certain(score) }
+  claim if @window.contains(value.value()) { @is_settled_by(:inside(outlook), scope) }
+  claim every miss: Miss {
+    if @window.is_missed(value.value(), miss) { @is_settled_by(:outside(miss), scope) }
+  }
 
   prove every other: Terms {
-    if @serves(scope, other) { @at(other).is_done_by(verdict) }
+    if @serves(scope, other) and @window.contains(value.value()) {
+      @at(other).is_done_by(:inside(outlook))
+    }
   }
 }
 
